@@ -1,0 +1,52 @@
+import ./samples { plain_cell }
+
+const hour = 3_600_000
+const milliamp_hour = 1000 * nanocoulombs_per_microamp_hour
+
+fn charged_to(percent: Percent) -> Battery { Battery.new(Frozen.of(plain_cell()), percent) }
+
+fn load_of(milliamps: Size, celsius: Int = 20) -> Load {
+  Load { microamps: milliamps * 1000, millicelsius: celsius * 1000 }
+}
+
+test "the voltage sags with the current, and more in the cold" {
+  battery = charged_to(30)
+  expect battery.millivolts(load_of(0)) == 3300
+  expect battery.millivolts(load_of(100)) == 3200
+  expect battery.millivolts(load_of(100, celsius: 0)) == 3000
+}
+
+test "resistance follows the state of charge" {
+  steep = Cell { ..plain_cell(), resistance_by_charge: [(0, 3), (100, 1)] }
+  expect Battery.new(Frozen.of(steep), 50).millivolts(load_of(100)) == 3300
+}
+
+test "a peak that's too large fails at once, and draws nothing" {
+  var battery = charged_to(30)
+  expect battery.discharge(load_of(101, celsius: 0), 3000, 1) == 0
+  expect battery.level() == 30_000
+}
+
+test "a steady load stops at the millisecond when the voltage reaches the cutoff" {
+  var battery = charged_to(30)
+  expect battery.discharge(load_of(100), 3000, hour) == hour / 5
+  expect battery.level() == 10_000
+  expect battery.drawn == 20 * milliamp_hour
+}
+
+test "an empty cell gives out even above the cutoff" {
+  var battery = charged_to(10)
+  expect battery.discharge(load_of(100), 2000, hour) == hour / 10
+  expect battery.stored == 0
+}
+
+test "the charger stops at the ceiling, and leaves a fuller cell alone" {
+  var battery = charged_to(30)
+  battery.charge(20_000, 80, hour)
+  expect battery.level() == 50_000
+  battery.charge(20_000, 80, 5 * hour)
+  expect battery.level() == 80_000
+  battery.charge(20_000, 60, hour)
+  expect battery.level() == 80_000
+  expect battery.charged == 50 * milliamp_hour
+}
