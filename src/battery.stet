@@ -1,7 +1,8 @@
-// One cell in use: the charge that it holds, and the books that account for it.
+// One cell in use: its age, the charge that it holds, and the books that account for that charge.
 //
 // Charge is counted in nanocoulombs. That's a microamp for a millisecond, so no pulse is rounded.
-import ./cell { Cell, Percent, full, sag_millivolts }
+import ./aging { Aging, Wear }
+import ./cell { Cell, Percent, full, sag_millivolts, scaled }
 
 pub const nanocoulombs_per_microamp_hour = 3_600_000
 
@@ -10,21 +11,37 @@ pub data Load { microamps: Size, millicelsius: Int }
 
 pub type Battery {
   cell: Frozen<Cell>,
-  pub readonly microamp_hours: Int,  // the present capacity
+  aging: Frozen<Aging>,
+  wear: Wear,
+  pub readonly microamp_hours: Int,     // the present capacity
+  pub readonly resistance_factor: Int,  // in thousandths
   pub readonly stored: Int,
   pub readonly opening: Int,
   pub readonly charged: Int = 0,
   pub readonly drawn: Int = 0,
+  pub readonly stranded: Int = 0,  // what was stored in capacity that has since been lost
 }
-  claim @opening + @charged == @drawn + @stored
+  // Charge in and out balances.
+  claim @opening + @charged == @drawn + @stranded + @stored
   claim @microamp_hours > 0
   claim 0 <= @stored <= @microamp_hours * nanocoulombs_per_microamp_hour
 
+  // Lost capacity never returns.
+  claim @aging.loss(@wear) is some(loss) and @microamp_hours == capacity_after(loss, @cell)
+  claim every method { @microamp_hours <= old @microamp_hours }
+
 // A new cell, charged to the ceiling.
-pub fn Battery.new(cell: Frozen<Cell>, ceiling: Percent) -> Battery {
-  microamp_hours = cell.capacity_mah.units
+pub fn Battery.new(cell: Frozen<Cell>, aging: Frozen<Aging>, ceiling: Percent) -> Battery {
+  wear = Wear { millidays: 0, millicycles: 0 }
+  loss = aging.loss(wear) else panic("every aging curve starts at 0")
+  microamp_hours = capacity_after(loss, cell)
   stored = charge_at(ceiling, microamp_hours)
-  Battery { cell, microamp_hours, stored, opening: stored }
+  resistance_factor = aging.resistance_factor(loss)
+  Battery { cell, aging, wear, microamp_hours, resistance_factor, stored, opening: stored }
+}
+
+fn capacity_after(loss: Int, cell: Cell) -> Int {
+  cell.capacity_mah.units - cell.capacity_mah.units * loss / full
 }
 
 // The charge in one thousandth of a percent of a capacity.
@@ -43,7 +60,7 @@ pub fn Battery.level(self) -> Int { @level_of(@stored) }
 
 fn Battery.millivolts_at(self, charge: Int, load: Load) -> Int {
   level = @level_of(charge)
-  milliohms = @cell.milliohms(level, load.millicelsius)
+  milliohms = scaled(@cell.milliohms(level, load.millicelsius), @resistance_factor)
   @cell.resting_millivolts(level) - sag_millivolts(load.microamps, milliohms)
 }
 
@@ -122,4 +139,24 @@ pub fn Battery.charge(edit self, microamps: Size, ceiling: Percent, ms: Size) {
   accepted = min(microamps * ms, room)
   @stored += accepted
   @charged += accepted
+}
+
+// Adds to the cell's wear. The state of charge stays as it was, so lost capacity takes its share of
+// the charge with it. Returns false, and changes nothing, if the aging curves don't go that far.
+pub fn Battery.age(edit self, more: Wear) -> Bool {
+  claim @stored <= old @stored and @charged == old @charged and @drawn == old @drawn
+  claim result or identical(self, old self)
+
+  wear = @wear.plus(more)
+  loss = @aging.loss(wear) else return false
+  proof aging.more_wear_never_heals(@aging, @wear, wear)
+  microamp_hours = capacity_after(loss, @cell)
+  kept = Int(i128(@stored) * microamp_hours / @microamp_hours)
+
+  @stranded += @stored - kept
+  @stored = kept
+  @wear = wear
+  @microamp_hours = microamp_hours
+  @resistance_factor = @aging.resistance_factor(loss)
+  true
 }

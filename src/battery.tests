@@ -1,9 +1,11 @@
-import ./samples { plain_cell }
+import ./samples { plain_aging, plain_cell }
 
 const hour = 3_600_000
 const milliamp_hour = 1000 * nanocoulombs_per_microamp_hour
 
-fn charged_to(percent: Percent) -> Battery { Battery.new(Frozen.of(plain_cell()), percent) }
+fn charged_to(percent: Percent) -> Battery {
+  Battery.new(Frozen.of(plain_cell()), Frozen.of(plain_aging()), percent)
+}
 
 fn load_of(milliamps: Size, celsius: Int = 20) -> Load {
   Load { microamps: milliamps * 1000, millicelsius: celsius * 1000 }
@@ -18,7 +20,8 @@ test "the voltage sags with the current, and more in the cold" {
 
 test "resistance follows the state of charge" {
   steep = Cell { ..plain_cell(), resistance_by_charge: [(0, 3), (100, 1)] }
-  expect Battery.new(Frozen.of(steep), 50).millivolts(load_of(100)) == 3300
+  battery = Battery.new(Frozen.of(steep), Frozen.of(plain_aging()), 50)
+  expect battery.millivolts(load_of(100)) == 3300
 }
 
 test "a peak that's too large fails at once, and draws nothing" {
@@ -49,4 +52,20 @@ test "the charger stops at the ceiling, and leaves a fuller cell alone" {
   battery.charge(20_000, 60, hour)
   expect battery.level() == 80_000
   expect battery.charged == 50 * milliamp_hour
+}
+
+test "age takes capacity and its share of the charge, and raises resistance" {
+  var battery = charged_to(50)
+  expect battery.age(Wear { millidays: 500_000, millicycles: 0 })
+  expect battery.age(Wear { millidays: 0, millicycles: 500_000 })
+  expect battery.microamp_hours == 85_000
+  expect battery.level() == 50_000
+  expect battery.stranded == 15 * milliamp_hour / 2
+  expect battery.millivolts(load_of(100)) == 3250
+}
+
+test "a cell isn't aged past the end of its curves" {
+  var battery = charged_to(50)
+  expect not battery.age(Wear { millidays: 3_000_001, millicycles: 0 })
+  expect battery.microamp_hours == 100_000
 }

@@ -41,7 +41,7 @@ pub fn scaled(value: Int, factor: Int) -> Int { value * factor / 1000 }
 
 pub fn Cell.resting_millivolts(self, level: Int) -> Int { height(@volts_by_charge, level) }
 
-// The resistance of a new cell.
+// The resistance of the cell when it's new.
 pub fn Cell.milliohms(self, level: Int, millicelsius: Int) -> Int {
   at_level = scaled(@resistance_ohms.units, height(@resistance_by_charge, level))
   scaled(at_level, height(@resistance_by_celsius, millicelsius))

@@ -27,13 +27,31 @@ pub fn never_falls(points: [Point]) -> Bool {
 pub fn height(points: Curve, x: Int) -> Int {
   require covers(points, x)
 
+  right = segment_end(points, x)
+  between(points[right - 1], points[right], x)
+}
+
+fn segment_end(points: Curve, x: Int) -> Int {
+  require covers(points, x)
+
+  claim 1 <= result < points.size
+  claim points[result - 1].0.units <= x <= points[result].0.units
+  claim every i in 1..result { points[i].0.units < x }
+
   var right = 1
   while points[right].0.units < x { right += 1 }
-  between(points[right - 1], points[right], x)
+  right
 }
 
 fn between(left: Point, right: Point, x: Int) -> Int {
   rise = right.1.units - left.1.units
   run = right.0.units - left.0.units
   left.1.units + (rise * (x - left.0.units)).floor_div(run)
+}
+
+// If the points never fall, nor does the line through them, despite rounding.
+pub proof fn height_never_falls(points: Curve, a: Int, b: Int) {
+  require never_falls(points), covers(points, a), covers(points, b), a <= b
+
+  claim height(points, a) <= height(points, b)
 }

@@ -1,4 +1,5 @@
 // Round numbers that tests share, so that their answers can be worked out by hand.
+import ./aging { Aging }
 import ./cell { Cell }
 
 // It holds 100 mAh, and rests at 3 V plus 10 mV for each percent. Its resistance is 1 ohm from
@@ -10,5 +11,17 @@ pub fn plain_cell() -> Cell {
     volts_by_charge: [(0, 3), (100, 4)],
     resistance_by_charge: [(0, 1), (100, 1)],
     resistance_by_celsius: [(-20, 5), (20, 1), (40, 1)],
+  }
+}
+
+// The cell loses 1% in 100 days and 2% in 100 cycles, and each 10% lost adds its new resistance
+// again. Time counts double at 40 °C.
+pub fn plain_aging() -> Aging {
+  Aging {
+    loss_by_days: [(0, 0), (3000, 30)],
+    loss_by_cycles: [(0, 0), (2000, 40)],
+    pace_by_charge: [(0, 1), (100, 1)],
+    pace_by_celsius: [(-20, 1), (30, 1), (40, 2)],
+    resistance_by_loss: [(0, 1), (60, 7)],
   }
 }
