@@ -1,0 +1,45 @@
+// What the watch can know about its battery. Only voltage, current and temperature come in here,
+// beside the factory's tables for a new cell, so nothing downstream sees the true charge or age.
+import ./cell { Cell, sag_millivolts }
+
+pub data Reading {
+  percent: Int,  // what the fuel gauge shows
+  celsius: Int,
+  lowest_millivolts: Int?,  // since the watch was last on the charger
+}
+
+pub type Sensors {
+  factory: Frozen<Cell>,
+  millivolts_by_percent: List<Int>,
+  pub readonly reading: Reading,
+}
+
+// The first sample is of a cell at rest.
+pub fn Sensors.new(factory: Frozen<Cell>, millivolts: Int, millicelsius: Int) -> Sensors {
+  var sensors = Sensors {
+    factory,
+    millivolts_by_percent: List.filled_by(
+      101,
+      percent => factory.resting_millivolts(percent * 1000),
+    ),
+    reading: Reading { percent: 0, celsius: 0, lowest_millivolts: none },
+  }
+
+  sensors.sample(millivolts, 0, millicelsius)
+  sensors
+}
+
+// Updates the gauge and the thermometer. The gauge adds back the sag that a new cell would have,
+// and looks up that voltage, so it reads low when an old cell is under load.
+pub fn Sensors.sample(edit self, millivolts: Int, microamps: Int, millicelsius: Int) {
+  milliohms = @factory.milliohms(@reading.percent * 1000, millicelsius)
+  resting = millivolts + sag_millivolts(microamps, milliohms)
+  @reading.percent = @millivolts_by_percent[1..].partition_point(step => step <= resting)
+  @reading.celsius = millicelsius.floor_div(1000)
+}
+
+pub fn Sensors.notice_voltage(edit self, millivolts: Int) {
+  @reading.lowest_millivolts = min(millivolts, @reading.lowest_millivolts else millivolts)
+}
+
+pub fn Sensors.notice_charger(edit self) { @reading.lowest_millivolts = none }
