@@ -1,6 +1,7 @@
 // Round numbers that tests share, so that their answers can be worked out by hand.
 import ./aging { Aging }
 import ./cell { Cell }
+import ./device { Design, JobType }
 
 // It holds 100 mAh, and rests at 3 V plus 10 mV for each percent. Its resistance is 1 ohm from
 // 20 °C up, and 3 ohms at 0 °C.
@@ -23,5 +24,23 @@ pub fn plain_aging() -> Aging {
     pace_by_charge: [(0, 1), (100, 1)],
     pace_by_celsius: [(-20, 1), (30, 1), (40, 2)],
     resistance_by_loss: [(0, 1), (60, 7)],
+  }
+}
+
+// On a new, warm cell, the radio and the motor together need a little over 20%, and either alone
+// needs a little over 10%. The cell takes on the temperature around it within a minute.
+pub fn plain_design() -> Design {
+  Design {
+    cutoff_volts: 3,
+    empty_percent: 5,
+    idle_ma: 1,
+    charger_ma: 50,
+    thermal_minutes: 1,
+    features_ma: Map.of_pairs([("radio", 100), ("motor", 100), ("gps", 20)]),
+    jobs: Map.of_pairs([
+      ("wake", JobType { kind: :alarm, uses: ["motor"], ms: 500 }),
+      ("buzz", JobType { kind: :foreground, uses: ["motor"], ms: 200 }),
+      ("sync", JobType { kind: :background, uses: ["radio"], ms: 1000, expires_after_s: 3600 }),
+    ]),
   }
 }

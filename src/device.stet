@@ -1,0 +1,94 @@
+// The watch's hardware and firmware: what each feature draws, and which features each job uses.
+import json { Json }
+import time { TimeOfDay }
+import ./cell { Milliamps, Percent, Volts }
+import ./jobs { Job, Kind }
+
+// A mistake in a study that no single field shows, such as a name that isn't defined.
+pub data Mistake { message: Text }
+
+pub type PulseMs = Int where 1 <= it <= 600_000
+pub type Seconds = Int where 1 <= it <= 604_800
+pub type Minutes = Int where 1 <= it <= 1440
+
+pub data JobType { kind: Kind, uses: List<Text>, ms: PulseMs, expires_after_s: Seconds? = none }
+  where (kind is :background) == (expires_after_s is not none),
+    "must give expires_after_s if its kind is background, and not otherwise"
+
+// When a job is due: at one time, or at intervals from then until just before `until` or midnight.
+pub data Booking { job: Text, at: TimeOfDay, every_s: Seconds? = none, until: TimeOfDay? = none }
+  where until is none or every_s is not none, "can't give until without every_s"
+
+// A study's "watch" is read straight into a Design.
+pub data Design {
+  cutoff_volts: Volts,
+  empty_percent: Percent,
+  idle_ma: Milliamps,
+  charger_ma: Milliamps,
+  thermal_minutes: Minutes,
+  features_ma: Map<Text, Milliamps>,
+  jobs: Map<Text, JobType>,
+  timers: List<Booking> = [],
+}
+
+pub Design is Json
+
+// A feature's place in the design's features_ma.
+pub type Feature = Size
+
+// A Design whose names have been checked and turned into numbers, for the simulation's inner loop.
+pub type Device {
+  pub readonly design: Design,
+  microamps_by_feature: List<Size>,
+  features_by_job: List<List<Feature>>,
+}
+
+pub fn Device.new(design: Design) -> Device {
+  microamps_by_feature: List<Size> = design.features_ma.map((_, current) => current.units)
+  if Milliamps.of(design.idle_ma + design.features_ma.values().sum()) is none {
+    fail Mistake { message: "watch: idle_ma and features_ma add up to more than 10000" }
+  }
+
+  features_by_job = design.jobs.map((name, job) => design.find_features(job.uses, "job {name}"))
+  Device { design, microamps_by_feature, features_by_job }
+}
+
+// `user` says who gave the names, for the message if one is unknown.
+pub fn Design.find_features(self, names: [Text], user: Str) -> List<Feature> {
+  known = @features_ma.keys()
+  names.map(name => {
+    known.find(name) else fail Mistake { message: "{user}: there's no feature {json.quote(name)}" }
+  })
+}
+
+pub fn Design.find_job(self, name: Str, user: Str) -> Job {
+  id = @jobs.keys().find(name)
+    else fail Mistake { message: "{user}: there's no job {json.quote(name)}" }
+
+  job = @jobs.get(name) else panic("the name was just found")
+  Job { id, kind: job.kind, ms: job.ms, patience_ms: (job.expires_after_s else 0) * 1000 }
+}
+
+fn Device.is_in_use(self, feature: Feature, steady: [Feature], running: [jobs.Running]) -> Bool {
+  steady.has(feature) or running.any(entry => @features_by_job[entry.job.id].has(feature))
+}
+
+// The current while an activity keeps `steady` on and these jobs run. There's one radio and one
+// motor, so a feature draws its current once, however many things are using it.
+pub fn Device.microamps(self, steady: [Feature], running: [jobs.Running]) -> Size {
+  var total: Size = @design.idle_ma.units
+  for feature, microamps in @microamps_by_feature {
+    if @is_in_use(feature, steady, running) { total += microamps }
+  }
+
+  total
+}
+
+pub fn Device.names_in_use(self, steady: [Feature], running: [jobs.Running]) -> List<Text> {
+  var names = List<Text>()
+  for feature, name in @design.features_ma.keys() {
+    if @is_in_use(feature, steady, running) { names.push(name) }
+  }
+
+  names
+}
