@@ -1,7 +1,9 @@
 // Round numbers that tests share, so that their answers can be worked out by hand.
+import time { TimeOfDay }
 import ./aging { Aging }
 import ./cell { Cell }
 import ./device { Design, JobType }
+import ./routine { Habits, Wearer }
 
 // It holds 100 mAh, and rests at 3 V plus 10 mV for each percent. Its resistance is 1 ohm from
 // 20 °C up, and 3 ohms at 0 °C.
@@ -42,5 +44,20 @@ pub fn plain_design() -> Design {
       ("buzz", JobType { kind: :foreground, uses: ["motor"], ms: 200 }),
       ("sync", JobType { kind: :background, uses: ["radio"], ms: 1000, expires_after_s: 3600 }),
     ]),
+  }
+}
+
+pub fn clock(text: Str) -> TimeOfDay { TimeOfDay.parse(text) else panic("that's no time of day") }
+
+// It's 0 °C outdoors from November to February, and otherwise 20 °C.
+pub fn wearer_with(days: [Habits]) -> Wearer {
+  var by_name = Map<Text, Habits>()
+  for index, habits in days { by_name["day {index + 1}"] = habits }
+  Wearer {
+    wrist_celsius: 30,
+    charger_celsius: 25,
+    outdoor_celsius: [0, 0, 20, 20, 20, 20, 20, 20, 20, 20, 0, 0],
+    sample_days: by_name.keys(),
+    days: by_name,
   }
 }

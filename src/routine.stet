@@ -1,0 +1,148 @@
+// A wearer's habits, and their translation into a timetable for each sample day.
+import json { Json }
+import time { TimeOfDay }
+import ./cell { Celsius, Percent, full }
+import ./device { Booking, Design, Feature, Mistake }
+import ./jobs { Job }
+
+pub const day_ms = 86_400_000
+
+// Something that goes on for a while. If `until` isn't later than `at`, it ends on the next day.
+pub data Activity {
+  at: TimeOfDay,
+  until: TimeOfDay,
+  uses: List<Text> = [],
+  exposure_percent: Percent = 0,  // how far the watch is from wrist to outdoor temperature
+  charging: Bool = false,
+}
+
+pub data Habits { activities: List<Activity> = [], jobs: List<Booking> = [] }
+
+pub type Climate = List<Celsius>
+  where it.size == 12, "must give a temperature for each of 12 months"
+
+pub type DayNames = List<Text> where 1 <= it.size <= 31, "must list 1 to 31 days"
+
+// Each of a study's "wearers" is read straight into a Wearer.
+pub data Wearer {
+  wrist_celsius: Celsius,
+  charger_celsius: Celsius,
+  outdoor_celsius: Climate,
+  every_day: Habits = Habits {},
+  days: Map<Text, Habits>,
+  sample_days: DayNames,
+}
+
+pub Wearer is Json
+
+// What all the activities that are under way come to.
+pub data Scene { features: List<Feature> = [], exposure: Int = 0, is_charging: Bool = false }
+
+pub type Change = enter(Scene) | due(Job)
+pub data Cue { at: Int, change: Change }  // `at` is in milliseconds since midnight
+
+pub data Day { name: Text, cues: List<Cue> }
+  where cues.all(cue => 0 <= cue.at < day_ms)
+    and every i in 1..cues.size { cues[i - 1].at <= cues[i].at }
+
+// The temperatures around the watch in one month, in thousandths of a degree.
+pub data Weather { wrist: Int, charger: Int, outdoor: Int }
+
+pub fn Wearer.weather(self, month: Int) -> Weather {
+  Weather {
+    wrist: @wrist_celsius.units,
+    charger: @charger_celsius.units,
+    outdoor: @outdoor_celsius[(month - 1) % 12].units,
+  }
+}
+
+pub fn Weather.millicelsius(self, scene: Scene) -> Int {
+  if scene.is_charging { @charger } else { @wrist + (@outdoor - @wrist) * scene.exposure / full }
+}
+
+// An activity's place in a day. It may begin before that day or end after it.
+data Stretch { from: Int, to: Int, scene: Scene }
+
+fn end_after(start: TimeOfDay, end: TimeOfDay) -> Int {
+  end.ms_since_midnight() + if end <= start { day_ms } else { 0 }
+}
+
+fn stretch_of(activity: Activity, offset: Int, design: Design, user: Str) -> Stretch {
+  Stretch {
+    from: offset + activity.at.ms_since_midnight(),
+    to: offset + end_after(activity.at, activity.until),
+    scene: Scene {
+      features: design.find_features(activity.uses, user),
+      exposure: activity.exposure_percent.units,
+      is_charging: activity.charging,
+    },
+  }
+}
+
+fn scene_at(at: Int, stretches: [Stretch]) -> Scene {
+  var scene = Scene {}
+  for stretch in stretches {
+    if at < stretch.from or at >= stretch.to { continue }
+    for feature in stretch.scene.features { scene.features.push_unique(feature) }
+    scene.exposure = max(scene.exposure, stretch.scene.exposure)
+    scene.is_charging = scene.is_charging or stretch.scene.is_charging
+  }
+
+  scene
+}
+
+fn scene_cues(stretches: [Stretch]) -> List<Cue> {
+  var edges = Set.of([0])
+  for stretch in stretches { edges.extend([stretch.from, stretch.to]) }
+  edges.keys()
+    .filter(at => 0 <= at < day_ms)
+    .map(at => Cue { at, change: :enter(scene_at(at, stretches)) })
+}
+
+fn job_cues(booking: Booking, offset: Int, design: Design, user: Str) -> List<Cue> {
+  job = design.find_job(booking.job, user)
+  step = if booking.every_s is some(seconds) { seconds * 1000 } else { day_ms }
+  end = offset + if booking.until is some(until) { end_after(booking.at, until) } else { day_ms }
+
+  var cues = List<Cue>(), at = offset + booking.at.ms_since_midnight()
+  while at < min(end, day_ms) {
+    if at >= 0 { cues.push(Cue { at, change: :due(job) }) }
+    at += step
+  }
+
+  cues
+}
+
+// A day's timetable includes whatever runs over from the day before.
+fn Wearer.plan_day(self, name: Str, day_before: Str, design: Design, user: Str) -> Day {
+  var stretches = List<Stretch>(), dues = List<Cue>()
+  for (day, offset) in [(day_before, -day_ms), (name, 0)] {
+    habits = @days.get(day)
+      else fail Mistake { message: "{user}: there's no day {json.quote(day)}" }
+
+    for activity in @every_day.activities + habits.activities {
+      stretches.push(stretch_of(activity, offset, design, user))
+    }
+
+    for timer in design.timers { dues.append(job_cues(timer, offset, design, "timers")) }
+    for booking in @every_day.jobs + habits.jobs {
+      dues.append(job_cues(booking, offset, design, user))
+    }
+  }
+
+  // The sort is stable, so a watch that goes on the charger is on for an alarm at that same moment.
+  var cues = scene_cues(stretches) + dues
+  cues.sort_by_int(cue => cue.at)
+  Day { name, cues }
+}
+
+// The sample days follow each other, and the first follows the last.
+pub fn Wearer.plan(self, design: Design, user: Str) -> List<Day> {
+  var days = List<Day>()
+  for index, name in @sample_days {
+    day_before = @sample_days[(index - 1).floor_mod(@sample_days.size)]
+    days.push(@plan_day(name, day_before, design, user))
+  }
+
+  days
+}
