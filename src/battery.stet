@@ -141,6 +141,11 @@ pub fn Battery.charge(edit self, microamps: Size, ceiling: Percent, ms: Size) {
   @charged += accepted
 }
 
+// How much time `ms` counts as for aging, at the present charge.
+pub fn Battery.effective_ms(self, ms: Int, millicelsius: Int) -> Int {
+  @aging.effective_ms(ms, @level(), millicelsius)
+}
+
 // Adds to the cell's wear. The state of charge stays as it was, so lost capacity takes its share of
 // the charge with it. Returns false, and changes nothing, if the aging curves don't go that far.
 pub fn Battery.age(edit self, more: Wear) -> Bool {

@@ -2,8 +2,9 @@
 import time { TimeOfDay }
 import ./aging { Aging }
 import ./cell { Cell }
-import ./device { Design, JobType }
+import ./device { Design, Device, JobType }
 import ./routine { Habits, Wearer }
+import ./watch { Hardware }
 
 // It holds 100 mAh, and rests at 3 V plus 10 mV for each percent. Its resistance is 1 ohm from
 // 20 °C up, and 3 ohms at 0 °C.
@@ -60,4 +61,12 @@ pub fn wearer_with(days: [Habits]) -> Wearer {
     sample_days: by_name.keys(),
     days: by_name,
   }
+}
+
+pub fn hardware_of(
+  design: Design,
+  cell: Cell = plain_cell(),
+  aging: Aging = plain_aging(),
+) -> Hardware {
+  Hardware { cell: Frozen.of(cell), aging: Frozen.of(aging), device: Frozen.of(Device(design)) }
 }

@@ -1,0 +1,196 @@
+// A watch living through sample days.
+//
+// Time moves from one change of load to the next, so a pulse of a millisecond is never stepped
+// over. The slow things, which are temperature, aging and the sensors, are updated once a minute.
+import ./aging { Aging }
+import ./battery { Battery, Load }
+import ./cell { Cell, Percent }
+import ./device { Device }
+import ./jobs { Jobs }
+import ./routine { Cue, Day, Scene, Weather, day_ms }
+import ./sensors { Sensors }
+import ./shedding { Rule }
+
+const minute_ms = 60_000
+
+pub data Hardware { cell: Frozen<Cell>, aging: Frozen<Aging>, device: Frozen<Device> }
+
+// The choices that a study compares.
+pub data Policy { ceiling: Percent, rule: Rule }
+
+pub data Shutdown {
+  at: Int,  // milliseconds since midnight
+  is_unexpected: Bool,
+  level: Int,
+  gauge_percent: Int,
+  load: Load,
+  features: List<Text>,
+  resting_millivolts: Int,
+  loaded_millivolts: Int,
+}
+
+pub data DayLog {
+  on_ms: Int = 0,
+  effective_ms: Int = 0,  // how long the day counts as for the cell's aging
+  lowest_level: Int,
+  lowest_millivolts: Int? = none,  // on battery power
+  shutdowns: List<Shutdown> = [],
+}
+
+pub type Watch {
+  device: Frozen<Device>,
+  policy: Policy,
+  pub readonly battery: Battery,
+  pub readonly jobs: Jobs,
+  sensors: Sensors,
+  now: Int = 0,
+  is_on: Bool = true,
+  millicelsius: Int,
+  weather: Weather,
+  scene: Scene = Scene {},
+  today: DayLog,
+}
+  claim every method { @battery.microamp_hours <= old @battery.microamp_hours }
+
+// A new watch, on the wrist at midnight and charged to its ceiling.
+pub fn Watch.new(hardware: Hardware, policy: Policy, weather: Weather) -> Watch {
+  battery = Battery(hardware.cell, hardware.aging, policy.ceiling)
+  resting = battery.millivolts(Load { microamps: 0, millicelsius: weather.wrist })
+  Watch {
+    device: hardware.device,
+    policy,
+    jobs: Jobs(),
+    sensors: Sensors(hardware.cell, resting, weather.wrist),
+    millicelsius: weather.wrist,
+    weather,
+    today: DayLog { lowest_level: battery.level() },
+    battery,
+  }
+}
+
+// Runs from this midnight to the next.
+pub fn Watch.live(edit self, day: Day, weather: Weather) -> DayLog {
+  claim @now == old @now + day_ms
+
+  midnight = @now
+  @weather = weather
+  @today = DayLog { lowest_level: @battery.level() }
+  for cue in day.cues { @follow(cue, midnight) }
+  @run_until(midnight + day_ms)
+  @today
+}
+
+fn Watch.follow(edit self, cue: Cue, midnight: Int) {
+  // Whatever the rule, an alarm on a watch that's on is running from the moment that it's due.
+  claim @now == midnight + cue.at
+  claim if cue.change is :due(job) and job.kind is :alarm and @is_on {
+    @jobs.running.last() is some(entry) and entry.job == job and entry.ends == @now + job.ms
+  }
+
+  @run_until(midnight + cue.at)
+  match cue.change {
+    :due(job) => @jobs.admit(job, @now, @is_on)
+    :enter(scene) => {
+      @scene = scene
+      if scene.is_charging {
+        @is_on = true
+        @sensors.notice_charger()
+      }
+    }
+  }
+}
+
+// Background work starts at the beginning of a step, and not when it comes due, so that a rule sees
+// everything else that's due in the same millisecond.
+fn Watch.run_until(edit self, until: Int) {
+  require @now <= until
+
+  claim @now == until
+
+  while @now < until {
+    if @is_on and not @is_postponing() { @jobs.start_background(@now) }
+    next_minute = @now.round_down(minute_ms) + minute_ms
+    @step(@jobs.next_end(min(until, next_minute)) - @now)
+    if @now == next_minute { @end_minute() }
+  }
+}
+
+fn Watch.is_postponing(self) -> Bool {
+  @policy.rule.postpones(@sensors.reading, @jobs.is_busy(), @scene.is_charging)
+}
+
+// The charger powers the watch as well as filling the cell.
+fn Watch.load(self) -> Load {
+  is_drawing = @is_on and not @scene.is_charging
+  microamps = if is_drawing { @device.microamps(@scene.features, @jobs.running) } else { 0 }
+  Load { microamps, millicelsius: @millicelsius }
+}
+
+// Moves on by `ms`, over which the load is steady, or to the moment of a shutdown.
+fn Watch.step(edit self, ms: Size) {
+  claim old @now <= @now <= old @now + ms
+
+  if not @is_on {
+    @now += ms
+  } else if @scene.is_charging {
+    @battery.charge(@device.design.charger_ma.units, @policy.ceiling, ms)
+    @work_for(ms)
+  } else {
+    @step_on_battery(ms)
+  }
+}
+
+fn Watch.step_on_battery(edit self, ms: Size) {
+  spec load_before = (old self).load()
+  spec cutoff = (old @device).design.cutoff_volts.units
+
+  // The watch never rides through a load that takes it under the cutoff.
+  claim if ms > 0 and @is_on {
+    (old @battery).millivolts(load_before) >= cutoff and @battery.millivolts(load_before) >= cutoff
+  }
+
+  // Nor does it shut down while the cell can carry on.
+  claim if old @is_on and not @is_on {
+    not @battery.can_supply(load_before, cutoff, 0)
+      or not @battery.can_supply(load_before, cutoff, 1)
+  }
+
+  load = @load()
+  lasted = @battery.discharge(load, @device.design.cutoff_volts.units, ms)
+  millivolts = @battery.millivolts(load)
+  @sensors.notice_voltage(millivolts)
+  @today.lowest_millivolts = min(millivolts, @today.lowest_millivolts else millivolts)
+  @today.lowest_level = min(@battery.level(), @today.lowest_level)
+  @work_for(lasted)
+  if lasted < ms { @shut_down(load) }
+}
+
+fn Watch.work_for(edit self, ms: Size) {
+  @now += ms
+  @today.on_ms += ms
+  @jobs.finish(@now)
+}
+
+fn Watch.shut_down(edit self, load: Load) {
+  @today.shutdowns.push(Shutdown {
+    at: @now % day_ms,
+    is_unexpected: @battery.level() > @device.design.empty_percent.units,
+    level: @battery.level(),
+    gauge_percent: @sensors.reading.percent,
+    load,
+    features: @device.names_in_use(@scene.features, @jobs.running),
+    resting_millivolts: @battery.millivolts(Load { ..load, microamps: 0 }),
+    loaded_millivolts: @battery.millivolts(load),
+  })
+
+  @jobs.abort()
+  @is_on = false
+}
+
+fn Watch.end_minute(edit self) {
+  @today.effective_ms += @battery.effective_ms(minute_ms, @millicelsius)
+  @millicelsius += (@weather.millicelsius(@scene) - @millicelsius) / @device.design.thermal_minutes
+  load = @load()
+  @sensors.sample(@battery.millivolts(load), load.microamps, load.millicelsius)
+  @jobs.expire(@now)
+}

@@ -1,0 +1,129 @@
+import ./device { Booking, Design, JobType }
+import ./jobs { Counts }
+import ./routine { Activity, Habits }
+import ./samples { clock, hardware_of, plain_design, wearer_with }
+
+const hour = 3_600_000
+
+fn due(job: Str, at: Str) -> Booking { Booking { job, at: clock(at) } }
+
+// Lives one January day. The idle current alone takes 1% an hour.
+fn one_day(
+  habits: Habits,
+  ceiling: Percent,
+  rule: Rule = Rule {},
+  design: Design = plain_design(),
+) -> (Watch, DayLog) {
+  wearer = wearer_with([habits])
+  var watch = Watch(hardware_of(design), Policy { ceiling, rule }, wearer.weather(1))
+  log = watch.live(wearer.plan(design, "test")[0], wearer.weather(1))
+  (watch, log)
+}
+
+// The alarm and a sync fall due together, outdoors, when the cell is at 0 °C and 3 ohms.
+fn cold_morning() -> Habits {
+  Habits {
+    activities: [Activity { at: clock("06:00"), until: clock("08:00"), exposure_percent: 100 }],
+    jobs: [due("sync", "07:00"), due("wake", "07:00")],
+  }
+}
+
+test "a quiet day draws the idle current" {
+  (watch, log) = one_day(Habits {}, 100)
+  expect log
+    == DayLog { on_ms: day_ms, effective_ms: day_ms, lowest_level: 76_000, lowest_millivolts: 3759 }
+
+  expect watch.battery.drawn == 1000 * day_ms
+}
+
+test "the radio and the motor together shut down a cold watch that's half full" {
+  (watch, log) = one_day(cold_morning(), 57)
+  expect log.shutdowns == [
+    Shutdown {
+      at: 7 * hour,
+      is_unexpected: true,
+      level: 50_000,
+      gauge_percent: 50,
+      load: Load { microamps: 201_000, millicelsius: 0 },
+      features: ["radio", "motor"],
+      resting_millivolts: 3500,
+      loaded_millivolts: 2897,
+    },
+  ]
+
+  expect log.on_ms == 7 * hour
+  expect watch.jobs.counts == Counts { due: 1, expired: 1, alarms_due: 1, alarms_missed: 1 }
+}
+
+test "the same pulses are harmless in the warm" {
+  (_, log) = one_day(Habits { ..cold_morning(), activities: [] }, 57)
+  expect log.on_ms == day_ms
+}
+
+test "an overlap of one millisecond is enough, and back-to-back pulses don't overlap" {
+  overlapping = Habits {
+    ..cold_morning(),
+    jobs: [due("sync", "07:00"), due("buzz", "07:00:00.999")],
+  }
+
+  expect one_day(overlapping, 57).1.on_ms == 7 * hour + 999
+  touching = Habits { ..cold_morning(), jobs: [due("sync", "07:00"), due("buzz", "07:00:01")] }
+  expect one_day(touching, 57).1.on_ms == day_ms
+}
+
+test "waiting for the alarm to finish saves the watch and the sync" {
+  (watch, log) = one_day(cold_morning(), 57, Rule { while_busy: true })
+  expect log.on_ms == day_ms
+  expect watch.jobs.counts == Counts { due: 1, run: 1, alarms_due: 1, alarms_rung: 1 }
+}
+
+test "the alarm rings under a rule that holds the sync until it expires" {
+  rule = each(
+    Rule { below_percent: 100 },
+    Rule { after_dip_below_volts: 100 },
+    Rule { below_celsius: 5 },
+  )
+  (watch, _) = one_day(cold_morning(), 57, rule)
+  expect watch.jobs.counts == Counts { due: 1, expired: 1, alarms_due: 1, alarms_rung: 1 }
+}
+
+test "postponed work runs on the charger" {
+  charge = Activity { at: clock("07:30"), until: clock("08:00"), charging: true }
+  habits = Habits { activities: [charge], jobs: [due("sync", "07:00")] }
+  (watch, _) = one_day(habits, 57, Rule { below_percent: 100 })
+  expect watch.jobs.counts == Counts { due: 1, run: 1 }
+  expect watch.battery.drawn == 1000 * (day_ms - hour / 2)
+}
+
+test "running flat is expected, and the charger starts the watch again" {
+  charge = Activity { at: clock("20:00"), until: clock("21:00"), charging: true }
+  habits = Habits { activities: [charge], jobs: [due("wake", "15:00"), due("wake", "20:00")] }
+  (watch, log) = one_day(habits, 10)
+
+  // Under the idle current's sag of 1 mV, the cutoff is at 0.1%.
+  expect log.shutdowns.map(shutdown => (shutdown.at, shutdown.is_unexpected))
+    == [(99 * hour / 10, false)]
+
+  expect log.on_ms == 99 * hour / 10 + 4 * hour
+  expect watch.jobs.counts == Counts { alarms_due: 2, alarms_rung: 1, alarms_missed: 1 }
+}
+
+test "a shutdown is only unexpected above empty_percent" {
+  (empty_percent, is_unexpected): (Percent, Bool) = each((50, false), (49.999, true))
+  (_, log) = one_day(cold_morning(), 57, design: Design { ..plain_design(), empty_percent })
+  expect log.shutdowns[0].is_unexpected == is_unexpected
+}
+
+test "a cell that cools slowly is still warm just after the door" {
+  slow = Design { ..plain_design(), thermal_minutes: 10 }
+  dash = Activity { at: clock("06:58"), until: clock("08:00"), exposure_percent: 100 }
+  habits = Habits { ..cold_morning(), activities: [dash] }
+  expect one_day(habits, 57).1.on_ms == 7 * hour
+  expect one_day(habits, 57, design: slow).1.on_ms == day_ms
+}
+
+test "a job that's under way at midnight is still waiting" {
+  (watch, _) = one_day(Habits { jobs: [due("sync", "23:59:59.500")] }, 100)
+  expect watch.jobs.counts == Counts { due: 1 }
+  expect watch.jobs.waiting() == 1
+}
