@@ -113,25 +113,29 @@ fn job_cues(booking: Booking, offset: Int, design: Design, user: Str) -> List<Cu
   cues
 }
 
+// What's been gathered for one day, in no order yet.
+type Draft { stretches: List<Stretch> = [], dues: List<Cue> = [] }
+
+fn Draft.add(edit self, habits: Habits, offset: Int, design: Design, user: Str) {
+  for activity in habits.activities { @stretches.push(stretch_of(activity, offset, design, user)) }
+  for booking in habits.jobs { @dues.append(job_cues(booking, offset, design, user)) }
+}
+
 // A day's timetable includes whatever runs over from the day before.
 fn Wearer.plan_day(self, name: Str, day_before: Str, design: Design, user: Str) -> Day {
-  var stretches = List<Stretch>(), dues = List<Cue>()
+  timers = Habits { jobs: design.timers }
+  var draft = Draft {}
   for (day, offset) in [(day_before, -day_ms), (name, 0)] {
     habits = @days.get(day)
       else fail Mistake { message: "{user}: there's no day {json.quote(day)}" }
 
-    for activity in @every_day.activities + habits.activities {
-      stretches.push(stretch_of(activity, offset, design, user))
-    }
-
-    for timer in design.timers { dues.append(job_cues(timer, offset, design, "timers")) }
-    for booking in @every_day.jobs + habits.jobs {
-      dues.append(job_cues(booking, offset, design, user))
-    }
+    draft.add(timers, offset, design, "timers")
+    draft.add(@every_day, offset, design, user)
+    draft.add(habits, offset, design, user)
   }
 
   // The sort is stable, so a watch that goes on the charger is on for an alarm at that same moment.
-  var cues = scene_cues(stretches) + dues
+  var cues = scene_cues(draft.stretches) + draft.dues
   cues.sort_by_int(cue => cue.at)
   Day { name, cues }
 }
