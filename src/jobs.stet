@@ -26,6 +26,17 @@ pub data Counts {
   alarms_missed: Int = 0,
 }
 
+pub fn Counts.since(self, earlier: Counts) -> Counts {
+  Counts {
+    due: @due - earlier.due,
+    run: @run - earlier.run,
+    expired: @expired - earlier.expired,
+    alarms_due: @alarms_due - earlier.alarms_due,
+    alarms_rung: @alarms_rung - earlier.alarms_rung,
+    alarms_missed: @alarms_missed - earlier.alarms_missed,
+  }
+}
+
 pub type Jobs {
   pub readonly queue: Deque<Waiting> = Deque(),
   pub readonly running: List<Running> = [],

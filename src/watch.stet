@@ -2,7 +2,7 @@
 //
 // Time moves from one change of load to the next, so a pulse of a millisecond is never stepped
 // over. The slow things, which are temperature, aging and the sensors, are updated once a minute.
-import ./aging { Aging }
+import ./aging { Aging, Wear }
 import ./battery { Battery, Load }
 import ./cell { Cell, Percent }
 import ./device { Device }
@@ -67,6 +67,9 @@ pub fn Watch.new(hardware: Hardware, policy: Policy, weather: Weather) -> Watch 
     battery,
   }
 }
+
+// Returns false if the aging curves don't go that far.
+pub fn Watch.age(edit self, wear: Wear) -> Bool { @battery.age(wear) }
 
 // Runs from this midnight to the next.
 pub fn Watch.live(edit self, day: Day, weather: Weather) -> DayLog {

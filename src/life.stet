@@ -1,0 +1,112 @@
+// A watch's whole life. Each month, it lives through the sample days, and then the cell is aged as
+// if the whole month had gone that way. Its charge and its waiting jobs carry over.
+import ./aging { Wear }
+import ./battery { Battery, nanocoulombs_per_microamp_hour }
+import ./jobs { Counts, Jobs }
+import ./routine { Day, Wearer, day_ms }
+import ./watch { DayLog, Hardware, Policy, Shutdown, Watch }
+
+pub type Months = Int where 1 <= it <= 240
+
+pub data SampleDay {
+  name: Text,
+  log: DayLog,
+  counts: Counts,  // for this day alone
+  waiting: Int,    // at its end
+}
+
+pub data Month { microamp_hours: Int, resistance_factor: Int, days: List<SampleDay> }
+
+// There are fewer months than were asked for if the cell outlived its aging curves.
+pub data Life { months: List<Month>, battery: Battery, jobs: Jobs }
+
+pub fn live(
+  hardware: Hardware,
+  policy: Policy,
+  wearer: Wearer,
+  days: [Day],
+  length: Months,
+) -> Life {
+  claim 1 <= result.months.size <= length
+
+  // No month has more capacity than an earlier one.
+  claim every i in 1..result.months.size {
+    result.months[i].microamp_hours <= result.months[i - 1].microamp_hours
+  }
+
+  var watch = Watch(hardware, policy, wearer.weather(1)), months = List<Month>()
+  for number in 1..length + 1 {
+    invariant months.size == number - 1
+    invariant every month in months { watch.battery.microamp_hours <= month.microamp_hours }
+    invariant every i in 1..months.size { months[i].microamp_hours <= months[i - 1].microamp_hours }
+
+    drawn_before = watch.battery.drawn
+    month = live_month(edit watch, days, wearer.weather(number))
+    wear =
+      month_of_wear(month, watch.battery.drawn - drawn_before, hardware.cell.capacity_mah.units)
+    months.push(month)
+    if number == length or not watch.age(wear) { break }
+  }
+
+  Life { months, battery: watch.battery, jobs: watch.jobs }
+}
+
+fn live_month(edit watch: Watch, days: [Day], weather: routine.Weather) -> Month {
+  claim watch.battery.microamp_hours <= result.microamp_hours <= old watch.battery.microamp_hours
+
+  var month = Month {
+    microamp_hours: watch.battery.microamp_hours,
+    resistance_factor: watch.battery.resistance_factor,
+    days: [],
+  }
+
+  for day in days {
+    before = watch.jobs.counts
+    log = watch.live(day, weather)
+    counts = watch.jobs.counts.since(before)
+    month.days.push(SampleDay { name: day.name, log, counts, waiting: watch.jobs.waiting() })
+  }
+
+  month
+}
+
+// Stretches the sample days' wear over a twelfth of a year. A cycle is a new cell's whole capacity.
+fn month_of_wear(month: Month, drawn: Int, new_microamp_hours: Int) -> Wear {
+  sampled = month.days.size
+  cycle = new_microamp_hours * nanocoulombs_per_microamp_hour
+  Wear {
+    millidays: thousandths_per_month(month.days.sum(day => day.log.effective_ms), day_ms, sampled),
+    millicycles: thousandths_per_month(drawn, cycle, sampled),
+  }
+}
+
+fn thousandths_per_month(amount: Int, unit: Int, sampled_days: Int) -> Size {
+  amount.mul_div(365 * 1000, 12 * sampled_days * unit, :half_even)
+    else panic("a study's ranges keep a month's wear small")
+}
+
+// `month` and `day` count from 1.
+pub data Incident { month: Int, day: Int, day_name: Text, shutdown: Shutdown }
+
+pub fn Month.has_unexpected(self) -> Bool {
+  @days.any(day => day.log.shutdowns.any(shutdown => shutdown.is_unexpected))
+}
+
+pub fn Life.first_unexpected(self) -> Incident? {
+  claim (result is none) == not @months.any(month => month.has_unexpected())
+  claim if result is some(found) {
+    found.shutdown.is_unexpected
+      and 1 <= found.month <= @months.size
+      and @months[found.month - 1].has_unexpected()
+      and every i in 0..found.month - 1 { not @months[i].has_unexpected() }
+  }
+
+  for month_index, month in @months {
+    for day_index, day in month.days {
+      shutdown = day.log.shutdowns.first_where(each => each.is_unexpected) else continue
+      return Incident { month: month_index + 1, day: day_index + 1, day_name: day.name, shutdown }
+    }
+  }
+
+  none
+}
