@@ -1,0 +1,65 @@
+const example: [u8] = embed "../examples/study.json"
+
+// Runs one month of the example, with the first `from` in it changed to `to`.
+fn run_with(from: Str, to: Str) -> List<Findings> {
+  text = example.utf8() else panic("the example is UTF-8")
+  (before, some(after)) = text.cut_text(from) else panic("the example has no {from}")
+  study = parse("{before}{to}{after}")
+  Study { ..study, months: 1 }.run()
+}
+
+fn mistake_with(from: Str, to: Str) -> Text {
+  _ = run_with(from, to) catch e { return e.message }
+  "no mistake"
+}
+
+test "every wearer is tried at every ceiling under every rule" {
+  findings = run_with("[100, 90, 80]", "[70, 95]")
+  expect findings.map(each => each.wearer_name) == ["runner", "commuter"]
+  expect findings[1].trials.map(trial => "{trial.ceiling.to_int(:down)} {trial.rule_name}") == [
+    "70 none", "70 take-turns", "70 under-35", "70 after-dip",
+    "95 none", "95 take-turns", "95 under-35", "95 after-dip",
+  ]
+}
+
+test mistake_with {
+  `"months": 48`, `"months": 0`  => "months: must be 1 to 240"
+  "[100, 90, 80]", "[]"          => "ceilings_percent: can't be empty"
+  "[100, 90, 80]", "[90, 90]"    => "ceilings_percent: can't repeat a ceiling"
+  "[100, 90, 80]", "[101]"       => "ceilings_percent[0]: must be 0 to 100"
+  "0.55", "0.5555"               => "cell.resistance_ohms: must have at most 3 digits after the point"
+  "[100, 4.25]", "[99, 4.25]"    => "cell.volts_by_charge: must run from 0 to 100 percent"
+  "[100, 4.25]", "[100, 4]"      => "cell.volts_by_charge: must give 0 to 100 volts, and never fall"
+  "[1500, 8]", "[1500, 3]"       => "aging.loss_by_days: must never fall, since lost capacity never returns"
+  "[60, 10]", "[100, 10]"        => "aging.resistance_by_loss: must end before 100 percent is lost"
+  `"job": "lap"`, `"job": "nap"` => `wearer runner: there's no job "nap"`
+}
+
+test "a misspelled or repeated name is refused" {
+  expect mistake_with("while_busy", "while_buzy").ends_with("Did you mean while_busy?")
+  expect mistake_with(`"take-turns"`, `"none"`) == "rules.none: appears twice"
+}
+
+test "only a background job has an expiry, so an alarm can't be given one" {
+  rule = "must give expires_after_s if its kind is background, and not otherwise"
+  expect mistake_with(`"ms": 4000`, `"ms": 4000, "expires_after_s": 5`)
+    == "watch.jobs.alarm: {rule}"
+  expect mistake_with(`, "expires_after_s": 3600`, "") == "watch.jobs.sync: {rule}"
+}
+
+test "a routine's times and temperatures are checked" {
+  expect mistake_with(`"every_s": 420, `, "")
+    == "wearers.runner.every_day.jobs[1]: can't give until without every_s"
+  expect mistake_with(`"at": "06:00"`, `"at": "24:00"`)
+    == "wearers.runner.every_day.jobs[0].at: must be a time of day, such as 09:30"
+  expect mistake_with("[-6, -4,", "[-4,")
+    == "wearers.runner.outdoor_celsius: must give a temperature for each of 12 months"
+}
+
+test "the curves have to cover each temperature that the cell can reach, in any month" {
+  rule = "resistance_by_celsius and pace_by_celsius must both reach"
+  expect mistake_with("[-6, -4,", "[-6, -37,") == "no mistake"
+  expect mistake_with("[-6, -4,", "[-6, -38,") == "wearer runner: {rule} -20.75 °C"
+  expect mistake_with(`"charger_celsius": 35`, `"charger_celsius": 46`)
+    == "wearer commuter: {rule} 46 °C"
+}
