@@ -9,7 +9,7 @@
   },
   "cell": {
     "capacity_mah": 300,
-    "resistance_ohms": 0.55,
+    "resistance_ohms": 0.75,
     "volts_by_charge": [
       [0, 3.0], [3, 3.45], [10, 3.66], [20, 3.72], [40, 3.79], [60, 3.9], [80, 4.05], [100, 4.25]
     ],

@@ -33,7 +33,8 @@ Study is Json
 // nothing.
 pub fn parse(source: [u8]) -> Study {
   json.decode_strict<Study>(source) catch e {
-    fail Mistake { message: if e.path.is_empty() { "{e.reason}" } else { "{e.path}: {e.reason}" } }
+    place = if e.path.is_empty() { "the study" } else { e.path }
+    fail Mistake { message: "{place}: {e.reason}" }
   }
 }
 

@@ -27,7 +27,7 @@ test mistake_with {
   "[100, 90, 80]", "[]"          => "ceilings_percent: can't be empty"
   "[100, 90, 80]", "[90, 90]"    => "ceilings_percent: can't repeat a ceiling"
   "[100, 90, 80]", "[101]"       => "ceilings_percent[0]: must be 0 to 100"
-  "0.55", "0.5555"               => "cell.resistance_ohms: must have at most 3 digits after the point"
+  "0.75", "0.7555"               => "cell.resistance_ohms: must have at most 3 digits after the point"
   "[100, 4.25]", "[99, 4.25]"    => "cell.volts_by_charge: must run from 0 to 100 percent"
   "[100, 4.25]", "[100, 4]"      => "cell.volts_by_charge: must give 0 to 100 volts, and never fall"
   "[1500, 8]", "[1500, 3]"       => "aging.loss_by_days: must never fall, since lost capacity never returns"

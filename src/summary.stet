@@ -1,0 +1,110 @@
+// The main report: for each wearer, a table that compares the ceilings and rules.
+import printf
+import time { TimeOfDay }
+import unicode
+import ./cell { full }
+import ./curve { Milli }
+import ./figures { exact, fixed, hours, percent }
+import ./life { Incident, Life, SampleDay }
+import ./study { Findings, Study, Trial }
+
+const headings: List<(Text, Text)> = [
+  ("", "ceiling"),
+  ("", "rule"),
+  ("first unexpected", "shutdown"),
+  ("average", "runtime"),
+  ("worst", "runtime"),
+  ("capacity", "at end"),
+  ("jobs", "run"),
+  ("jobs", "waiting"),
+  ("jobs", "expired"),
+  ("alarms", "missed"),
+]
+
+pub fn report(study: Study, findings: [Findings]) -> Text {
+  findings.map(each => section(study, each)).join("\n")
+}
+
+fn section(study: Study, findings: Findings) -> Text {
+  var rows = figures.header(headings)
+  for trial in findings.trials { rows.push(row(study, trial)) }
+  alignments = [unicode.Align.right, :left, :left] + List.filled(7, unicode.Align.right)
+  var text = line("Wearer {findings.wearer_name}, over {study.months.with_noun("month")}")
+  text += unicode.format_table(rows, alignments)
+
+  // If several trials share the earliest month, this takes the first of them in the table.
+  incidents = findings.trials.filter_map(trial => (trial, try trial.life.first_unexpected()))
+  if incidents.min_by(((_, incident)) => incident.month) is some((trial, incident)) {
+    text += "\n" + line("Earliest, with {choices(trial)}:") + story(incident)
+  }
+
+  for trial in findings.trials {
+    if trial.life.months.size < study.months {
+      text += line("With {choices(trial)}, {outlived_curves(trial.life)}")
+    }
+  }
+
+  text
+}
+
+fn row(study: Study, trial: Trial) -> List<Text> {
+  life = trial.life
+  days = life.months.flat_map(month => month.days)
+  [
+    "{exact(trial.ceiling)}%",
+    trial.rule_name,
+    verdict(study, life),
+    hours(average_on_ms(days)),
+    hours(worst_on_ms(days)),
+    capacity(study, life.battery.microamp_hours),
+    life.jobs.counts.run.with_commas(),
+    life.jobs.waiting().with_commas(),
+    life.jobs.counts.expired.with_commas(),
+    life.jobs.counts.alarms_missed.with_commas(),
+  ]
+}
+
+fn verdict(study: Study, life: Life) -> Text {
+  if life.first_unexpected() is some(incident) {
+    "month {incident.month}, at {incident.shutdown.level / 1000}%"
+  } else if life.months.size < study.months {
+    "none by month {life.months.size}"
+  } else {
+    "none"
+  }
+}
+
+// Names come from the study, so they mustn't be able to control the terminal.
+pub fn line(text: Str) -> Text { "{printf.replace_control_chars(text)}\n" }
+
+pub fn choices(trial: Trial) -> Text {
+  "ceiling {exact(trial.ceiling)}% and rule {trial.rule_name}"
+}
+
+pub fn outlived_curves(life: Life) -> Text {
+  "the aging curves run out after month {life.months.size}, so the trial stops there."
+}
+
+pub fn average_on_ms(days: [SampleDay]) -> Int { days.sum(day => day.log.on_ms) / days.size }
+
+pub fn worst_on_ms(days: [SampleDay]) -> Int {
+  days.map(day => day.log.on_ms).min() else panic("a month has a sample day")
+}
+
+pub fn capacity(study: Study, microamp_hours: Int) -> Text {
+  percent(microamp_hours * full / study.cell.capacity_mah.units)
+}
+
+pub fn story(incident: Incident) -> Text {
+  shutdown = incident.shutdown
+  at = TimeOfDay.from_ms_since_midnight(shutdown.at)
+  users = if shutdown.features.is_empty() { "idling" } else { shutdown.features.join(" + ") }
+  celsius = fixed(shutdown.load.millicelsius, 1)
+  milliamps = exact(Milli.units(shutdown.load.microamps))
+  resting = fixed(shutdown.resting_millivolts, 3)
+  loaded = fixed(shutdown.loaded_millivolts, 3)
+  line("  Month {incident.month}, sample day {incident.day} ({incident.day_name}), at {at}.")
+    + line("  The cell was {percent(shutdown.level)} full, at {celsius} °C.")
+    + line("  {milliamps} mA for {users} pulled it from {resting} V to {loaded} V.")
+    + line("  The gauge last showed {shutdown.gauge_percent}%.")
+}
