@@ -2,18 +2,27 @@
 import cli
 import io
 import system
+import ./cell { Percent }
 import ./study
 import ./summary
 
 // Ages a watch battery through its wearers' routines, and finds when it starts to shut down early.
 data Options {
   study: cli.FileOrDash,  // the study, as JSON, or - for standard input
+  wearer: Text?,          // try only this wearer
+  ceiling: Percent?,      // try only this charge ceiling
+  rule: Text?,            // try only this rule
 }
 
-Options is cli.Cli { study as "STUDY" }
+Options is cli.Cli {
+  study as "STUDY"
+  wearer as "--wearer NAME"
+  ceiling as "--ceiling PERCENT"
+  rule as "--rule NAME"
+}
 
-fn report(source: [u8]) -> Text {
-  chosen = study.parse(source)
+fn report(source: [u8], options: Options) -> Text {
+  chosen = study.parse(source).narrowed(options.wearer, options.ceiling, options.rule)
   summary.report(chosen, chosen.run())
 }
 
@@ -24,7 +33,7 @@ fn complain(exit_code: u8, message: Str) -> u8 {
 fn main() -> u8 {
   options = cli.read<Options>("watch-aging") catch e { return cli.report(e) }
   source = io.reader_or_stdin(options.study.path()).read_all() catch e { return complain(2, "{e}") }
-  text = report(source) catch mistake { return complain(1, mistake.message) }
+  text = report(source, options) catch mistake { return complain(1, mistake.message) }
   io.with_stdout(print => print(text)) catch e {
     return complain(3, "the output is incomplete: {e.text()}")
   }

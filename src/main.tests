@@ -34,6 +34,23 @@ test "the summary compares ceilings and rules" with scenarios {
   })
 }
 
+test "options narrow the study, and may try another ceiling" with scenarios {
+  with_tool(() => {
+    expect run_command("walk --wearer ann --rule none --ceiling 62.5").stdout.lines()[3..5] == [
+      "  62.5%  none  month 2, at 55%     19:40    11:00     98.0%     2        0        1       1",
+      "",
+    ]
+
+    expect run_command("walk --rule often") == CommandResult {
+      exit_code: 1,
+      stderr: "watch-aging: there's no rule \"often\". The study has none, turns\n",
+    }
+
+    expect run_command("walk --wearer bo").exit_code == 1
+    expect run_command("walk --ceiling 101").exit_code == 2
+  })
+}
+
 test "a trial that outlives the aging curves says so" with scenarios {
   with_tool(() => {
     output = run_command("-", input: walk.replace("[365, 12]", "[31, 1]")).stdout

@@ -38,6 +38,26 @@ pub fn parse(source: [u8]) -> Study {
   }
 }
 
+// Keeps just the wearer, ceiling and rule that are given. The ceiling needn't be one of the
+// study's.
+pub fn Study.narrowed(self, wearer: Text?, ceiling: Percent?, rule: Text?) -> Study {
+  Study {
+    ..self,
+    wearers: only(@wearers, wearer, "wearer"),
+    rules: only(@rules, rule, "rule"),
+    ceilings_percent: if ceiling is some(percent) { [percent] } else { @ceilings_percent },
+  }
+}
+
+fn only<T: Copy + Owned>(all: Map<Text, T>, wanted: Text?, noun: Str) -> Map<Text, T> {
+  name = wanted else return all
+  value = all.get(name) else fail Mistake {
+    message: "there's no {noun} {json.quote(name)}. The study has {all.keys().join(", ")}",
+  }
+
+  Map.of_pairs([(name, value)])
+}
+
 pub data Trial { rule_name: Text, ceiling: Percent, life: Life }
 pub data Findings { wearer_name: Text, trials: List<Trial> }
 
