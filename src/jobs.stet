@@ -63,6 +63,8 @@ pub fn Jobs.waiting(self) -> Int {
   @queue.size + @running.count(entry => not is_alarm(entry))
 }
 
+pub fn Jobs.ringing(self) -> Int { @running.count(entry => is_alarm(entry)) }
+
 // Takes a job that has just come due.
 pub fn Jobs.admit(edit self, job: Job, now: Int, is_on: Bool) {
   claim @counts.alarms_due == old @counts.alarms_due + if job.kind is :alarm { 1 } else { 0 }

@@ -3,19 +3,24 @@ import cli
 import io
 import system
 import ./cell { Percent }
+import ./monthly
 import ./study
 import ./summary
 
+type Report = summary | months
+
 // Ages a watch battery through its wearers' routines, and finds when it starts to shut down early.
 data Options {
-  study: cli.FileOrDash,  // the study, as JSON, or - for standard input
-  wearer: Text?,          // try only this wearer
-  ceiling: Percent?,      // try only this charge ceiling
-  rule: Text?,            // try only this rule
+  study: cli.FileOrDash,      // the study, as JSON, or - for standard input
+  report: Report = :summary,  // what to print
+  wearer: Text?,              // try only this wearer
+  ceiling: Percent?,          // try only this charge ceiling
+  rule: Text?,                // try only this rule
 }
 
 Options is cli.Cli {
   study as "STUDY"
+  report as "--report"
   wearer as "--wearer NAME"
   ceiling as "--ceiling PERCENT"
   rule as "--rule NAME"
@@ -23,7 +28,11 @@ Options is cli.Cli {
 
 fn report(source: [u8], options: Options) -> Text {
   chosen = study.parse(source).narrowed(options.wearer, options.ceiling, options.rule)
-  summary.report(chosen, chosen.run())
+  findings = chosen.run()
+  match options.report {
+    :summary => summary.report(chosen, findings)
+    :months => monthly.report(chosen, findings)
+  }
 }
 
 fn complain(exit_code: u8, message: Str) -> u8 {

@@ -51,6 +51,44 @@ test "options narrow the study, and may try another ceiling" with scenarios {
   })
 }
 
+// A whole day draws 20.02 mAh, and the day of the shutdown 7. Each 1% lost strands 0.6 mAh.
+const walk_months = """
+  Wearer ann, with ceiling 60% and rule none
+                               average    worst  lowest  lowest  unexpected   ran     jobs  alarms
+  month  capacity  resistance  runtime  runtime  charge   volts   shutdowns  flat  expired  missed
+      1    100.0%       1.00x    24:00    24:00   39.9%   3.328           0     0        0       0
+      2     99.0%       1.10x    11:00    11:00   52.9%   2.865           1     0        1       1
+      3     98.0%       1.20x    24:00    24:00   39.5%   3.286           0     0        0       0
+
+  First unexpected shutdown:
+    Month 2, sample day 1 (walk), at 07:00:00.
+    The cell was 52.9% full, at 0.0 °C.
+    201 mA for radio + motor pulled it from 3.529 V to 2.865 V.
+    The gauge last showed 52%.
+
+  Over all the sample days:
+    107.040 mAh in: 60.000 at the start, 47.040 charged
+    107.040 mAh out: 47.040 drawn, 1.200 lost with capacity, 58.800 left
+    3 jobs: 2 run, 0 waiting, 1 expired
+    3 alarms: 2 rung, 1 missed
+
+  """
+
+test "the monthly report follows a trial, and balances its books" with scenarios {
+  with_tool(() => {
+    expect run_command("walk --report months --ceiling 60 --rule none")
+      == CommandResult { stdout: walk_months }
+  })
+}
+
+test "the books show an alarm that's still ringing at the end" with scenarios {
+  with_tool(() => {
+    late = walk.replace(`"wake", "at": "07:00"`, `"wake", "at": "23:59:59.999"`)
+    expect run_command("- --report months", input: late).stdout
+      .ends_with("3 alarms: 2 rung, 0 missed, 1 still ringing\n")
+  })
+}
+
 test "a trial that outlives the aging curves says so" with scenarios {
   with_tool(() => {
     output = run_command("-", input: walk.replace("[365, 12]", "[31, 1]")).stdout
@@ -64,7 +102,8 @@ test "a trial that outlives the aging curves says so" with scenarios {
 test "a name can't send control codes to the terminal" with scenarios {
   with_tool(() => {
     name = each(`"ann"`, `"none"`, `"walk"`, `"radio"`)
-    result = run_command("-", input: walk.replace(name, `"\u001b[2J"`))
+    result =
+      run_command("- --report {each(Report.all).name}", input: walk.replace(name, `"\u001b[2J"`))
     expect result.exit_code == 0 and not result.stdout.has(27)
   })
 }
