@@ -3,11 +3,12 @@ import cli
 import io
 import system
 import ./cell { Percent }
+import ./daily
 import ./monthly
 import ./study
 import ./summary
 
-type Report = summary | months
+type Report = summary | months | days
 
 // Ages a watch battery through its wearers' routines, and finds when it starts to shut down early.
 data Options {
@@ -32,6 +33,7 @@ fn report(source: [u8], options: Options) -> Text {
   match options.report {
     :summary => summary.report(chosen, findings)
     :months => monthly.report(chosen, findings)
+    :days => daily.report(findings)
   }
 }
 

@@ -89,6 +89,33 @@ test "the books show an alarm that's still ringing at the end" with scenarios {
   })
 }
 
+const walk_days = """
+  wearer,ceiling_percent,rule,month,sample_day,day_name,capacity_mah,resistance_factor,runtime_s,lowest_percent,lowest_volts,unexpected_shutdowns,ran_flat,first_shutdown_at,jobs_due,jobs_run,jobs_waiting,jobs_expired,alarms_due,alarms_rung,alarms_missed
+  ann,60,none,1,1,walk,100.000,1.000,86400.000,39.980,3.328,0,0,,1,1,0,0,1,1,0
+  ann,60,none,2,1,walk,99.000,1.100,39600.000,52.929,2.865,1,0,07:00:00,1,0,0,1,1,0,1
+  ann,60,none,3,1,walk,98.000,1.200,86400.000,39.571,3.286,0,0,,1,1,0,0,1,1,0
+
+  """
+
+test "the daily report has a row for each sample day" with scenarios {
+  with_tool(() => {
+    expect run_command("walk --report days --ceiling 60 --rule none")
+      == CommandResult { stdout: walk_days }
+  })
+}
+
+test "a watch with no charge and no charger runs flat at once, and stays off" with scenarios {
+  with_tool(() => {
+    unplugged = walk.replace(`"charging": true`, `"charging": false`)
+    expect run_command("- --report days --ceiling 0 --rule none", input: unplugged).stdout
+        .lines()[1..3]
+      == [
+        "ann,0,none,1,1,walk,100.000,1.000,0.000,0.000,2.999,0,1,00:00:00,1,0,0,1,1,0,1",
+        "ann,0,none,2,1,walk,99.000,1.100,0.000,0.000,,0,0,,1,0,0,1,1,0,1",
+      ]
+  })
+}
+
 test "a trial that outlives the aging curves says so" with scenarios {
   with_tool(() => {
     output = run_command("-", input: walk.replace("[365, 12]", "[31, 1]")).stdout
