@@ -126,6 +126,13 @@ test "a trial that outlives the aging curves says so" with scenarios {
   })
 }
 
+test "the monthly report also says where the aging curves ran out" with scenarios {
+  with_tool(() => {
+    expect run_command("- --report months", input: walk.replace("[365, 12]", "[31, 1]")).stdout
+      .contains("Note: the aging curves run out after month 2, so the trial stops there.\n")
+  })
+}
+
 test "a name can't send control codes to the terminal" with scenarios {
   with_tool(() => {
     name = each(`"ann"`, `"none"`, `"walk"`, `"radio"`)

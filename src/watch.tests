@@ -87,6 +87,23 @@ test "the alarm rings under a rule that holds the sync until it expires" {
   expect watch.jobs.counts == Counts { due: 1, expired: 1, alarms_due: 1, alarms_rung: 1 }
 }
 
+test "a rule follows the gauge, even when the gauge is wrong" {
+  tracking = Activity { at: clock("00:00"), until: clock("02:00"), uses: ["gps"] }
+  wearer = wearer_with([Habits { activities: [tracking], jobs: [due("sync", "00:01")] }])
+  policy = Policy { ceiling: 53, rule: Rule { below_percent: 50 } }
+  var watch = Watch(hardware_of(plain_design()), policy, wearer.weather(1))
+
+  // The cell is really over 52% full. Old, it sags by 42 mV more than the gauge allows for.
+  is_old = each(false, true)
+  if is_old {
+    expect watch.age(Wear { millidays: 2_000_000, millicycles: 0 })
+  }
+
+  _ = watch.live(wearer.plan(plain_design(), "test")[0], wearer.weather(1))
+  expect watch.jobs.counts
+    == if is_old { Counts { due: 1, expired: 1 } } else { Counts { due: 1, run: 1 } }
+}
+
 test "postponed work runs on the charger" {
   charge = Activity { at: clock("07:30"), until: clock("08:00"), charging: true }
   habits = Habits { activities: [charge], jobs: [due("sync", "07:00")] }
