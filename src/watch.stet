@@ -74,12 +74,17 @@ pub fn Watch.age(edit self, wear: Wear) -> Bool { @battery.age(wear) }
 // Runs from this midnight to the next.
 pub fn Watch.live(edit self, day: Day, weather: Weather) -> DayLog {
   claim @now == old @now + day_ms
+  claim every entry in @jobs.queue { @now < entry.expires }
 
   midnight = @now
   @weather = weather
   @today = DayLog { lowest_level: @battery.level() }
   for cue in day.cues { @follow(cue, midnight) }
   @run_until(midnight + day_ms)
+
+  // An expired job is never started, so the queue only has to be swept when it's about to be
+  // counted.
+  @jobs.expire(@now)
   @today
 }
 
@@ -195,5 +200,4 @@ fn Watch.end_minute(edit self) {
   @millicelsius += (@weather.millicelsius(@scene) - @millicelsius) / @device.design.thermal_minutes
   load = @load()
   @sensors.sample(@battery.millivolts(load), load.microamps, load.millicelsius)
-  @jobs.expire(@now)
 }
