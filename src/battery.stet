@@ -150,7 +150,8 @@ pub fn Battery.effective_ms(self, ms: Int, millicelsius: Int) -> Int {
 // the charge with it. Returns false, and changes nothing, if the aging curves don't go that far.
 pub fn Battery.age(edit self, more: Wear) -> Bool {
   claim @stored <= old @stored and @charged == old @charged and @drawn == old @drawn
-  claim result or identical(self, old self)
+  claim result == (@aging.loss((old @wear).plus(more)) is not none)
+  claim if result { @wear == (old @wear).plus(more) } else { identical(self, old self) }
 
   wear = @wear.plus(more)
   loss = @aging.loss(wear) else return false
