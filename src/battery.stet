@@ -92,6 +92,8 @@ fn Battery.endurance(self, load: Load, cutoff_millivolts: Int, ms: Size) -> Size
   while gives_out - holds > 1 {
     invariant 0 <= holds < gives_out <= ms
     invariant @can_supply(load, cutoff_millivolts, holds)
+
+    // The moment when the cell gives out stays between the two.
     invariant not @can_supply(load, cutoff_millivolts, gives_out)
 
     middle = (holds + gives_out) / 2

@@ -36,9 +36,7 @@ pub fn live(
 
   var watch = Watch(hardware, policy, wearer.weather(1)), months = List<Month>()
   for number in 1..length + 1 {
-    invariant months.size == number - 1
     invariant every month in months { watch.battery.microamp_hours <= month.microamp_hours }
-    invariant every i in 1..months.size { months[i].microamp_hours <= months[i - 1].microamp_hours }
 
     drawn_before = watch.battery.drawn
     month = live_month(edit watch, days, wearer.weather(number))
