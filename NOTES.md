@@ -14,3 +14,20 @@
 4. Lost capacity never returns.
 5. Charge balances: what the cell began with and was given equals what it gave, lost and still holds.
 6. A pulse that pulls the voltage under the cutoff shuts the watch down, however brief it is, and nothing else does but an empty cell.
+
+## Other rules that a user would notice
+- A watch starts new, at midnight, on the wrist and charged to its ceiling. Its charge, its temperature and its waiting jobs carry over from day to day and month to month.
+- The sample days go round in a circle: what runs past the last one's midnight also appears in the first, even in month 1.
+- A month is a twelfth of 365 days, and the cell is aged between months. So the capacity "at end" is that of the last month.
+- Aging leaves the state of charge as it was. The charge in the lost capacity is booked as "lost with capacity".
+- Curves are never extended. A study is refused if the cell could reach a temperature outside its curves, and a trial stops, with a note, when it outlives an aging curve.
+- A feature draws its current once, however many jobs and activities use it.
+- Where activities overlap, the greatest exposure counts, and the charger's temperature overrides it.
+- Background jobs run one at a time, oldest first. One that has started is never interrupted by a rule, so a foreground job can still land on top of it.
+- A background job has to start less than `expires_after_s` after it's due. It goes on waiting while the watch is off. A foreground job that's due then expires at once.
+- A job that's still running when a day ends is reported as waiting.
+- On the charger, the charger powers the watch, nothing is postponed, and there are no shutdowns.
+- The gauge and the thermometer are read once a minute, in whole percent and whole degrees. The gauge goes by voltage, and allows for a new cell's sag, so it reads low when an old cell is under load.
+- The voltage is checked at both ends of each stretch of steady load, which is never longer than a minute.
+- "Lowest volts" includes the voltage that a fatal pulse would have pulled the cell to.
+- Figures in reports are rounded down, so the parts of a total may add up to slightly less.
