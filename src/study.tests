@@ -1,3 +1,5 @@
+import ./life_model { expect_agreement }
+
 const example: [u8] = embed "../examples/study.json"
 
 // Runs one month of the example, with the first `from` in it changed to `to`.
@@ -62,4 +64,11 @@ test "the curves have to cover each temperature that the cell can reach, in any 
   expect mistake_with("[-6, -4,", "[-6, -38,") == "wearer runner: {rule} -20.75 °C"
   expect mistake_with(`"charger_celsius": 35`, `"charger_celsius": 46`)
     == "wearer commuter: {rule} 46 °C"
+}
+
+test "the example agrees with the model of a whole life, when its cell ages fast" {
+  var study = parse(example).narrowed(each("runner", "commuter"), 90, none)
+  study.months = 2
+  study.aging.loss_by_cycles = [(0, 0), (10, 30), (100, 40)]
+  expect expect_agreement(study).any(trial => trial.first_unexpected()?.month == 2)
 }

@@ -1,0 +1,341 @@
+// A slow model of a whole trial, written from README.md and NOTES.md. It shares the program's
+// records, and calls none of its code.
+//
+// It lays the whole life out on one timeline, so that midnight means nothing to a job or an
+// activity. It expects a cell whose voltage under a steady load never rises as it empties.
+import time { TimeOfDay }
+import ./cell { Percent }
+import ./battery { Load }
+import ./curve { Point }
+import ./device { JobType }
+import ./jobs { Counts }
+import ./life { Month, SampleDay }
+import ./routine { Activity, Wearer }
+import ./shedding { Rule }
+import ./study { Study }
+import ./watch { DayLog, Shutdown }
+
+const minute = 60_000
+const day = 1440 * minute
+
+pub data Books { opening: Int, charged: Int = 0, drawn: Int = 0, stranded: Int = 0, stored: Int }
+pub data Outcome { months: List<Month>, books: Books }
+
+data Spell { from: Int, to: Int, activity: Activity }
+data Ticket { job: JobType, due: Int, ends: Int? = none }
+
+fn read_curve(points: [Point], x: Int) -> Int? {
+  for i in 1..points.size {
+    (x0, y0) = (points[i - 1].0.units, points[i - 1].1.units)
+    (x1, y1) = (points[i].0.units, points[i].1.units)
+    if x0 <= x <= x1 { return (y0 * (x1 - x) + y1 * (x - x0)) / (x1 - x0) }
+  }
+
+  none
+}
+
+fn on_curve(points: [Point], x: Int) -> Int { read_curve(points, x) else panic("off the curve") }
+fn times(amount: Int, factors: [Point], x: Int) -> Int { amount * on_curve(factors, x) / 1000 }
+
+// The first time after `start` at which a clock shows `time`.
+fn next_time(start: Int, time: TimeOfDay) -> Int {
+  start + 1 + (time.ms_since_midnight() - start - 1).floor_mod(day)
+}
+
+type Model {
+  study: Study,
+  wearer: Wearer,
+  ceiling: Percent,
+  rule: Rule,
+  spells_to_come: List<Spell> = [],  // the soonest is last, here and in tickets_to_come
+  tickets_to_come: List<Ticket> = [],
+  spells: List<Spell> = [],
+  tickets: List<Ticket> = [],
+  now: Int = 0,
+  is_on: Bool = true,
+  millicelsius: Int,
+  gauge: Int = 0,
+  has_dipped: Bool = false,
+  millidays: Int = 0,
+  millicycles: Int = 0,
+  microamp_hours: Int,
+  resistance_factor: Int = 1000,
+  books: Books,
+  log: DayLog = DayLog { lowest_level: 0 },
+  counts: Counts = Counts {},
+}
+
+// It starts a day early, since the last sample day runs over into the first.
+fn Model.lay_out(edit self) {
+  names = @wearer.sample_days
+  for number in -1..@study.months * names.size {
+    habits = @wearer.days[names[number.floor_mod(names.size)]]
+    for activity in @wearer.every_day.activities + habits.activities {
+      from = number * day + activity.at.ms_since_midnight()
+      @spells_to_come.push(Spell { from, to: next_time(from, activity.until), activity })
+    }
+
+    for booking in @study.watch.timers + @wearer.every_day.jobs + habits.jobs {
+      var due = number * day + booking.at.ms_since_midnight()
+      end = next_time(due, booking.until else TimeOfDay.from_ms_since_midnight(0))
+      while due < end {
+        if due >= 0 {
+          @tickets_to_come.push(Ticket { job: @study.watch.jobs[booking.job], due })
+        }
+
+        seconds = booking.every_s else break
+        due += seconds * 1000
+      }
+    }
+  }
+
+  @spells_to_come = @spells_to_come.sorted_by(spell => spell.from).reversed()
+  @tickets_to_come = @tickets_to_come.sorted_by(ticket => ticket.due).reversed()
+}
+
+fn Model.capacity(self) -> Int { @microamp_hours * 3_600_000 }
+fn Model.level(self) -> Int { @books.stored * 100_000 / @capacity() }
+fn Model.is_docked(self) -> Bool { @spells.any(spell => spell.activity.charging) }
+
+fn Model.is_using(self, feature: Text) -> Bool {
+  @spells.any(spell => spell.activity.uses.has(feature))
+    or @tickets.any(ticket => ticket.ends is not none and ticket.job.uses.has(feature))
+}
+
+fn Model.microamps(self) -> Int {
+  if not @is_on or @is_docked() { return 0 }
+  var total = @study.watch.idle_ma.units
+  for feature, current in @study.watch.features_ma {
+    if @is_using(feature) { total += current.units }
+  }
+
+  total
+}
+
+fn Model.sag(self, microamps: Int, level: Int, resistance_factor: Int) -> Int {
+  when_warm = times(@study.cell.resistance_ohms.units, @study.cell.resistance_by_charge, level)
+  when_new = times(when_warm, @study.cell.resistance_by_celsius, @millicelsius)
+  (microamps * (when_new * resistance_factor / 1000) + 999_999) / 1_000_000
+}
+
+fn Model.millivolts(self, microamps: Int) -> Int {
+  on_curve(@study.cell.volts_by_charge, @level()) - @sag(microamps, @level(), @resistance_factor)
+}
+
+fn Model.read_gauge(edit self, microamps: Int) {
+  guess = @millivolts(microamps) + @sag(microamps, @gauge * 1000, 1000)
+  volts = @study.cell.volts_by_charge
+  while @gauge < 100 and on_curve(volts, (@gauge + 1) * 1000) <= guess { @gauge += 1 }
+  while @gauge > 0 and on_curve(volts, @gauge * 1000) > guess { @gauge -= 1 }
+}
+
+fn Model.is_held(self) -> Bool {
+  if @is_docked() { return false }
+  (@rule.while_busy and @tickets.any(ticket => ticket.job.kind is not :background))
+    or (@rule.below_percent is some(limit) and @gauge * 1000 < limit.units)
+    or (@rule.below_celsius is some(limit) and @millicelsius.round_down(1000) < limit.units)
+    or @has_dipped
+}
+
+// Counts and throws away each ticket that has met its fate.
+fn Model.settle(edit self) {
+  for index in reverse 0..@tickets.size {
+    ticket = @tickets[index]
+    is_done = ticket.ends == @now
+    is_lost = if ticket.ends is none {
+      @now >= ticket.due + (ticket.job.expires_after_s else 0) * 1000
+    } else {
+      not @is_on
+    }
+
+    if not is_done and not is_lost { continue }
+    match ticket.job.kind {
+      :alarm if is_done => @counts.alarms_rung += 1
+      :alarm => @counts.alarms_missed += 1
+      :foreground | :background if is_done => @counts.run += 1
+      :foreground | :background => @counts.expired += 1
+    }
+
+    @tickets.remove(index)
+  }
+}
+
+fn Model.start_what_is_due(edit self) {
+  while @spells_to_come.last() is some(spell) and spell.from <= @now {
+    @spells.push(spell)
+    _ = @spells_to_come.pop()
+  }
+
+  now = @now
+  @spells.retain(spell => now < spell.to)
+  if @is_docked() { (@is_on, @has_dipped) = (true, false) }
+
+  while @tickets_to_come.last() is some(ticket) and ticket.due == now {
+    if ticket.job.kind is :alarm { @counts.alarms_due += 1 } else { @counts.due += 1 }
+    ends = if ticket.job.kind is :background { none } else { now + ticket.job.ms }
+    @tickets.push(Ticket { ..ticket, ends })
+    _ = @tickets_to_come.pop()
+  }
+
+  @settle()
+  if not @is_on or @is_held() { return }
+  edit oldest = @tickets.first_where(ticket => ticket.job.kind is :background) else return
+  if oldest.ends is none { oldest.ends = now + oldest.job.ms }
+}
+
+fn Model.next_event(self) -> Int {
+  var soonest = (@now / minute + 1) * minute
+  if @spells_to_come.last() is some(spell) { soonest = min(soonest, spell.from) }
+  if @tickets_to_come.last() is some(ticket) { soonest = min(soonest, ticket.due) }
+  for spell in @spells { soonest = min(soonest, spell.to) }
+  for ticket in @tickets { soonest = min(soonest, ticket.ends else soonest) }
+  soonest
+}
+
+// Draws for `ms`, unless the cell would be empty or under the cutoff by the end.
+fn Model.draw(edit self, microamps: Int, ms: Int) -> Bool {
+  @books.stored -= microamps * ms
+  if @books.stored < 0 or @millivolts(microamps) < @study.watch.cutoff_volts.units {
+    @books.stored += microamps * ms
+    return false
+  }
+
+  @books.drawn += microamps * ms
+  @log.on_ms += ms
+  @now += ms
+  true
+}
+
+fn Model.run_on_battery(edit self, until: Int) {
+  microamps = @microamps()
+  if not @draw(microamps, until - @now) {
+    for stride in [1000, 30, 1] {
+      while @draw(microamps, stride) {}
+    }
+
+    @is_on = false
+    @log.shutdowns.push(Shutdown {
+      at: @now % day,
+      is_unexpected: @level() > @study.watch.empty_percent.units,
+      level: @level(),
+      gauge_percent: @gauge,
+      load: Load { microamps, millicelsius: @millicelsius },
+      features: @study.watch.features_ma.keys().filter(feature => @is_using(feature)),
+      resting_millivolts: @millivolts(0),
+      loaded_millivolts: @millivolts(microamps),
+    })
+  }
+
+  millivolts = @millivolts(microamps)
+  if @rule.after_dip_below_volts is some(limit) and millivolts < limit.units { @has_dipped = true }
+  @log.lowest_millivolts = min(millivolts, @log.lowest_millivolts else millivolts)
+  @log.lowest_level = min(@level(), @log.lowest_level)
+}
+
+fn Model.end_minute(edit self, month: Int) {
+  at_this_charge = times(minute, @study.aging.pace_by_charge, @level())
+  @log.effective_ms += times(at_this_charge, @study.aging.pace_by_celsius, @millicelsius)
+
+  (wrist, outdoor) = (@wearer.wrist_celsius.units, @wearer.outdoor_celsius[month % 12].units)
+  exposure = @spells.map(spell => spell.activity.exposure_percent.units).max() else 0
+  worn = wrist + (outdoor - wrist) * exposure / 100_000
+  around = if @is_docked() { @wearer.charger_celsius.units } else { worn }
+  @millicelsius += (around - @millicelsius) / @study.watch.thermal_minutes
+  @read_gauge(@microamps())
+}
+
+fn Model.live_day(edit self, name: Text, month: Int) -> SampleDay {
+  (@log, @counts) = (DayLog { lowest_level: @level() }, Counts {})
+  midnight = @now + day
+  while @now < midnight {
+    @start_what_is_due()
+    until = @next_event()
+    if @is_docked() {
+      room = @capacity() * @ceiling.units / 100_000 - @books.stored
+      given = min(@study.watch.charger_ma.units * (until - @now), room)
+      @books.stored += given
+      @books.charged += given
+      @log.on_ms += until - @now
+    } else if @is_on {
+      @run_on_battery(until)
+      @settle()
+    }
+
+    @now = until
+    @settle()
+    if @now % minute == 0 { @end_minute(month) }
+  }
+
+  waiting = @tickets.count(ticket => ticket.job.kind is not :alarm)
+  SampleDay { name, log: @log, counts: @counts, waiting }
+}
+
+// How many thousandths of `unit` a month has, if its sample days had `amount` between them.
+fn Model.per_month(self, amount: Int, unit: Int) -> Int {
+  amount.mul_div(365_000, unit * @wearer.sample_days.size * 12, :half_even) else panic("too large")
+}
+
+// Returns false if the aging curves have run out.
+fn Model.age(edit self, effective_ms: Int, drawn: Int) -> Bool {
+  when_new = @study.cell.capacity_mah.units
+  @millidays += @per_month(effective_ms, day)
+  @millicycles += @per_month(drawn, when_new * 3_600_000)
+  by_days = read_curve(@study.aging.loss_by_days, @millidays) else return false
+  by_cycles = read_curve(@study.aging.loss_by_cycles, @millicycles) else return false
+  loss = by_days + by_cycles
+  @resistance_factor = read_curve(@study.aging.resistance_by_loss, loss) else return false
+
+  left = when_new - when_new * loss / 100_000
+  kept = @books.stored * left / @microamp_hours
+  @books.stranded += @books.stored - kept
+  (@books.stored, @microamp_hours) = (kept, left)
+  true
+}
+
+pub fn modeled(study: Study, wearer: Wearer, ceiling: Percent, rule: Rule) -> Outcome {
+  microamp_hours = study.cell.capacity_mah.units
+  stored = microamp_hours * 36 * ceiling.units
+  books = Books { opening: stored, stored }
+  millicelsius = wearer.wrist_celsius.units
+  var model = Model { study, wearer, ceiling, rule, millicelsius, microamp_hours, books }
+  model.lay_out()
+  model.read_gauge(0)
+
+  var months = List<Month>()
+  loop {
+    drawn_before = model.books.drawn
+    days = wearer.sample_days.map(name => model.live_day(name, months.size))
+    effective_ms = days.sum(sample => sample.log.effective_ms)
+    resistance_factor = model.resistance_factor
+    months.push(Month { microamp_hours: model.microamp_hours, resistance_factor, days })
+    if months.size == study.months { break }
+    if not model.age(effective_ms, model.books.drawn - drawn_before) { break }
+  }
+
+  Outcome { months, books: model.books }
+}
+
+// Runs a study, and compares every figure of every sample day with the model's.
+pub fn expect_agreement(study: Study) -> List<life.Life> {
+  var lives = List<life.Life>()
+  for findings in study.run() {
+    wearer = study.wearers[findings.wearer_name]
+    for trial in findings.trials {
+      expected = modeled(study, wearer, trial.ceiling, study.rules[trial.rule_name])
+      expect trial.life.months == expected.months
+
+      cell = trial.life.battery
+      expect expected.books == Books {
+        opening: cell.opening,
+        charged: cell.charged,
+        drawn: cell.drawn,
+        stranded: cell.stranded,
+        stored: cell.stored,
+      }
+
+      lives.push(trial.life)
+    }
+  }
+
+  lives
+}
