@@ -9,6 +9,9 @@ pub const nanocoulombs_per_microamp_hour = 3_600_000
 // What the watch asks of the cell, and in what conditions.
 pub data Load { microamps: Size, millicelsius: Int }
 
+// How long the cell carried a load, and how far its voltage fell under it.
+pub data Supply { ms: Size, lowest_millivolts: Int }
+
 pub type Battery {
   cell: Frozen<Cell>,
   aging: Frozen<Aging>,
@@ -73,19 +76,14 @@ pub fn Battery.can_supply(self, load: Load, cutoff_millivolts: Int, ms: Int) -> 
   left >= 0 and @millivolts_at(left, load) >= cutoff_millivolts
 }
 
-// Returns how much of `ms` the cell can carry the load for. It looks at both ends, and if the cell
-// gives out between them, finds the millisecond.
+// Returns how much of `ms` the cell can go on carrying the load for. It looks at the end, and if
+// the cell has given out by then, finds the millisecond.
 fn Battery.endurance(self, load: Load, cutoff_millivolts: Int, ms: Size) -> Size {
-  claim result <= ms
-  claim if result > 0 {
-    @can_supply(load, cutoff_millivolts, 0) and @can_supply(load, cutoff_millivolts, result)
-  }
+  proved require @can_supply(load, cutoff_millivolts, 0)
 
-  claim if result < ms and @can_supply(load, cutoff_millivolts, 0) {
-    not @can_supply(load, cutoff_millivolts, result + 1)
-  }
+  claim result <= ms and @can_supply(load, cutoff_millivolts, result)
+  claim if result < ms { not @can_supply(load, cutoff_millivolts, result + 1) }
 
-  if not @can_supply(load, cutoff_millivolts, 0) { return 0 }
   if @can_supply(load, cutoff_millivolts, ms) { return ms }
 
   var holds = 0, gives_out = ms
@@ -103,27 +101,36 @@ fn Battery.endurance(self, load: Load, cutoff_millivolts: Int, ms: Size) -> Size
   holds
 }
 
-// Supplies the load for `ms`, or until the cell gives out. Returns how long that was.
-pub fn Battery.discharge(edit self, load: Load, cutoff_millivolts: Int, ms: Size) -> Size {
-  claim result <= ms
-  claim @stored == old @stored - load.microamps * result
-  claim @drawn == old @drawn + load.microamps * result
+// Supplies the load for `ms`, or until the cell gives out.
+pub fn Battery.discharge(edit self, load: Load, cutoff_millivolts: Int, ms: Size) -> Supply {
+  claim result.ms <= ms
+  claim @stored == old @stored - load.microamps * result.ms
+  claim @drawn == old @drawn + load.microamps * result.ms
+
+  // The start is the lower end if the cell's resistance falls fast enough as it empties.
+  claim result.lowest_millivolts == min((old self).millivolts(load), @millivolts(load))
 
   // No load is carried at a voltage under the cutoff, at the start or at the end.
-  claim if result > 0 {
+  claim if result.ms > 0 {
     (old self).millivolts(load) >= cutoff_millivolts and @millivolts(load) >= cutoff_millivolts
   }
 
   // It only stops early if the cell can't supply the load now, or couldn't a millisecond later.
-  claim if result < ms {
+  claim if result.ms < ms {
     not @can_supply(load, cutoff_millivolts, 0) or not @can_supply(load, cutoff_millivolts, 1)
   }
 
-  lasted = @endurance(load, cutoff_millivolts, ms)
+  at_start = @millivolts(load)
+  lasted: Size = if at_start < cutoff_millivolts {
+    0
+  } else {
+    @endurance(load, cutoff_millivolts, ms)
+  }
+
   charge = load.microamps * lasted
   @stored -= charge
   @drawn += charge
-  lasted
+  Supply { ms: lasted, lowest_millivolts: min(at_start, @millivolts(load)) }
 }
 
 // Charges at a steady current for `ms`, or until the cell reaches the ceiling.

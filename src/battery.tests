@@ -26,20 +26,20 @@ test "resistance follows the state of charge" {
 
 test "a peak that's too large fails at once, and draws nothing" {
   var battery = charged_to(30)
-  expect battery.discharge(load_of(101, celsius: 0), 3000, 1) == 0
+  expect battery.discharge(load_of(101, celsius: 0), 3000, 1).ms == 0
   expect battery.level() == 30_000
 }
 
 test "a steady load stops at the millisecond when the voltage reaches the cutoff" {
   var battery = charged_to(30)
-  expect battery.discharge(load_of(100), 3000, hour) == hour / 5
+  expect battery.discharge(load_of(100), 3000, hour).ms == hour / 5
   expect battery.level() == 10_000
   expect battery.drawn == 20 * milliamp_hour
 }
 
 test "an empty cell gives out even above the cutoff" {
   var battery = charged_to(10)
-  expect battery.discharge(load_of(100), 2000, hour) == hour / 10
+  expect battery.discharge(load_of(100), 2000, hour).ms == hour / 10
   expect battery.stored == 0
 }
 

@@ -164,13 +164,13 @@ fn Watch.step_on_battery(edit self, ms: Size) {
   }
 
   load = @load()
-  lasted = @battery.discharge(load, @device.design.cutoff_volts.units, ms)
-  millivolts = @battery.millivolts(load)
+  supply = @battery.discharge(load, @device.design.cutoff_volts.units, ms)
+  millivolts = supply.lowest_millivolts
   @sensors.notice_voltage(millivolts)
   @today.lowest_millivolts = min(millivolts, @today.lowest_millivolts else millivolts)
   @today.lowest_level = min(@battery.level(), @today.lowest_level)
-  @work_for(lasted)
-  if lasted < ms { @shut_down(load) }
+  @work_for(supply.ms)
+  if supply.ms < ms { @shut_down(load) }
 }
 
 fn Watch.work_for(edit self, ms: Size) {

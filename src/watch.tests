@@ -1,7 +1,7 @@
 import ./device { Booking, Design, JobType }
 import ./jobs { Counts }
 import ./routine { Activity, Habits }
-import ./samples { clock, hardware_of, plain_design, wearer_with }
+import ./samples { clock, hardware_of, plain_cell, plain_design, wearer_with }
 
 const hour = 3_600_000
 
@@ -102,6 +102,19 @@ test "a rule follows the gauge, even when the gauge is wrong" {
   _ = watch.live(wearer.plan(plain_design(), "test")[0], wearer.weather(1))
   expect watch.jobs.counts
     == if is_old { Counts { due: 1, expired: 1 } } else { Counts { due: 1, run: 1 } }
+}
+
+test "a dip counts even if the voltage has recovered by the end of the pulse" {
+  // The alarm takes the cell from 5 ohms to 1, and so from 3.495 V up to 3.888 V.
+  cell = Cell { ..plain_cell(), resistance_by_charge: [(0, 1), (99, 1), (100, 5)] }
+  var design = plain_design()
+  design.jobs["wake"] = JobType { kind: :alarm, uses: ["motor"], ms: 36_000 }
+  wearer = wearer_with([Habits { jobs: [due("wake", "00:00"), due("sync", "07:00")] }])
+  policy = Policy { ceiling: 100, rule: Rule { after_dip_below_volts: 3.6 } }
+  var watch = Watch(hardware_of(design, cell), policy, wearer.weather(1))
+  log = watch.live(wearer.plan(design, "test")[0], wearer.weather(1))
+  expect log.lowest_millivolts == 3495
+  expect watch.jobs.counts == Counts { due: 1, expired: 1, alarms_due: 1, alarms_rung: 1 }
 }
 
 test "postponed work runs on the charger" {
