@@ -56,10 +56,13 @@ pub fn Aging.resistance_factor(self, loss: Int) -> Int { height(@resistance_by_l
 pub proof fn more_wear_never_heals(aging: Aging, less: Wear, more: Wear) {
   require less.millidays <= more.millidays, less.millicycles <= more.millicycles
 
-  claim if aging.loss(less) is some(before) and aging.loss(more) is some(after) { before <= after }
+  claim if aging.loss(less) is some(before) and aging.loss(more) is some(after) {
+    before <= after and aging.resistance_factor(before) <= aging.resistance_factor(after)
+  }
 
-  if aging.loss(less) is not none and aging.loss(more) is not none {
+  if aging.loss(less) is some(before) and aging.loss(more) is some(after) {
     curve.height_never_falls(aging.loss_by_days, less.millidays, more.millidays)
     curve.height_never_falls(aging.loss_by_cycles, less.millicycles, more.millicycles)
+    curve.height_never_falls(aging.resistance_by_loss, before, after)
   }
 }

@@ -5,6 +5,7 @@ import ./aging { Aging, Wear }
 import ./cell { Cell, Percent, full, sag_millivolts, scaled }
 
 pub const nanocoulombs_per_microamp_hour = 3_600_000
+const level_step = nanocoulombs_per_microamp_hour / full  // for each microamp hour of capacity
 
 // What the watch asks of the cell, and in what conditions.
 pub data Load { microamps: Size, millicelsius: Int }
@@ -33,8 +34,16 @@ pub type Battery {
   claim @aging.loss(@wear) is some(loss) and @microamp_hours == capacity_after(loss, @cell)
   claim every method { @microamp_hours <= old @microamp_hours }
 
+  // Resistance follows the loss, and never falls.
+  claim @aging.loss(@wear) is some(loss) and @resistance_factor == @aging.resistance_factor(loss)
+  claim every method { @resistance_factor >= old @resistance_factor }
+
 // A new cell, charged to the ceiling.
 pub fn Battery.new(cell: Frozen<Cell>, aging: Frozen<Aging>, ceiling: Percent) -> Battery {
+  claim result.microamp_hours == cell.capacity_mah.units and result.resistance_factor == 1000
+  claim result.stored * full == ceiling.units * result.capacity()
+  claim result.charged == 0 and result.drawn == 0 and result.stranded == 0
+
   wear = Wear { millidays: 0, millicycles: 0 }
   loss = aging.loss(wear) else panic("every aging curve starts at 0")
   microamp_hours = capacity_after(loss, cell)
@@ -43,14 +52,15 @@ pub fn Battery.new(cell: Frozen<Cell>, aging: Frozen<Aging>, ceiling: Percent) -
   Battery { cell, aging, wear, microamp_hours, resistance_factor, stored, opening: stored }
 }
 
+// The charge that the cell would hold if it were full.
+pub spec fn Battery.capacity(self) -> Int { @microamp_hours * nanocoulombs_per_microamp_hour }
+
 fn capacity_after(loss: Int, cell: Cell) -> Int {
   cell.capacity_mah.units - cell.capacity_mah.units * loss / full
 }
 
 // The charge in one thousandth of a percent of a capacity.
-fn charge_per_level(microamp_hours: Int) -> Int {
-  microamp_hours * (nanocoulombs_per_microamp_hour / full)
-}
+fn charge_per_level(microamp_hours: Int) -> Int { microamp_hours * level_step }
 
 fn charge_at(percent: Percent, microamp_hours: Int) -> Int {
   percent.units * charge_per_level(microamp_hours)
@@ -59,7 +69,11 @@ fn charge_at(percent: Percent, microamp_hours: Int) -> Int {
 fn Battery.level_of(self, charge: Int) -> Int { charge / charge_per_level(@microamp_hours) }
 
 // The true state of charge, as a share of the present capacity.
-pub fn Battery.level(self) -> Int { @level_of(@stored) }
+pub fn Battery.level(self) -> Int {
+  claim result * @capacity() <= @stored * full < (result + 1) * @capacity()
+
+  @level_of(@stored)
+}
 
 fn Battery.millivolts_at(self, charge: Int, load: Load) -> Int {
   level = @level_of(charge)
@@ -162,11 +176,19 @@ pub fn Battery.age(edit self, more: Wear) -> Bool {
   claim result == (@aging.loss((old @wear).plus(more)) is not none)
   claim if result { @wear == (old @wear).plus(more) } else { identical(self, old self) }
 
+  // The charge shrinks in step with the capacity, and just what that takes is booked as lost.
+  claim @stored == (old @stored) * @microamp_hours / (old @microamp_hours)
+  claim @stranded - old @stranded == old @stored - @stored
+
+  // So a wearer never finds the cell emptier or fuller because a month has ended.
+  claim @level() == (old self).level()
+
   wear = @wear.plus(more)
   loss = @aging.loss(wear) else return false
   proof aging.more_wear_never_heals(@aging, @wear, wear)
   microamp_hours = capacity_after(loss, @cell)
   kept = Int(i128(@stored) * microamp_hours / @microamp_hours)
+  proof level_survives_rounding(@stored, @microamp_hours, microamp_hours, @level())
 
   @stranded += @stored - kept
   @stored = kept
@@ -174,4 +196,12 @@ pub fn Battery.age(edit self, more: Wear) -> Bool {
   @microamp_hours = microamp_hours
   @resistance_factor = @aging.resistance_factor(loss)
   true
+}
+
+// A level is a whole amount of charge at any capacity, so rounding down never crosses one.
+proof fn level_survives_rounding(stored: Size, before: Int, after: Int, level: Int) {
+  require before > 0, after > 0
+  require level * level_step * before <= stored < (level + 1) * level_step * before
+
+  claim level * level_step * after <= stored * after / before < (level + 1) * level_step * after
 }

@@ -34,9 +34,15 @@ pub fn live(
     result.months[i].microamp_hours <= result.months[i - 1].microamp_hours
   }
 
+  // Nor does any have less resistance.
+  claim every i in 1..result.months.size {
+    result.months[i].resistance_factor >= result.months[i - 1].resistance_factor
+  }
+
   var watch = Watch(hardware, policy, wearer.weather(1)), months = List<Month>()
   for number in 1..length + 1 {
     invariant every month in months { watch.battery.microamp_hours <= month.microamp_hours }
+    invariant every month in months { watch.battery.resistance_factor >= month.resistance_factor }
 
     drawn_before = watch.battery.drawn
     month = live_month(edit watch, days, wearer.weather(number))
@@ -51,6 +57,9 @@ pub fn live(
 
 fn live_month(edit watch: Watch, days: [Day], weather: routine.Weather) -> Month {
   claim watch.battery.microamp_hours <= result.microamp_hours <= old watch.battery.microamp_hours
+  claim old watch.battery.resistance_factor
+    <= result.resistance_factor
+    <= watch.battery.resistance_factor
 
   var month = Month {
     microamp_hours: watch.battery.microamp_hours,

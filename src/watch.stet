@@ -51,6 +51,7 @@ pub type Watch {
   today: DayLog,
 }
   claim every method { @battery.microamp_hours <= old @battery.microamp_hours }
+  claim every method { @battery.resistance_factor >= old @battery.resistance_factor }
 
 // A new watch, on the wrist at midnight and charged to its ceiling.
 pub fn Watch.new(hardware: Hardware, policy: Policy, weather: Weather) -> Watch {
