@@ -73,6 +73,17 @@ pub fn Jobs.admit(edit self, job: Job, now: Int, is_on: Bool) {
     @running.last() is some(entry) and entry.job == job and entry.ends == now + job.ms
   }
 
+  // Background work joins the back of the queue, so it can't get past a rule.
+  claim if job.kind is :background {
+    @queue.items() == (old @queue).items() + [Waiting { job, expires: now + job.patience_ms }]
+  } else {
+    @queue == old @queue
+  }
+
+  spec starts = is_on and job.kind is not :background
+  claim @running == old @running + if starts { [Running { job, ends: now + job.ms }] } else { [] }
+  claim @counts.run == old @counts.run and @counts.alarms_rung == old @counts.alarms_rung
+
   if job.kind is :alarm { @counts.alarms_due += 1 } else { @counts.due += 1 }
   match job.kind {
     :background => @queue.push_back(Waiting { job, expires: now + job.patience_ms })
@@ -82,9 +93,33 @@ pub fn Jobs.admit(edit self, job: Job, now: Int, is_on: Bool) {
   }
 }
 
-// Starts the oldest waiting job that hasn't expired. Background jobs run one at a time, so a
-// backlog doesn't become a peak of its own.
+// The oldest waiting job that hasn't expired. Background jobs run one at a time, so a backlog
+// doesn't become a peak of its own.
+pub spec fn Jobs.next_in_turn(self, now: Int) -> Job? {
+  if @running.any(entry => entry.job.kind is :background) { return none }
+  place = try @queue.items().find_where(entry => now < entry.expires)
+  @queue.items()[place].job
+}
+
+// Says that `after` is `before`, and then the job, if there is one, started at `now`.
+pub spec fn has_started(job: Job?, now: Int, before: [Running], after: [Running]) -> Bool {
+  started = job else return after == before
+  after.last() is some(entry)
+    and entry.job == started
+    and entry.ends == now + started.ms
+    and after == before + [entry]
+}
+
 pub fn Jobs.start_background(edit self, now: Int) {
+  claim has_started((old self).next_in_turn(now), now, old @running, @running)
+  claim @counts == Counts { ..old @counts, expired: @counts.expired }
+
+  // The queue keeps its order, and no job that could still run is thrown away.
+  spec queued = (old @queue).items()
+  claim @queue.size <= queued.size and @queue.items() == queued[queued.size - @queue.size..]
+  claim @counts.expired - old @counts.expired
+    == queued[..queued.size - @queue.size].count(entry => entry.expires <= now)
+
   if @running.any(entry => entry.job.kind is :background) { return }
   while @queue.pop_front() is some(entry) {
     if now < entry.expires {

@@ -1,6 +1,7 @@
 // Rules for postponing background work. Each of a study's "rules" is read straight into a Rule.
 import json { Json }
 import ./cell { Celsius, Percent, Volts }
+import ./curve { Milli }
 import ./sensors { Reading }
 
 // Work is postponed while any condition that's given holds.
@@ -13,10 +14,22 @@ pub data Rule {
 
 pub Rule is Json
 
+spec fn is_under(thousandths: Int, limit: Milli?) -> Bool {
+  limit is some(given) and thousandths < given.units
+}
+
 // These arguments are all that a rule gets to see. Keep the Battery out of them.
 pub fn Rule.postpones(self, reading: Reading, is_busy: Bool, is_charging: Bool) -> Bool {
   // Work is never held back from the charger's power, or by a rule with no conditions.
   claim if is_charging or self == (Rule {}) { not result }
+
+  // Off the charger, any one condition is enough, and there's no other reason to postpone.
+  claim is_charging
+    or result
+      == ((@while_busy and is_busy)
+        or is_under(reading.percent * 1000, @below_percent)
+        or is_under(reading.celsius * 1000, @below_celsius)
+        or (reading.lowest_millivolts is some(dip) and is_under(dip, @after_dip_below_volts)))
 
   if is_charging { return false }
   is_low = @below_percent is some(limit) and reading.percent * 1000 < limit.units
@@ -26,4 +39,20 @@ pub fn Rule.postpones(self, reading: Reading, is_busy: Bool, is_charging: Bool) 
     and lowest < limit.units
 
   (@while_busy and is_busy) or is_low or is_cold or has_dipped
+}
+
+// No rule lets work through because the watch looks emptier or colder, or its voltage fell further.
+pub proof fn worse_readings_free_no_work(
+  rule: Rule,
+  better: Reading,
+  worse: Reading,
+  is_busy: Bool,
+) {
+  require 0 <= worse.percent <= better.percent <= 100,
+    -100 <= worse.celsius <= better.celsius <= 200
+  require if better.lowest_millivolts is some(dip) {
+    worse.lowest_millivolts is some(deeper) and deeper <= dip
+  }
+
+  claim if rule.postpones(better, is_busy, false) { rule.postpones(worse, is_busy, false) }
 }

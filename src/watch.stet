@@ -77,6 +77,14 @@ pub fn Watch.live(edit self, day: Day, weather: Weather) -> DayLog {
   claim @now == old @now + day_ms
   claim every entry in @jobs.queue { @now < entry.expires }
 
+  // The rule is asked just before every step, and nothing else starts background work.
+  claim before Watch.advance(watch, _) {
+    last Watch.start_work(asked) returned _ and identical(asked, watch)
+  }
+
+  claim never uses Watch.step except [Watch.advance]
+  claim never uses Jobs.start_background except [Watch.start_work]
+
   midnight = @now
   @weather = weather
   @today = DayLog { lowest_level: @battery.level() }
@@ -109,23 +117,46 @@ fn Watch.follow(edit self, cue: Cue, midnight: Int) {
   }
 }
 
-// Background work starts at the beginning of a step, and not when it comes due, so that a rule sees
-// everything else that's due in the same millisecond.
 fn Watch.run_until(edit self, until: Int) {
   require @now <= until
 
   claim @now == until
 
+  // Background work starts at the beginning of a step, and not when it comes due, so that a rule
+  // sees everything else that's due in the same millisecond.
   while @now < until {
-    if @is_on and not @is_postponing() { @jobs.start_background(@now) }
-    next_minute = @now.round_down(minute_ms) + minute_ms
-    @step(@jobs.next_end(min(until, next_minute)) - @now)
-    if @now == next_minute { @end_minute() }
+    @start_work()
+    @advance(until)
   }
+}
+
+fn Watch.start_work(edit self) {
+  // The next job starts exactly when the rule lets it, and the battery has no say in that.
+  spec is_held = (old @policy).rule.postpones(
+    old @sensors.reading,
+    old @jobs.running.size > 0,
+    old @scene.is_charging,
+  )
+  spec job = if old @is_on and not is_held { (old @jobs).next_in_turn(old @now) } else { none }
+  claim jobs.has_started(job, @now, old @jobs.running, @jobs.running)
+  claim identical(self, Watch { ..old self, jobs: @jobs })
+
+  if @is_on and not @is_postponing() { @jobs.start_background(@now) }
 }
 
 fn Watch.is_postponing(self) -> Bool {
   @policy.rule.postpones(@sensors.reading, @jobs.is_busy(), @scene.is_charging)
+}
+
+// Takes one step toward `until`.
+fn Watch.advance(edit self, until: Int) {
+  // It stops wherever the load or a rule's answer could change.
+  claim old @now <= @now <= min(until, (old @now).round_down(minute_ms) + minute_ms)
+  claim every entry in old @jobs.running { @now <= entry.ends }
+
+  next_minute = @now.round_down(minute_ms) + minute_ms
+  @step(@jobs.next_end(min(until, next_minute)) - @now)
+  if @now == next_minute { @end_minute() }
 }
 
 // The charger powers the watch as well as filling the cell.
