@@ -9,10 +9,14 @@ pub data Reading {
 }
 
 pub type Sensors {
-  factory: Frozen<Cell>,
+  pub readonly factory: Frozen<Cell>,
   millivolts_by_percent: List<Int>,
   pub readonly reading: Reading,
 }
+  // The tables stay those of a new cell.
+  claim every method {
+    @factory == old @factory and @millivolts_by_percent == old @millivolts_by_percent
+  }
 
 // The first sample is of a cell at rest.
 pub fn Sensors.new(factory: Frozen<Cell>, millivolts: Int, millicelsius: Int) -> Sensors {
@@ -29,13 +33,21 @@ pub fn Sensors.new(factory: Frozen<Cell>, millivolts: Int, millicelsius: Int) ->
   sensors
 }
 
-// Updates the gauge and the thermometer. The gauge adds back the sag that a new cell would have,
-// and looks up that voltage, so it reads low when an old cell is under load.
+// Updates the gauge and the thermometer.
 pub fn Sensors.sample(edit self, millivolts: Int, microamps: Int, millicelsius: Int) {
+  @reading = @reading_of(millivolts, microamps, millicelsius)
+}
+
+// The gauge adds back the sag that a new cell would have, and looks up that voltage, so it reads
+// low when an old cell is under load.
+pub fn Sensors.reading_of(self, millivolts: Int, microamps: Int, millicelsius: Int) -> Reading {
+  claim 0 <= millicelsius - result.celsius * 1000 < 1000
+  claim result.lowest_millivolts == @reading.lowest_millivolts
+
   milliohms = @factory.milliohms(@reading.percent * 1000, millicelsius)
   resting = millivolts + sag_millivolts(microamps, milliohms)
-  @reading.percent = @millivolts_by_percent[1..].partition_point(step => step <= resting)
-  @reading.celsius = millicelsius.floor_div(1000)
+  percent = @millivolts_by_percent[1..].partition_point(step => step <= resting)
+  Reading { ..@reading, percent, celsius: millicelsius.floor_div(1000) }
 }
 
 pub fn Sensors.notice_voltage(edit self, millivolts: Int) {

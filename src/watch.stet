@@ -7,8 +7,8 @@ import ./battery { Battery, Load }
 import ./cell { Cell, Percent }
 import ./device { Device }
 import ./jobs { Jobs }
-import ./routine { Cue, Day, Scene, Weather, day_ms }
-import ./sensors { Sensors }
+import ./routine { Change, Cue, Day, Scene, Weather, day_ms }
+import ./sensors { Reading, Sensors }
 import ./shedding { Rule }
 
 const minute_ms = 60_000
@@ -53,8 +53,17 @@ pub type Watch {
   claim every method { @battery.microamp_hours <= old @battery.microamp_hours }
   claim every method { @battery.resistance_factor >= old @battery.resistance_factor }
 
+  // Nothing adjusts the rule as the cell ages, or gives the sensors another cell's tables.
+  claim every method {
+    @policy == old @policy and @sensors.factory == old @sensors.factory
+  }
+
 // A new watch, on the wrist at midnight and charged to its ceiling.
 pub fn Watch.new(hardware: Hardware, policy: Policy, weather: Weather) -> Watch {
+  spec at_rest = result.battery.millivolts(Load { microamps: 0, millicelsius: weather.wrist })
+  claim identical(result.sensors, Sensors(hardware.cell, at_rest, weather.wrist))
+  claim result.policy == policy
+
   battery = Battery(hardware.cell, hardware.aging, policy.ceiling)
   resting = battery.millivolts(Load { microamps: 0, millicelsius: weather.wrist })
   Watch {
@@ -70,7 +79,12 @@ pub fn Watch.new(hardware: Hardware, policy: Policy, weather: Weather) -> Watch 
 }
 
 // Returns false if the aging curves don't go that far.
-pub fn Watch.age(edit self, wear: Wear) -> Bool { @battery.age(wear) }
+pub fn Watch.age(edit self, wear: Wear) -> Bool {
+  // Everything else carries over into the next month, and the sensors aren't told.
+  claim identical(self, Watch { ..old self, battery: @battery })
+
+  @battery.age(wear)
+}
 
 // Runs from this midnight to the next.
 pub fn Watch.live(edit self, day: Day, weather: Weather) -> DayLog {
@@ -84,6 +98,12 @@ pub fn Watch.live(edit self, day: Day, weather: Weather) -> DayLog {
 
   claim never uses Watch.step except [Watch.advance]
   claim never uses Jobs.start_background except [Watch.start_work]
+
+  // Only these feed the sensors, and each of them claims what it gives them.
+  claim never uses Sensors.new
+  claim never uses Sensors.notice_charger except [Watch.take_cue]
+  claim never uses Sensors.notice_voltage except [Watch.step_on_battery]
+  claim never uses Sensors.sample except [Watch.end_minute]
 
   midnight = @now
   @weather = weather
@@ -105,7 +125,20 @@ fn Watch.follow(edit self, cue: Cue, midnight: Int) {
   }
 
   @run_until(midnight + cue.at)
-  match cue.change {
+  @take_cue(cue.change)
+}
+
+fn Watch.take_cue(edit self, change: Change) {
+  // All that the sensors learn from a cue is that the watch is on the charger.
+  spec docks = change is :enter(entered) and entered.is_charging
+  claim @sensors.reading
+    == if docks {
+      Reading { ..old @sensors.reading, lowest_millivolts: none }
+    } else {
+      old @sensors.reading
+    }
+
+  match change {
     :due(job) => @jobs.admit(job, @now, @is_on)
     :enter(scene) => {
       @scene = scene
@@ -169,6 +202,7 @@ fn Watch.load(self) -> Load {
 // Moves on by `ms`, over which the load is steady, or to the moment of a shutdown.
 fn Watch.step(edit self, ms: Size) {
   claim old @now <= @now <= old @now + ms
+  claim if not old @is_on or @scene.is_charging { identical(@sensors, old @sensors) }
 
   if not @is_on {
     @now += ms
@@ -193,6 +227,14 @@ fn Watch.step_on_battery(edit self, ms: Size) {
   claim if old @is_on and not @is_on {
     not @battery.can_supply(load_before, cutoff, 0)
       or not @battery.can_supply(load_before, cutoff, 1)
+  }
+
+  // The sensors learn of the voltage at the terminals, at both ends, and of nothing else.
+  spec at_start = (old @battery).millivolts(load_before)
+  spec so_far = min(at_start, (old @sensors).reading.lowest_millivolts else at_start)
+  claim @sensors.reading == Reading {
+    ..old @sensors.reading,
+    lowest_millivolts: min(so_far, @battery.millivolts(load_before)),
   }
 
   load = @load()
@@ -228,6 +270,10 @@ fn Watch.shut_down(edit self, load: Load) {
 }
 
 fn Watch.end_minute(edit self) {
+  // The sensors get the voltage at the terminals, the current and the temperature.
+  claim @sensors.reading
+    == (old @sensors).reading_of(@battery.millivolts(@load()), @load().microamps, @millicelsius)
+
   @today.effective_ms += @battery.effective_ms(minute_ms, @millicelsius)
   @millicelsius += (@weather.millicelsius(@scene) - @millicelsius) / @device.design.thermal_minutes
   load = @load()
