@@ -61,7 +61,18 @@ pub fn Design.find_features(self, names: [Text], user: Str) -> List<Feature> {
   })
 }
 
+pub spec fn Design.is_job(self, name: Str, job: Job) -> Bool {
+  given = @jobs.get(name) else return false
+  @jobs.entry_list().find_where(entry => entry.key == name) == job.id
+    and job.kind == given.kind
+    and job.ms == given.ms
+    and job.patience_ms == (given.expires_after_s else 0) * 1000
+}
+
 pub fn Design.find_job(self, name: Str, user: Str) -> Job {
+  claim succeeds == @jobs.has(name)
+  claim if succeeds { @is_job(name, result) }
+
   id = @jobs.keys().find(name)
     else fail Mistake { message: "{user}: there's no job {json.quote(name)}" }
 

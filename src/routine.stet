@@ -45,6 +45,42 @@ pub data Day { name: Text, cues: List<Cue> }
   where cues.all(cue => 0 <= cue.at < day_ms)
     and every i in 1..cues.size { cues[i - 1].at <= cues[i].at }
 
+// Says whether a booking asks for its job at `ms` after the start of the day that it's part of.
+spec fn is_due(booking: Booking, ms: Int) -> Bool {
+  first = booking.at.ms_since_midnight()
+  seconds = booking.every_s else return ms == first
+  until = if booking.until is some(time) { time.ms_since_midnight() } else { 0 }
+  end = if until > first { until } else { until + day_ms }
+  first <= ms < end and (ms - first) % (seconds * 1000) == 0
+}
+
+spec fn times_booked(bookings: [Booking], design: Design, job: Job, ms: Int) -> Int {
+  bookings.count(booking => design.is_job(booking.job, job) and is_due(booking, ms))
+}
+
+// How many of the bookings on this kind of day ask for the job at `ms` after the day's start.
+spec fn Wearer.times_asked(self, day: Str, design: Design, job: Job, ms: Int) -> Int {
+  own = if @days.get(day) is some(habits) { times_booked(habits.jobs, design, job, ms) } else { 0 }
+  times_booked(design.timers, design, job, ms)
+    + times_booked(@every_day.jobs, design, job, ms)
+    + own
+}
+
+spec fn times_due(cues: [Cue], job: Job, at: Int) -> Int {
+  cues.count(cue => cue.at == at and cue.change is :due(due) and due == job)
+}
+
+// In each millisecond, a job is due once for each of today's or yesterday's bookings that asks for
+// it then. So none is dropped, doubled, moved or made up.
+spec fn Wearer.is_timetable(self, cues: [Cue], today: Str, yesterday: Str, design: Design) -> Bool {
+  every job: Job {
+    every at in 0..day_ms {
+      times_due(cues, job, at)
+        == @times_asked(today, design, job, at) + @times_asked(yesterday, design, job, at + day_ms)
+    }
+  }
+}
+
 // The temperatures around the watch in one month, in thousandths of a degree.
 pub data Weather { wrist: Int, charger: Int, outdoor: Int }
 
@@ -92,6 +128,8 @@ fn scene_at(at: Int, stretches: [Stretch]) -> Scene {
 }
 
 fn scene_cues(stretches: [Stretch]) -> List<Cue> {
+  claim every cue in result { cue.change is :enter(_) }
+
   var edges = Set.of([0])
   for stretch in stretches { edges.extend([stretch.from, stretch.to]) }
   edges.keys()
@@ -100,12 +138,35 @@ fn scene_cues(stretches: [Stretch]) -> List<Cue> {
 }
 
 fn job_cues(booking: Booking, offset: Int, design: Design, user: Str) -> List<Cue> {
+  claim if succeeds {
+    every other: Job {
+      every ms in 0..day_ms {
+        times_due(result, other, ms)
+          == if design.is_job(booking.job, other) and is_due(booking, ms - offset) { 1 } else { 0 }
+      }
+    }
+  }
+
   job = design.find_job(booking.job, user)
   step = if booking.every_s is some(seconds) { seconds * 1000 } else { day_ms }
   end = offset + if booking.until is some(until) { end_after(booking.at, until) } else { day_ms }
 
   var cues = List<Cue>(), at = offset + booking.at.ms_since_midnight()
+  spec first = at
   while at < min(end, day_ms) {
+    invariant first <= at and (at - first) % step == 0
+    invariant every other: Job {
+      every ms in 0..day_ms {
+        times_due(cues, other, ms)
+          == if other == job and first <= ms < min(at, end) and (ms - first) % step == 0 {
+            1
+          } else {
+            0
+          }
+      }
+    }
+
+    prove every ms in at + 1..at + step { (ms - first) % step != 0 }
     if at >= 0 { cues.push(Cue { at, change: :due(job) }) }
     at += step
   }
@@ -117,12 +178,25 @@ fn job_cues(booking: Booking, offset: Int, design: Design, user: Str) -> List<Cu
 type Draft { stretches: List<Stretch> = [], dues: List<Cue> = [] }
 
 fn Draft.add(edit self, habits: Habits, offset: Int, design: Design, user: Str) {
+  claim if succeeds {
+    every job: Job {
+      every at in 0..day_ms {
+        times_due(@dues, job, at)
+          == times_due(old @dues, job, at) + times_booked(habits.jobs, design, job, at - offset)
+      }
+    }
+  }
+
   for activity in habits.activities { @stretches.push(stretch_of(activity, offset, design, user)) }
   for booking in habits.jobs { @dues.append(job_cues(booking, offset, design, user)) }
 }
 
 // A day's timetable includes whatever runs over from the day before.
 fn Wearer.plan_day(self, name: Str, day_before: Str, design: Design, user: Str) -> Day {
+  claim if succeeds {
+    result.name == name and @is_timetable(result.cues, name, day_before, design)
+  }
+
   timers = Habits { jobs: design.timers }
   var draft = Draft {}
   for (day, offset) in [(day_before, -day_ms), (name, 0)] {
@@ -142,6 +216,13 @@ fn Wearer.plan_day(self, name: Str, day_before: Str, design: Design, user: Str) 
 
 // The sample days follow each other, and the first follows the last.
 pub fn Wearer.plan(self, design: Design, user: Str) -> List<Day> {
+  claim if succeeds {
+    result.size == @sample_days.size and every i, name in @sample_days {
+      yesterday = @sample_days[if i == 0 { result.size - 1 } else { i - 1 }]
+      result[i].name == name and @is_timetable(result[i].cues, name, yesterday, design)
+    }
+  }
+
   var days = List<Day>()
   for index, name in @sample_days {
     day_before = @sample_days[(index - 1).floor_mod(@sample_days.size)]
