@@ -17,6 +17,15 @@ pub data SampleDay {
 
 pub data Month { microamp_hours: Int, resistance_factor: Int, days: List<SampleDay> }
 
+// Says that the month reports each of these days, with the jobs and alarms in its timetable.
+spec fn Month.follows(self, days: [Day]) -> Bool {
+  @days.size == days.size and every i, day in days { @days[i].follows(day) }
+}
+
+spec fn SampleDay.follows(self, day: Day) -> Bool {
+  @name == day.name and @counts.due == day.other_jobs() and @counts.alarms_due == day.alarms()
+}
+
 // There are fewer months than were asked for if the cell outlived its aging curves.
 pub data Life { months: List<Month>, battery: Battery, jobs: Jobs }
 
@@ -39,10 +48,19 @@ pub fn live(
     result.months[i].resistance_factor >= result.months[i - 1].resistance_factor
   }
 
+  // No job or alarm is dropped or doubled, in a day's counts or in the life's.
+  claim every month in result.months { month.follows(days) }
+  claim result.jobs.counts.due == result.months.size * days.sum(day => day.other_jobs())
+  claim result.jobs.counts.alarms_due == result.months.size * days.sum(day => day.alarms())
+
   var watch = Watch(hardware, policy, wearer.weather(1)), months = List<Month>()
   for number in 1..length + 1 {
     invariant every month in months { watch.battery.microamp_hours <= month.microamp_hours }
     invariant every month in months { watch.battery.resistance_factor >= month.resistance_factor }
+    invariant months.size == number - 1
+    invariant every month in months { month.follows(days) }
+    invariant watch.jobs.counts.due == months.size * days.sum(day => day.other_jobs())
+    invariant watch.jobs.counts.alarms_due == months.size * days.sum(day => day.alarms())
 
     drawn_before = watch.battery.drawn
     month = live_month(edit watch, days, wearer.weather(number))
@@ -60,6 +78,11 @@ fn live_month(edit watch: Watch, days: [Day], weather: routine.Weather) -> Month
   claim old watch.battery.resistance_factor
     <= result.resistance_factor
     <= watch.battery.resistance_factor
+
+  claim result.follows(days)
+  claim watch.jobs.counts.due == old watch.jobs.counts.due + days.sum(day => day.other_jobs())
+  claim watch.jobs.counts.alarms_due
+    == old watch.jobs.counts.alarms_due + days.sum(day => day.alarms())
 
   var month = Month {
     microamp_hours: watch.battery.microamp_hours,

@@ -45,6 +45,11 @@ pub data Day { name: Text, cues: List<Cue> }
   where cues.all(cue => 0 <= cue.at < day_ms)
     and every i in 1..cues.size { cues[i - 1].at <= cues[i].at }
 
+pub spec fn Cue.is_alarm(self) -> Bool { @change is :due(job) and job.kind is :alarm }
+pub spec fn Cue.is_other_job(self) -> Bool { @change is :due(job) and job.kind is not :alarm }
+pub spec fn Day.alarms(self) -> Int { @cues.count(cue => cue.is_alarm()) }
+pub spec fn Day.other_jobs(self) -> Int { @cues.count(cue => cue.is_other_job()) }
+
 // Says whether a booking asks for its job at `ms` after the start of the day that it's part of.
 spec fn is_due(booking: Booking, ms: Int) -> Bool {
   first = booking.at.ms_since_midnight()

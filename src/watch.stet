@@ -91,6 +91,10 @@ pub fn Watch.live(edit self, day: Day, weather: Weather) -> DayLog {
   claim @now == old @now + day_ms
   claim every entry in @jobs.queue { @now < entry.expires }
 
+  // All that's in the timetable is counted once, whether the watch is on or off.
+  claim @jobs.counts.due == old @jobs.counts.due + day.other_jobs()
+  claim @jobs.counts.alarms_due == old @jobs.counts.alarms_due + day.alarms()
+
   // The rule is asked just before every step, and nothing else starts background work.
   claim before Watch.advance(watch, _) {
     last Watch.start_work(asked) returned _ and identical(asked, watch)
