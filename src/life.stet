@@ -57,7 +57,7 @@ pub fn live(
   for number in 1..length + 1 {
     invariant every month in months { watch.battery.microamp_hours <= month.microamp_hours }
     invariant every month in months { watch.battery.resistance_factor >= month.resistance_factor }
-    invariant months.size == number - 1
+    invariant months.size == number - 1 and watch.is_at_midnight()
     invariant every month in months { month.follows(days) }
     invariant watch.jobs.counts.due == months.size * days.sum(day => day.other_jobs())
     invariant watch.jobs.counts.alarms_due == months.size * days.sum(day => day.alarms())
@@ -74,6 +74,9 @@ pub fn live(
 }
 
 fn live_month(edit watch: Watch, days: [Day], weather: routine.Weather) -> Month {
+  proved require watch.is_at_midnight()
+
+  claim watch.is_at_midnight()
   claim watch.battery.microamp_hours <= result.microamp_hours <= old watch.battery.microamp_hours
   claim old watch.battery.resistance_factor
     <= result.resistance_factor

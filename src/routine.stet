@@ -47,8 +47,15 @@ pub data Day { name: Text, cues: List<Cue> }
 
 pub spec fn Cue.is_alarm(self) -> Bool { @change is :due(job) and job.kind is :alarm }
 pub spec fn Cue.is_other_job(self) -> Bool { @change is :due(job) and job.kind is not :alarm }
+pub spec fn Cue.is_charger(self) -> Bool { @change is :enter(scene) and scene.is_charging }
 pub spec fn Day.alarms(self) -> Int { @cues.count(cue => cue.is_alarm()) }
 pub spec fn Day.other_jobs(self) -> Int { @cues.count(cue => cue.is_other_job()) }
+
+// When the watch next goes on the charger after `ms`, or else the day's end.
+pub spec fn Day.next_charge(self, ms: Int) -> Int {
+  place = @cues.find_where(cue => cue.at > ms and cue.is_charger()) else return day_ms
+  @cues[place].at
+}
 
 // Says whether a booking asks for its job at `ms` after the start of the day that it's part of.
 spec fn is_due(booking: Booking, ms: Int) -> Bool {

@@ -85,9 +85,16 @@ pub fn outlived_curves(life: Life) -> Text {
   "the aging curves run out after month {life.months.size}, so the trial stops there."
 }
 
-pub fn average_on_ms(days: [SampleDay]) -> Int { days.sum(day => day.log.on_ms) / days.size }
+pub fn average_on_ms(days: [SampleDay]) -> Int {
+  spec total = days.sum(day => day.log.on_ms)
+  claim if total >= 0 { result * days.size <= total < (result + 1) * days.size }
+
+  days.sum(day => day.log.on_ms) / days.size
+}
 
 pub fn worst_on_ms(days: [SampleDay]) -> Int {
+  claim days.any(day => day.log.on_ms == result) and days.all(day => day.log.on_ms >= result)
+
   days.map(day => day.log.on_ms).min() else panic("a month has a sample day")
 }
 

@@ -2,6 +2,8 @@
 //
 // Time moves from one change of load to the next, so a pulse of a millisecond is never stepped
 // over. The slow things, which are temperature, aging and the sensors, are updated once a minute.
+part watch_lemmas
+
 import ./aging { Aging, Wear }
 import ./battery { Battery, Load }
 import ./cell { Cell, Percent }
@@ -37,6 +39,13 @@ pub data DayLog {
   shutdowns: List<Shutdown> = [],
 }
 
+// A day's runtime, worked out from its shutdowns alone. Each costs the time until the next charge,
+// and so does beginning the day switched off.
+spec fn runtime(day: Day, begins_on: Bool, shutdowns: [Shutdown]) -> Int {
+  late_start = if begins_on { 0 } else { day.next_charge(-1) }
+  day_ms - late_start - shutdowns.sum(shutdown => day.next_charge(shutdown.at) - shutdown.at)
+}
+
 pub type Watch {
   device: Frozen<Device>,
   policy: Policy,
@@ -58,11 +67,29 @@ pub type Watch {
     @policy == old @policy and @sensors.factory == old @sensors.factory
   }
 
+pub spec fn Watch.is_at_midnight(self) -> Bool { @now >= 0 and @now % day_ms == 0 }
+
+// Says that the log is true to what has happened since `earlier`, with no cue between. Either the
+// watch shut down once, at a time before `limit`, or it stayed as it was.
+spec fn Watch.has_logged_since(self, earlier: Watch, limit: Int) -> Bool {
+  worked = @today.on_ms - earlier.today.on_ms
+  if earlier.is_on and not @is_on {
+    @today.shutdowns.last() is some(shutdown)
+      and @today.shutdowns == earlier.today.shutdowns + [shutdown]
+      and 0 <= worked < limit - earlier.now
+      and shutdown.at == (earlier.now + worked) % day_ms
+  } else {
+    @is_on == earlier.is_on
+      and @today.shutdowns == earlier.today.shutdowns
+      and worked == if @is_on { @now - earlier.now } else { 0 }
+  }
+}
+
 // A new watch, on the wrist at midnight and charged to its ceiling.
 pub fn Watch.new(hardware: Hardware, policy: Policy, weather: Weather) -> Watch {
   spec at_rest = result.battery.millivolts(Load { microamps: 0, millicelsius: weather.wrist })
   claim identical(result.sensors, Sensors(hardware.cell, at_rest, weather.wrist))
-  claim result.policy == policy
+  claim result.policy == policy and result.is_on and result.is_at_midnight()
 
   battery = Battery(hardware.cell, hardware.aging, policy.ceiling)
   resting = battery.millivolts(Load { microamps: 0, millicelsius: weather.wrist })
@@ -88,8 +115,18 @@ pub fn Watch.age(edit self, wear: Wear) -> Bool {
 
 // Runs from this midnight to the next.
 pub fn Watch.live(edit self, day: Day, weather: Weather) -> DayLog {
+  proved require @is_at_midnight()
+
   claim @now == old @now + day_ms
   claim every entry in @jobs.queue { @now < entry.expires }
+
+  claim result.on_ms == runtime(day, old @is_on, result.shutdowns)
+
+  // A full 24 hours is never reported for a day with a shutdown, nor denied to one without.
+  claim 0 <= result.on_ms <= day_ms - result.shutdowns.size
+  claim if old @is_on and result.shutdowns.is_empty() {
+    result.on_ms == day_ms and @jobs.counts.alarms_missed == old @jobs.counts.alarms_missed
+  }
 
   // All that's in the timetable is counted once, whether the watch is on or off.
   claim @jobs.counts.due == old @jobs.counts.due + day.other_jobs()
@@ -112,8 +149,24 @@ pub fn Watch.live(edit self, day: Day, weather: Weather) -> DayLog {
   midnight = @now
   @weather = weather
   @today = DayLog { lowest_level: @battery.level() }
-  for cue in day.cues { @follow(cue, midnight) }
+  proof next_charge_between_cues(day, 0)
+  for done, cue in day.cues {
+    invariant @now == midnight + if done == 0 { 0 } else { day.cues[done - 1].at }
+    invariant 0 <= @today.on_ms <= @now - midnight - @today.shutdowns.size
+    invariant if old @is_on and @today.shutdowns.is_empty() {
+      @is_on and @jobs.counts.alarms_missed == old @jobs.counts.alarms_missed
+    }
+
+    // With no more shutdowns, it would be on from now, or from its next charge, until midnight.
+    invariant runtime(day, old @is_on, @today.shutdowns)
+      == @today.on_ms + day_ms - if @is_on { @now - midnight } else { first_charge(day, done) }
+
+    @follow(cue, midnight)
+    proof next_charge_between_cues(day, done)
+  }
+
   @run_until(midnight + day_ms)
+  proof next_charge_between_cues(day, day.cues.size)
 
   // An expired job is never started, so the queue only has to be swept when it's about to be
   // counted.
@@ -158,10 +211,16 @@ fn Watch.run_until(edit self, until: Int) {
   require @now <= until
 
   claim @now == until
+  claim @has_logged_since(old self, until)
+  claim if @is_on { @jobs.counts.alarms_missed == old @jobs.counts.alarms_missed }
 
   // Background work starts at the beginning of a step, and not when it comes due, so that a rule
   // sees everything else that's due in the same millisecond.
   while @now < until {
+    invariant old @now <= @now <= until
+    invariant @has_logged_since(old self, until)
+    invariant if @is_on { @jobs.counts.alarms_missed == old @jobs.counts.alarms_missed }
+
     @start_work()
     @advance(until)
   }
@@ -176,6 +235,7 @@ fn Watch.start_work(edit self) {
   )
   spec job = if old @is_on and not is_held { (old @jobs).next_in_turn(old @now) } else { none }
   claim jobs.has_started(job, @now, old @jobs.running, @jobs.running)
+  claim @jobs.counts.alarms_missed == old @jobs.counts.alarms_missed
   claim identical(self, Watch { ..old self, jobs: @jobs })
 
   if @is_on and not @is_postponing() { @jobs.start_background(@now) }
@@ -190,6 +250,8 @@ fn Watch.advance(edit self, until: Int) {
   // It stops wherever the load or a rule's answer could change.
   claim old @now <= @now <= min(until, (old @now).round_down(minute_ms) + minute_ms)
   claim every entry in old @jobs.running { @now <= entry.ends }
+  claim @has_logged_since(old self, until)
+  claim if @is_on { @jobs.counts.alarms_missed == old @jobs.counts.alarms_missed }
 
   next_minute = @now.round_down(minute_ms) + minute_ms
   @step(@jobs.next_end(min(until, next_minute)) - @now)
@@ -206,6 +268,7 @@ fn Watch.load(self) -> Load {
 // Moves on by `ms`, over which the load is steady, or to the moment of a shutdown.
 fn Watch.step(edit self, ms: Size) {
   claim old @now <= @now <= old @now + ms
+  claim @has_logged_since(old self, old @now + ms)
   claim if not old @is_on or @scene.is_charging { identical(@sensors, old @sensors) }
 
   if not @is_on {
