@@ -2,6 +2,7 @@
 // if the whole month had gone that way. Its charge and its waiting jobs carry over.
 import ./aging { Wear }
 import ./battery { Battery, nanocoulombs_per_microamp_hour }
+import ./cell { Percent }
 import ./jobs { Counts, Jobs }
 import ./routine { Day, Wearer, day_ms }
 import ./watch { DayLog, Hardware, Policy, Shutdown, Watch }
@@ -24,6 +25,12 @@ spec fn Month.follows(self, days: [Day]) -> Bool {
 
 spec fn SampleDay.follows(self, day: Day) -> Bool {
   @name == day.name and @counts.due == day.other_jobs() and @counts.alarms_due == day.alarms()
+}
+
+spec fn Month.is_marked_rightly(self, empty: Percent) -> Bool {
+  every day in @days {
+    every shutdown in day.log.shutdowns { shutdown.is_marked_rightly(empty) }
+  }
 }
 
 // There are fewer months than were asked for if the cell outlived its aging curves.
@@ -53,6 +60,9 @@ pub fn live(
   claim result.jobs.counts.due == result.months.size * days.sum(day => day.other_jobs())
   claim result.jobs.counts.alarms_due == result.months.size * days.sum(day => day.alarms())
 
+  spec empty = hardware.device.design.empty_percent
+  claim every month in result.months { month.is_marked_rightly(empty) }
+
   var watch = Watch(hardware, policy, wearer.weather(1)), months = List<Month>()
   for number in 1..length + 1 {
     invariant every month in months { watch.battery.microamp_hours <= month.microamp_hours }
@@ -61,6 +71,8 @@ pub fn live(
     invariant every month in months { month.follows(days) }
     invariant watch.jobs.counts.due == months.size * days.sum(day => day.other_jobs())
     invariant watch.jobs.counts.alarms_due == months.size * days.sum(day => day.alarms())
+    invariant identical(watch.device, hardware.device)
+    invariant every month in months { month.is_marked_rightly(empty) }
 
     drawn_before = watch.battery.drawn
     month = live_month(edit watch, days, wearer.weather(number))
@@ -82,6 +94,7 @@ fn live_month(edit watch: Watch, days: [Day], weather: routine.Weather) -> Month
     <= result.resistance_factor
     <= watch.battery.resistance_factor
 
+  claim result.is_marked_rightly(watch.device.design.empty_percent)
   claim result.follows(days)
   claim watch.jobs.counts.due == old watch.jobs.counts.due + days.sum(day => day.other_jobs())
   claim watch.jobs.counts.alarms_due
@@ -132,6 +145,17 @@ pub fn Life.first_unexpected(self) -> Incident? {
       and 1 <= found.month <= @months.size
       and @months[found.month - 1].has_unexpected()
       and every i in 0..found.month - 1 { not @months[i].has_unexpected() }
+  }
+
+  // It did happen on the day that's named, and no earlier day of that month had one.
+  claim if result is some(found) {
+    @months.get(found.month - 1) is some(month)
+      and month.days.get(found.day - 1) is some(day)
+      and day.name == found.day_name
+      and day.log.shutdowns.has(found.shutdown)
+      and every i in 0..found.day - 1 {
+        every shutdown in month.days[i].log.shutdowns { not shutdown.is_unexpected }
+      }
   }
 
   for month_index, month in @months {

@@ -6,7 +6,7 @@ part watch_lemmas
 
 import ./aging { Aging, Wear }
 import ./battery { Battery, Load }
-import ./cell { Cell, Percent }
+import ./cell { Cell, Percent, full }
 import ./device { Device }
 import ./jobs { Jobs }
 import ./routine { Change, Cue, Day, Scene, Weather, day_ms }
@@ -31,6 +31,10 @@ pub data Shutdown {
   loaded_millivolts: Int,
 }
 
+pub spec fn Shutdown.is_marked_rightly(self, empty: Percent) -> Bool {
+  @is_unexpected == (@level > empty.units)
+}
+
 pub data DayLog {
   on_ms: Int = 0,
   effective_ms: Int = 0,  // how long the day counts as for the cell's aging
@@ -47,7 +51,7 @@ spec fn runtime(day: Day, begins_on: Bool, shutdowns: [Shutdown]) -> Int {
 }
 
 pub type Watch {
-  device: Frozen<Device>,
+  pub readonly device: Frozen<Device>,
   policy: Policy,
   pub readonly battery: Battery,
   pub readonly jobs: Jobs,
@@ -65,6 +69,11 @@ pub type Watch {
   // Nothing adjusts the rule as the cell ages, or gives the sensors another cell's tables.
   claim every method {
     @policy == old @policy and @sensors.factory == old @sensors.factory
+  }
+
+  claim every method { identical(@device, old @device) }
+  claim every shutdown in @today.shutdowns {
+    shutdown.is_marked_rightly(@device.design.empty_percent)
   }
 
 pub spec fn Watch.is_at_midnight(self) -> Bool { @now >= 0 and @now % day_ms == 0 }
@@ -89,6 +98,7 @@ spec fn Watch.has_logged_since(self, earlier: Watch, limit: Int) -> Bool {
 pub fn Watch.new(hardware: Hardware, policy: Policy, weather: Weather) -> Watch {
   spec at_rest = result.battery.millivolts(Load { microamps: 0, millicelsius: weather.wrist })
   claim identical(result.sensors, Sensors(hardware.cell, at_rest, weather.wrist))
+  claim identical(result.device, hardware.device)
   claim result.policy == policy and result.is_on and result.is_at_midnight()
 
   battery = Battery(hardware.cell, hardware.aging, policy.ceiling)
@@ -121,6 +131,11 @@ pub fn Watch.live(edit self, day: Day, weather: Weather) -> DayLog {
   claim every entry in @jobs.queue { @now < entry.expires }
 
   claim result.on_ms == runtime(day, old @is_on, result.shutdowns)
+  claim every shutdown in result.shutdowns {
+    shutdown.is_marked_rightly(@device.design.empty_percent)
+  }
+
+  claim never uses Watch.shut_down except [Watch.step_on_battery]
 
   // A full 24 hours is never reported for a day with a shutdown, nor denied to one without.
   claim 0 <= result.on_ms <= day_ms - result.shutdowns.size
@@ -294,6 +309,16 @@ fn Watch.step_on_battery(edit self, ms: Size) {
   claim if old @is_on and not @is_on {
     not @battery.can_supply(load_before, cutoff, 0)
       or not @battery.can_supply(load_before, cutoff, 1)
+  }
+
+  // A shutdown is logged with the load that caused it, and judged by the true charge, whatever the
+  // gauge shows.
+  spec empty = (old @device).design.empty_percent.units
+  claim if old @is_on and not @is_on {
+    @today.shutdowns.last() is some(shutdown)
+      and shutdown.load == load_before
+      and shutdown.level == @battery.level()
+      and shutdown.is_unexpected == (@battery.stored * full >= (empty + 1) * @battery.capacity())
   }
 
   // The sensors learn of the voltage at the terminals, at both ends, and of nothing else.
