@@ -42,8 +42,42 @@ pub type Device {
   microamps_by_feature: List<Size>,
   features_by_job: List<List<Feature>>,
 }
+  // The numbers say just what the design's names do.
+  claim @microamps_by_feature.size == @design.features_ma.size
+  claim every feature, entry in @design.features_ma.entry_list() {
+    @microamps_by_feature.get(feature) is some(microamps) and microamps == entry.value.units
+  }
+
+  claim @features_by_job.size == @design.jobs.size
+  claim every id, features in @features_by_job {
+    every feature in 0..@design.features_ma.size {
+      features.has(feature) == @design.job_uses(id, feature)
+    }
+  }
+
+spec fn Design.is_named(self, feature: Int, names: [Text]) -> Bool {
+  @features_ma.entry_list().get(feature) is some(entry) and names.has(entry.key)
+}
+
+spec fn Design.job_uses(self, id: Int, feature: Int) -> Bool {
+  @jobs.entry_list().get(id) is some(job) and @is_named(feature, job.value.uses)
+}
+
+// The idle current, plus that of each feature that's steadily on or that a running job names.
+pub spec fn Design.demand(self, steady: [Feature], running: [jobs.Running]) -> Int {
+  @idle_ma.units
+    + range_list(0, @features_ma.size).sum(feature => @demand_of(feature, steady, running))
+}
+
+spec fn Design.demand_of(self, feature: Int, steady: [Feature], running: [jobs.Running]) -> Int {
+  entry = @features_ma.entry_list().get(feature) else return 0
+  is_on = steady.has(feature) or running.any(each => @job_uses(each.job.id, feature))
+  if is_on { entry.value.units } else { 0 }
+}
 
 pub fn Device.new(design: Design) -> Device {
+  claim if succeeds { identical(result.design, design) }
+
   microamps_by_feature: List<Size> = design.features_ma.map((_, current) => current.units)
   if Milliamps.of(design.idle_ma + design.features_ma.values().sum()) is none {
     fail Mistake { message: "watch: idle_ma and features_ma add up to more than 10000" }
@@ -55,6 +89,10 @@ pub fn Device.new(design: Design) -> Device {
 
 // `user` says who gave the names, for the message if one is unknown.
 pub fn Design.find_features(self, names: [Text], user: Str) -> List<Feature> {
+  claim if succeeds {
+    every feature in 0..@features_ma.size { result.has(feature) == @is_named(feature, names) }
+  }
+
   known = @features_ma.keys()
   names.map(name => {
     known.find(name) else fail Mistake { message: "{user}: there's no feature {json.quote(name)}" }
@@ -87,6 +125,8 @@ fn Device.is_in_use(self, feature: Feature, steady: [Feature], running: [jobs.Ru
 // The current while an activity keeps `steady` on and these jobs run. There's one radio and one
 // motor, so a feature draws its current once, however many things are using it.
 pub fn Device.microamps(self, steady: [Feature], running: [jobs.Running]) -> Size {
+  claim result == @design.demand(steady, running)
+
   var total: Size = @design.idle_ma.units
   for feature, microamps in @microamps_by_feature {
     if @is_in_use(feature, steady, running) { total += microamps }
