@@ -27,6 +27,7 @@ pub type Battery {
 }
   // Charge in and out balances.
   claim @opening + @charged == @drawn + @stranded + @stored
+  claim every method { @opening == old @opening }
   claim @microamp_hours > 0
   claim 0 <= @stored <= @microamp_hours * nanocoulombs_per_microamp_hour
 

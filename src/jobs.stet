@@ -146,6 +146,11 @@ pub fn Jobs.finish(edit self, now: Int) {
   claim @counts.expired == old @counts.expired
     and @counts.alarms_missed == old @counts.alarms_missed
 
+  spec ended = (old @running).filter(entry => entry.ends <= now)
+  claim @counts.run == old @counts.run + ended.count(entry => entry.job.kind is not :alarm)
+  claim @counts.alarms_rung
+    == old @counts.alarms_rung + ended.count(entry => entry.job.kind is :alarm)
+
   @counts.alarms_rung += @running.count(entry => entry.ends <= now and is_alarm(entry))
   @counts.run += @running.count(entry => entry.ends <= now and not is_alarm(entry))
   @running.retain(entry => now < entry.ends)

@@ -50,6 +50,17 @@ spec fn runtime(day: Day, begins_on: Bool, shutdowns: [Shutdown]) -> Int {
   day_ms - late_start - shutdowns.sum(shutdown => day.next_charge(shutdown.at) - shutdown.at)
 }
 
+// What the watch was doing through one step, as seen from outside the battery.
+spec data Span { ms: Int, is_on: Bool, is_charging: Bool, microamps: Int }
+
+spec fn Span.on_ms(self) -> Int {
+  if @is_on { @ms } else { 0 }
+}
+
+spec fn Span.drawn(self) -> Int {
+  if @is_charging { 0 } else { @microamps * @on_ms() }
+}
+
 pub type Watch {
   pub readonly device: Frozen<Device>,
   policy: Policy,
@@ -62,6 +73,7 @@ pub type Watch {
   weather: Weather,
   scene: Scene = Scene {},
   today: DayLog,
+  spans: ProofOnly<List<Span>> = proof_only([]),  // today's steps
 }
   claim every method { @battery.microamp_hours <= old @battery.microamp_hours }
   claim every method { @battery.resistance_factor >= old @battery.resistance_factor }
@@ -78,6 +90,12 @@ pub type Watch {
 
 pub spec fn Watch.is_at_midnight(self) -> Bool { @now >= 0 and @now % day_ms == 0 }
 
+// The next `ms`, if the watch goes on as it is.
+spec fn Watch.span(self, ms: Int) -> Span {
+  microamps = @device.design.demand(@scene.features, @jobs.running)
+  Span { ms, is_on: @is_on, is_charging: @scene.is_charging, microamps }
+}
+
 // Says that the log is true to what has happened since `earlier`, with no cue between. Either the
 // watch shut down once, at a time before `limit`, or it stayed as it was.
 spec fn Watch.has_logged_since(self, earlier: Watch, limit: Int) -> Bool {
@@ -92,6 +110,15 @@ spec fn Watch.has_logged_since(self, earlier: Watch, limit: Int) -> Bool {
       and @today.shutdowns == earlier.today.shutdowns
       and worked == if @is_on { @now - earlier.now } else { 0 }
   }
+}
+
+// Says that the spans account for all the time, runtime and charge drawn since `earlier`.
+spec fn Watch.has_spans_since(self, earlier: Watch) -> Bool {
+  @spans.sum(span => span.ms) - earlier.spans.sum(span => span.ms) == @now - earlier.now
+    and @spans.sum(span => span.on_ms()) - earlier.spans.sum(span => span.on_ms())
+      == @today.on_ms - earlier.today.on_ms
+    and @spans.sum(span => span.drawn()) - earlier.spans.sum(span => span.drawn())
+      == @battery.drawn - earlier.battery.drawn
 }
 
 // A new watch, on the wrist at midnight and charged to its ceiling.
@@ -143,6 +170,14 @@ pub fn Watch.live(edit self, day: Day, weather: Weather) -> DayLog {
     result.on_ms == day_ms and @jobs.counts.alarms_missed == old @jobs.counts.alarms_missed
   }
 
+  // The steps fill the day, and the cell pays for all of the runtime that's off the charger.
+  claim @spans.sum(span => span.ms) == day_ms
+  claim @spans.sum(span => span.on_ms()) == result.on_ms
+  claim @spans.sum(span => span.drawn()) == @battery.drawn - old @battery.drawn
+  claim @battery.stranded == old @battery.stranded
+  claim never uses Battery.charge except [Watch.step]
+  claim never uses Battery.discharge except [Watch.step_on_battery]
+
   // All that's in the timetable is counted once, whether the watch is on or off.
   claim @jobs.counts.due == old @jobs.counts.due + day.other_jobs()
   claim @jobs.counts.alarms_due == old @jobs.counts.alarms_due + day.alarms()
@@ -164,6 +199,7 @@ pub fn Watch.live(edit self, day: Day, weather: Weather) -> DayLog {
   midnight = @now
   @weather = weather
   @today = DayLog { lowest_level: @battery.level() }
+  @spans = proof_only([])
   proof next_charge_between_cues(day, 0)
   for done, cue in day.cues {
     invariant @now == midnight + if done == 0 { 0 } else { day.cues[done - 1].at }
@@ -171,6 +207,10 @@ pub fn Watch.live(edit self, day: Day, weather: Weather) -> DayLog {
     invariant if old @is_on and @today.shutdowns.is_empty() {
       @is_on and @jobs.counts.alarms_missed == old @jobs.counts.alarms_missed
     }
+
+    invariant @spans.sum(span => span.ms) == @now - midnight
+    invariant @spans.sum(span => span.on_ms()) == @today.on_ms
+    invariant @spans.sum(span => span.drawn()) == @battery.drawn - old @battery.drawn
 
     // With no more shutdowns, it would be on from now, or from its next charge, until midnight.
     invariant runtime(day, old @is_on, @today.shutdowns)
@@ -226,6 +266,7 @@ fn Watch.run_until(edit self, until: Int) {
   require @now <= until
 
   claim @now == until
+  claim @has_spans_since(old self)
   claim @has_logged_since(old self, until)
   claim if @is_on { @jobs.counts.alarms_missed == old @jobs.counts.alarms_missed }
 
@@ -233,6 +274,7 @@ fn Watch.run_until(edit self, until: Int) {
   // sees everything else that's due in the same millisecond.
   while @now < until {
     invariant old @now <= @now <= until
+    invariant @has_spans_since(old self)
     invariant @has_logged_since(old self, until)
     invariant if @is_on { @jobs.counts.alarms_missed == old @jobs.counts.alarms_missed }
 
@@ -265,11 +307,15 @@ fn Watch.advance(edit self, until: Int) {
   // It stops wherever the load or a rule's answer could change.
   claim old @now <= @now <= min(until, (old @now).round_down(minute_ms) + minute_ms)
   claim every entry in old @jobs.running { @now <= entry.ends }
+  claim @spans == old @spans + [(old self).span(@now - old @now)]
+  claim @has_spans_since(old self)
   claim @has_logged_since(old self, until)
   claim if @is_on { @jobs.counts.alarms_missed == old @jobs.counts.alarms_missed }
 
   next_minute = @now.round_down(minute_ms) + minute_ms
+  spec earlier = self
   @step(@jobs.next_end(min(until, next_minute)) - @now)
+  @spans = proof_only(@spans + [earlier.span(@now - earlier.now)])
   if @now == next_minute { @end_minute() }
 }
 
@@ -285,6 +331,24 @@ fn Watch.step(edit self, ms: Size) {
   claim old @now <= @now <= old @now + ms
   claim @has_logged_since(old self, old @now + ms)
   claim if not old @is_on or @scene.is_charging { identical(@sensors, old @sensors) }
+
+  claim @battery.drawn == old @battery.drawn + (old self).span(@now - old @now).drawn()
+  claim @today.on_ms == old @today.on_ms + (old self).span(@now - old @now).on_ms()
+
+  // Charge only comes from the charger, which gives its whole current until the ceiling.
+  spec offered = if old @is_on and old @scene.is_charging {
+    (old @device).design.charger_ma.units * ms
+  } else {
+    0
+  }
+
+  spec room = (old @policy).ceiling.units * (old @battery).capacity() / full - old @battery.stored
+  claim @battery.charged == old @battery.charged + min(offered, max(room, 0))
+
+  // A job runs for its whole length and no longer, unless the watch shuts down.
+  claim if @is_on {
+    @jobs.running == (old @jobs.running).filter(entry => @now < entry.ends)
+  }
 
   if not @is_on {
     @now += ms
