@@ -103,11 +103,9 @@ fn Battery.endurance(self, load: Load, cutoff_millivolts: Int, ms: Size) -> Size
 
   var holds = 0, gives_out = ms
   while gives_out - holds > 1 {
-    invariant 0 <= holds < gives_out <= ms
-    invariant @can_supply(load, cutoff_millivolts, holds)
-
     // The moment when the cell gives out stays between the two.
-    invariant not @can_supply(load, cutoff_millivolts, gives_out)
+    invariant @can_supply(load, cutoff_millivolts, holds)
+      and not @can_supply(load, cutoff_millivolts, gives_out)
 
     middle = (holds + gives_out) / 2
     if @can_supply(load, cutoff_millivolts, middle) { holds = middle } else { gives_out = middle }

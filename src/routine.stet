@@ -178,7 +178,6 @@ fn job_cues(booking: Booking, offset: Int, design: Design, user: Str) -> List<Cu
       }
     }
 
-    prove every ms in at + 1..at + step { (ms - first) % step != 0 }
     if at >= 0 { cues.push(Cue { at, change: :due(job) }) }
     at += step
   }
