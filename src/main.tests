@@ -1,8 +1,12 @@
 // These tests run the real main on a simulated machine.
 import server/scenarios { CommandResult, run_command, start_command }
+import ./life_model { expect_agreement }
 
 // A study in round numbers. The alarm and a sync meet outdoors at 07:00 every day.
 const walk: Str = embed "../test/walk.json"
+
+// Its two sample days are unlike, and so are its counts, so that no column can pass for another.
+const mixed: Str = embed "../test/mixed.json"
 
 fn with_tool(scene: fn()) {
   scenarios.run(main, autostart: false, files: [("walk", walk)], scene)
@@ -101,6 +105,79 @@ test "the daily report has a row for each sample day" with scenarios {
   with_tool(() => {
     expect run_command("walk --report days --ceiling 60 --rule none")
       == CommandResult { stdout: walk_days }
+  })
+}
+
+// The hike draws 20 mA from noon. New, the cell has 72 mAh left above its cutoff, which lasts until
+// 15:36. In month 2 it has 62.4 mAh, which lasts until 15:07:12. That month is cold, so the alarm
+// shuts the watch down at 07:00, and again at 08:00 after a charge that began at 07:10.
+const mixed_summary = """
+  Wearer bo, over 2 months
+                 first unexpected  average    worst  capacity  jobs     jobs     jobs  alarms
+  ceiling  rule  shutdown          runtime  runtime    at end   run  waiting  expired  missed
+      80%  low   month 2, at 57%     15:38     7:50     90.0%    66        4       26       5
+
+  Earliest, with ceiling 80% and rule low:
+    Month 2, sample day 1 (outdoors), at 07:00:00.
+    The cell was 57.7% full, at 0.0 °C.
+    151 mA for motor pulled it from 3.577 V to 2.671 V.
+    The gauge last showed 51%.
+
+  """
+
+const mixed_months = """
+  Wearer bo, with ceiling 80% and rule low
+                               average    worst  lowest  lowest  unexpected   ran     jobs  alarms
+  month  capacity  resistance  runtime  runtime  charge   volts   shutdowns  flat  expired  missed
+      1    100.0%       1.00x    19:48    15:36    2.0%   3.000           0     1        7       0
+      2     90.0%       2.00x    11:28     7:50    2.0%   2.671           2     1       19       5
+
+  First unexpected shutdown:
+    Month 2, sample day 1 (outdoors), at 07:00:00.
+    The cell was 57.7% full, at 0.0 °C.
+    151 mA for motor pulled it from 3.577 V to 2.671 V.
+    The gauge last showed 51%.
+
+  Over all the sample days:
+    206.750 mAh in: 80.000 at the start, 126.750 charged
+    206.750 mAh out: 202.950 drawn, 0.200 lost with capacity, 3.600 left
+    96 jobs: 66 run, 4 waiting, 26 expired
+    12 alarms: 7 rung, 5 missed
+
+  """
+
+const mixed_days = """
+  wearer,ceiling_percent,rule,month,sample_day,day_name,capacity_mah,resistance_factor,runtime_s,lowest_percent,lowest_volts,unexpected_shutdowns,ran_flat,first_shutdown_at,jobs_due,jobs_run,jobs_waiting,jobs_expired,alarms_due,alarms_rung,alarms_missed
+  bo,80,low,1,1,outdoors,100.000,1.000,86400.000,59.823,3.448,0,0,,24,24,0,0,5,5,0
+  bo,80,low,1,2,hike,100.000,1.000,56160.000,2.000,3.000,0,1,15:36:00,24,13,4,7,1,1,0
+  bo,80,low,2,1,outdoors,90.000,2.000,28200.000,2.000,2.671,2,0,07:00:00,24,12,4,12,5,0,5
+  bo,80,low,2,2,hike,90.000,2.000,54432.000,4.000,3.000,0,1,15:07:12,24,17,4,7,1,1,0
+
+  """
+
+test "each report puts each figure in its own place" with scenarios {
+  with_tool(() => {
+    expect run_command("-", input: mixed) == CommandResult { stdout: mixed_summary }
+    expect run_command("- --report months", input: mixed) == CommandResult { stdout: mixed_months }
+    expect run_command("- --report days", input: mixed) == CommandResult { stdout: mixed_days }
+  })
+}
+
+test "the figures behind these reports are the model's" {
+  _ = expect_agreement(study.parse(each(walk, mixed)))
+}
+
+test "the monthly report shows a shutdown while idling, and a month with no voltage"
+    with scenarios {
+  with_tool(() => {
+    frail = walk
+      .replace(`"charging": true`, `"charging": false`)
+      .replace(`"cutoff_volts": 3`, `"cutoff_volts": 3.6`)
+
+    lines = run_command("- --report months --ceiling 60 --rule none", input: frail).stdout.lines()
+    expect lines[4].words().list()
+      == ["2", "99.0%", "1.10x", "0:00", "0:00", "60.0%", "-", "0", "0", "1", "1"]
+    expect lines[10] == "  1 mA for idling pulled it from 3.600 V to 3.599 V."
   })
 }
 
