@@ -72,3 +72,27 @@ test "the example agrees with the model of a whole life, when its cell ages fast
   study.aging.loss_by_cycles = [(0, 0), (10, 30), (100, 40)]
   expect expect_agreement(study).any(trial => trial.first_unexpected()?.month == 2)
 }
+
+test "each temperature curve is checked by itself, in every month" {
+  var study = parse(example)
+  if each(false, true) {
+    study.cell.resistance_by_celsius = [(-100, 1), (200, 1)]
+  } else {
+    study.aging.pace_by_celsius = [(-100, 1), (200, 1)]
+  }
+
+  study.wearers["runner"].outdoor_celsius[each(0..12)] = -38
+  expect study.run() fails Mistake {
+    message: "wearer runner: resistance_by_celsius and pace_by_celsius must both reach -20.75 °C",
+  }
+}
+
+test "the wrist's temperature is checked even if the watch goes straight on the charger" {
+  var study = parse(example)
+  edit runner = study.wearers["runner"]
+  runner.wrist_celsius = 46
+  runner.every_day.activities[0].until = runner.every_day.activities[0].at
+  expect study.run() fails Mistake {
+    message: "wearer runner: resistance_by_celsius and pace_by_celsius must both reach 46 °C",
+  }
+}
