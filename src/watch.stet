@@ -90,10 +90,11 @@ pub type Watch {
 
 pub spec fn Watch.is_at_midnight(self) -> Bool { @now >= 0 and @now % day_ms == 0 }
 
+spec fn Watch.demand(self) -> Int { @device.design.demand(@scene.features, @jobs.running) }
+
 // The next `ms`, if the watch goes on as it is.
 spec fn Watch.span(self, ms: Int) -> Span {
-  microamps = @device.design.demand(@scene.features, @jobs.running)
-  Span { ms, is_on: @is_on, is_charging: @scene.is_charging, microamps }
+  Span { ms, is_on: @is_on, is_charging: @scene.is_charging, microamps: @demand() }
 }
 
 // Says that the log is true to what has happened since `earlier`, with no cue between. Either the
@@ -146,6 +147,7 @@ pub fn Watch.new(hardware: Hardware, policy: Policy, weather: Weather) -> Watch 
 pub fn Watch.age(edit self, wear: Wear) -> Bool {
   // Everything else carries over into the next month, and the sensors aren't told.
   claim identical(self, Watch { ..old self, battery: @battery })
+  claim @battery.level() == (old @battery).level() and @battery.drawn == old @battery.drawn
 
   @battery.age(wear)
 }
@@ -162,7 +164,9 @@ pub fn Watch.live(edit self, day: Day, weather: Weather) -> DayLog {
     shutdown.is_marked_rightly(@device.design.empty_percent)
   }
 
+  // Only the cell shuts the watch down, and only a shutdown cuts a job short.
   claim never uses Watch.shut_down except [Watch.step_on_battery]
+  claim never uses Jobs.abort except [Watch.shut_down]
 
   // A full 24 hours is never reported for a day with a shutdown, nor denied to one without.
   claim 0 <= result.on_ms <= day_ms - result.shutdowns.size
@@ -195,6 +199,7 @@ pub fn Watch.live(edit self, day: Day, weather: Weather) -> DayLog {
   claim never uses Sensors.notice_charger except [Watch.take_cue]
   claim never uses Sensors.notice_voltage except [Watch.step_on_battery]
   claim never uses Sensors.sample except [Watch.end_minute]
+  claim never uses Watch.end_minute except [Watch.advance]
 
   midnight = @now
   @weather = weather
@@ -249,6 +254,11 @@ fn Watch.take_cue(edit self, change: Change) {
     } else {
       old @sensors.reading
     }
+
+  claim identical(@scene, if change is :enter(entered) { entered } else { old @scene })
+  claim before Jobs.admit(_, job, now, is_on) {
+    change == :due(job) and now == old @now and is_on == old @is_on
+  }
 
   match change {
     :due(job) => @jobs.admit(job, @now, @is_on)
@@ -312,6 +322,9 @@ fn Watch.advance(edit self, until: Int) {
   claim @has_logged_since(old self, until)
   claim if @is_on { @jobs.counts.alarms_missed == old @jobs.counts.alarms_missed }
 
+  // The clock alone decides when the sensors are read.
+  claim Watch.end_minute.calls.size == if @now > old @now and @now % minute_ms == 0 { 1 } else { 0 }
+
   next_minute = @now.round_down(minute_ms) + minute_ms
   spec earlier = self
   @step(@jobs.next_end(min(until, next_minute)) - @now)
@@ -321,6 +334,9 @@ fn Watch.advance(edit self, until: Int) {
 
 // The charger powers the watch as well as filling the cell.
 fn Watch.load(self) -> Load {
+  claim result.millicelsius == @millicelsius
+  claim result.microamps == if @is_on and not @scene.is_charging { @demand() } else { 0 }
+
   is_drawing = @is_on and not @scene.is_charging
   microamps = if is_drawing { @device.microamps(@scene.features, @jobs.running) } else { 0 }
   Load { microamps, millicelsius: @millicelsius }
@@ -331,6 +347,7 @@ fn Watch.step(edit self, ms: Size) {
   claim old @now <= @now <= old @now + ms
   claim @has_logged_since(old self, old @now + ms)
   claim if not old @is_on or @scene.is_charging { identical(@sensors, old @sensors) }
+  claim if @scene.is_charging { @is_on == old @is_on }
 
   claim @battery.drawn == old @battery.drawn + (old self).span(@now - old @now).drawn()
   claim @today.on_ms == old @today.on_ms + (old self).span(@now - old @now).on_ms()
