@@ -2,10 +2,11 @@
 
 ## Open questions about the spec
 - **What is "daily runtime"?** It's taken to be the hours of a sample day for which the watch is on, time on the charger included. A watch that lasts from one charge to the next scores 24.
-- **When is a shutdown "unexpected"?** When the cell still holds more than the study's `empty_percent` of its present capacity.
+- **When is a shutdown "unexpected"?** When the cell still holds more than the study's `empty_percent` of its present capacity. The charge is rounded down to a thousandth of a percent first, so the crumb that's left in a flat cell doesn't count.
 - **Does a watch restart by itself?** Here it stays off until it's next put on the charger. One that restarted would lose less runtime, but its first shutdown would come in the same month.
 - **What about an alarm that's due while the watch is off?** It can't ring and mustn't be postponed, so it's counted as missed. So is one that a shutdown cuts short.
 - **What about any other job that a shutdown cuts short?** It's counted as expired, and isn't tried again.
+- **Do the gauge and the thermometer work while the watch is off?** Here they do, as a separate gauge chip would. It only matters after a charge of under a minute, when a rule may act on a reading that was taken while the watch was off.
 
 ## Rules that must always hold
 1. An alarm is never postponed: if the watch is on, it starts when it's due.
@@ -23,7 +24,7 @@
 - Curves are never extended. A study is refused if the cell could reach a temperature outside its curves, and a trial stops, with a note, when it outlives an aging curve.
 - A feature draws its current once, however many jobs and activities use it.
 - Where activities overlap, the greatest exposure counts, and the charger's temperature overrides it.
-- Background jobs run one at a time, oldest first. One that has started is never interrupted by a rule, so a foreground job can still land on top of it.
+- Background jobs run one at a time, oldest first. Of those due together, yesterday's bookings come first, and then the order is `timers`, `every_day` and the day's own. One that has started is never interrupted by a rule, so a foreground job can still land on top of it.
 - A background job has to start less than `expires_after_s` after it's due. It goes on waiting while the watch is off. A foreground job that's due then expires at once.
 - A job that's still running when a day ends is reported as waiting.
 - On the charger, the charger powers the watch, nothing is postponed, and there are no shutdowns.
