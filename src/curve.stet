@@ -38,9 +38,7 @@ fn segment_end(points: Curve, x: Int) -> Int {
   claim points[result - 1].0.units <= x <= points[result].0.units
   claim every i in 1..result { points[i].0.units < x }
 
-  var right = 1
-  while points[right].0.units < x { right += 1 }
-  right
+  max(points.partition_point(point => point.0.units < x), 1)
 }
 
 fn between(left: Point, right: Point, x: Int) -> Int {
