@@ -24,6 +24,15 @@ test "resistance follows the state of charge" {
   expect battery.millivolts(load_of(100)) == 3300
 }
 
+test "rounding the resistance doesn't save a watch from its cutoff" {
+  // That's 0.1509 ohms when warm, and 0.7545 at -20 °C, so 400 mA takes 3.3 V down to 2.9982 V.
+  resistance_by_charge: cell.FactorsByCharge = [(0, 1.006), (100, 1.006)]
+  low = Cell { ..plain_cell(), resistance_ohms: 0.15, resistance_by_charge }
+  var battery = Battery.new(Frozen.of(low), Frozen.of(plain_aging()), 30.009)
+  expect battery.discharge(load_of(400, celsius: -20), 3000, 1)
+    == Supply { ms: 0, lowest_millivolts: 2998 }
+}
+
 test "a peak that's too large fails at once, and draws nothing" {
   var battery = charged_to(30)
   expect battery.discharge(load_of(101, celsius: 0), 3000, 1).ms == 0
