@@ -3,6 +3,7 @@
 // Charge is counted in nanocoulombs. That's a microamp for a millisecond, so no pulse is rounded.
 import ./aging { Aging, Wear }
 import ./cell { Cell, Percent, full, sag_millivolts, scaled }
+import ./curve { height }
 
 pub const nanocoulombs_per_microamp_hour = 3_600_000
 const level_step = nanocoulombs_per_microamp_hour / full  // for each microamp hour of capacity
@@ -83,7 +84,17 @@ fn Battery.millivolts_at(self, charge: Int, load: Load) -> Int {
 }
 
 // The voltage at the terminals.
-pub fn Battery.millivolts(self, load: Load) -> Int { @millivolts_at(@stored, load) }
+pub fn Battery.millivolts(self, load: Load) -> Int {
+  // It's the resting voltage less current times resistance, and is never rounded up.
+  spec per_millivolt = 1_000_000 * 1000 * 1000 * 1000
+  spec exact = height(@cell.volts_by_charge, @level()) * per_millivolt
+    - load.microamps * @cell.resistance_ohms.units * height(@cell.resistance_by_charge, @level())
+      * height(@cell.resistance_by_celsius, load.millicelsius) * @resistance_factor
+
+  claim result * per_millivolt <= exact < (result + 1) * per_millivolt
+
+  @millivolts_at(@stored, load)
+}
 
 // Says whether the cell would be able to supply the load after carrying it for `ms`.
 pub fn Battery.can_supply(self, load: Load, cutoff_millivolts: Int, ms: Int) -> Bool {
