@@ -2,8 +2,8 @@
 //
 // Charge is counted in nanocoulombs. That's a microamp for a millisecond, so no pulse is rounded.
 import ./aging { Aging, Wear }
-import ./cell { Cell, Percent, full, sag_millivolts, scaled }
-import ./curve { height }
+import ./cell { Cell, Percent, full }
+import ./curve { covers, height }
 
 pub const nanocoulombs_per_microamp_hour = 3_600_000
 const level_step = nanocoulombs_per_microamp_hour / full  // for each microamp hour of capacity
@@ -72,6 +72,7 @@ fn Battery.level_of(self, charge: Int) -> Int { charge / charge_per_level(@micro
 
 // The true state of charge, as a share of the present capacity.
 pub fn Battery.level(self) -> Int {
+  claim 0 <= result <= full
   claim result * @capacity() <= @stored * full < (result + 1) * @capacity()
 
   @level_of(@stored)
@@ -79,19 +80,23 @@ pub fn Battery.level(self) -> Int {
 
 fn Battery.millivolts_at(self, charge: Int, load: Load) -> Int {
   level = @level_of(charge)
-  milliohms = scaled(@cell.milliohms(level, load.millicelsius), @resistance_factor)
-  @cell.resting_millivolts(level) - sag_millivolts(load.microamps, milliohms)
+  @cell.resting_millivolts(level)
+    - @cell.sag_millivolts(level, load.microamps, load.millicelsius, @resistance_factor)
 }
 
 // The voltage at the terminals.
 pub fn Battery.millivolts(self, load: Load) -> Int {
+  require covers(@cell.resistance_by_celsius, load.millicelsius)
+
   // It's the resting voltage less current times resistance, and is never rounded up.
   spec per_millivolt = 1_000_000 * 1000 * 1000 * 1000
-  spec exact = height(@cell.volts_by_charge, @level()) * per_millivolt
-    - load.microamps * @cell.resistance_ohms.units * height(@cell.resistance_by_charge, @level())
-      * height(@cell.resistance_by_celsius, load.millicelsius) * @resistance_factor
+  claim {
+    exact = height(@cell.volts_by_charge, @level()) * per_millivolt
+      - load.microamps * @cell.resistance_ohms.units * height(@cell.resistance_by_charge, @level())
+        * height(@cell.resistance_by_celsius, load.millicelsius) * @resistance_factor
 
-  claim result * per_millivolt <= exact < (result + 1) * per_millivolt
+    result * per_millivolt <= exact < (result + 1) * per_millivolt
+  }
 
   @millivolts_at(@stored, load)
 }

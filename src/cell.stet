@@ -41,14 +41,18 @@ pub fn scaled(value: Int, factor: Int) -> Int { value * factor / 1000 }
 
 pub fn Cell.resting_millivolts(self, level: Int) -> Int { height(@volts_by_charge, level) }
 
-// The resistance of the cell when it's new.
-pub fn Cell.milliohms(self, level: Int, millicelsius: Int) -> Int {
-  at_level = scaled(@resistance_ohms.units, height(@resistance_by_charge, level))
-  scaled(at_level, height(@resistance_by_celsius, millicelsius))
-}
-
-// The voltage that a current loses across a resistance. It's rounded up, so that rounding never
-// saves a watch from a shutdown.
-pub fn sag_millivolts(microamps: Int, milliohms: Int) -> Int {
-  (microamps * milliohms).ceil_div(1_000_000)
+// The voltage that a current loses inside a cell whose age gives it this `resistance_factor`. The
+// product is only rounded at the end, and upward, so that it never saves a watch from a shutdown.
+pub fn Cell.sag_millivolts(
+  self,
+  level: Int,
+  microamps: Int,
+  millicelsius: Int,
+  resistance_factor: Int,
+) -> Int {
+  nanovolts = microamps * @resistance_ohms.units
+  by_charge = height(@resistance_by_charge, level)
+  billionths = by_charge * height(@resistance_by_celsius, millicelsius) * resistance_factor
+  nanovolts.mul_div(billionths, 1_000_000 * 1_000_000_000, :ceiling)
+    else panic("a study's ranges keep the sag small")
 }

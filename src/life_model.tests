@@ -113,9 +113,12 @@ fn Model.microamps(self) -> Int {
 }
 
 fn Model.sag(self, microamps: Int, level: Int, resistance_factor: Int) -> Int {
-  when_warm = times(@study.cell.resistance_ohms.units, @study.cell.resistance_by_charge, level)
-  when_new = times(when_warm, @study.cell.resistance_by_celsius, @millicelsius)
-  (microamps * (when_new * resistance_factor / 1000) + 999_999) / 1_000_000
+  cell = @study.cell
+  exact = i128(microamps) * cell.resistance_ohms.units * resistance_factor
+    * on_curve(cell.resistance_by_charge, level)
+    * on_curve(cell.resistance_by_celsius, @millicelsius)
+
+  Int((exact + 999_999_999_999_999) / 1_000_000_000_000_000)
 }
 
 fn Model.millivolts(self, microamps: Int) -> Int {

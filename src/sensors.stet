@@ -1,6 +1,6 @@
 // What the watch can know about its battery. Only voltage, current and temperature come in here,
 // beside the factory's tables for a new cell, so nothing downstream sees the true charge or age.
-import ./cell { Cell, sag_millivolts }
+import ./cell { Cell }
 
 pub data Reading {
   percent: Int,  // what the fuel gauge shows
@@ -44,8 +44,8 @@ pub fn Sensors.reading_of(self, millivolts: Int, microamps: Int, millicelsius: I
   claim 0 <= millicelsius - result.celsius * 1000 < 1000
   claim result.lowest_millivolts == @reading.lowest_millivolts
 
-  milliohms = @factory.milliohms(@reading.percent * 1000, millicelsius)
-  resting = millivolts + sag_millivolts(microamps, milliohms)
+  resting =
+    millivolts + @factory.sag_millivolts(@reading.percent * 1000, microamps, millicelsius, 1000)
   percent = @millivolts_by_percent[1..].partition_point(step => step <= resting)
   Reading { ..@reading, percent, celsius: millicelsius.floor_div(1000) }
 }
