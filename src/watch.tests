@@ -1,3 +1,5 @@
+import ./cell
+import ./curve
 import ./device { Booking, Design, JobType }
 import ./jobs { Counts }
 import ./routine { Activity, Habits }
@@ -114,6 +116,30 @@ test "a dip counts even if the voltage has recovered by the end of the pulse" {
   var watch = Watch(hardware_of(design, cell), policy, wearer.weather(1))
   log = watch.live(wearer.plan(design, "test")[0], wearer.weather(1))
   expect log.lowest_millivolts == 3495
+  expect watch.jobs.counts == Counts { due: 1, expired: 1, alarms_due: 1, alarms_rung: 1 }
+}
+
+// The alarm takes the cell from 53% to 51.3%, and on the way its resistance is `peak` ohms at 52%.
+fn day_with_peak(peak: curve.Number, rule: Rule = Rule {}) -> (Watch, DayLog) {
+  resistance_by_charge: cell.FactorsByCharge = [(0, 1), (51.5, 1), (52, peak), (52.5, 1), (100, 1)]
+  var design = plain_design()
+  design.jobs["wake"] = JobType { kind: :alarm, uses: ["motor"], ms: 60_000 }
+  wearer = wearer_with([Habits { jobs: [due("wake", "07:00"), due("sync", "08:00")] }])
+  hardware = hardware_of(design, Cell { ..plain_cell(), resistance_by_charge })
+  var watch = Watch(hardware, Policy { ceiling: 60, rule }, wearer.weather(1))
+  log = watch.live(wearer.plan(design, "test")[0], wearer.weather(1))
+  (watch, log)
+}
+
+test "a pulse that's only under the cutoff in its middle shuts the watch down" {
+  // At 52.085%, 101 mA across 5.15 ohms would take 3.52 V just under the cutoff.
+  (_, log) = day_with_peak(6)
+  expect log.shutdowns.map(shutdown => (shutdown.level, shutdown.is_unexpected)) == [(52_086, true)]
+}
+
+test "a dip in the middle of a pulse counts" {
+  (watch, log) = day_with_peak(4, Rule { after_dip_below_volts: 3.2 })
+  expect log.lowest_millivolts == 3116
   expect watch.jobs.counts == Counts { due: 1, expired: 1, alarms_due: 1, alarms_rung: 1 }
 }
 
