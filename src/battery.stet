@@ -101,6 +101,11 @@ pub fn Battery.millivolts(self, load: Load) -> Int {
   @millivolts_at(@stored, load)
 }
 
+// The voltage at the terminals once the cell has carried the load for `ms`.
+pub fn Battery.millivolts_after(self, load: Load, ms: Int) -> Int {
+  @millivolts_at(@stored - load.microamps * ms, load)
+}
+
 // Says whether the cell would be able to supply the load after carrying it for `ms`.
 pub fn Battery.can_supply(self, load: Load, cutoff_millivolts: Int, ms: Int) -> Bool {
   left = @stored - load.microamps * ms
@@ -142,6 +147,15 @@ pub fn Battery.discharge(edit self, load: Load, cutoff_millivolts: Int, ms: Size
   // No load is carried at a voltage under the cutoff, at the start or at the end.
   claim if result.ms > 0 {
     (old self).millivolts(load) >= cutoff_millivolts and @millivolts(load) >= cutoff_millivolts
+  }
+
+  // Nor at any moment between them, and no dip is missed.
+  claim if result.ms > 0 {
+    every moment in 0..=result.ms { (old self).can_supply(load, cutoff_millivolts, moment) }
+  }
+
+  claim every moment in 0..=result.ms {
+    result.lowest_millivolts <= (old self).millivolts_after(load, moment)
   }
 
   // It only stops early if the cell can't supply the load now, or couldn't a millisecond later.
