@@ -97,10 +97,10 @@ These are proved for every run that finishes. Each ends with where its proof sto
 - **Alarms.** An alarm never waits in the queue. If the watch is on when one is due, it starts in that millisecond, under any rule. None is missed on a day when the watch stays on throughout. Nothing says that the cell can carry it.
 - **Other jobs.** The number that came due always equals those run, plus those waiting, plus those expired. Splitting those three among the days is only tested.
 - **Rules.** A rule postpones work exactly when one of its conditions holds off the charger. While the watch is on, the rule is asked before each stretch of steady load. The oldest unexpired background job then starts, unless the rule postpones it or another is running. None starts in any other way. What the gauge makes of a voltage is only tested.
-- **What a rule sees.** It gets the sensors' readings, and whether the watch is busy or charging. The sensors get the voltage at the terminals, the current, the temperature, word of the charger and the new cell's tables. That covers the ways to feed them that exist today, and a new one would need its own claim.
+- **What a rule sees.** It gets the sensors' readings, and whether the watch is busy or charging. The sensors get the voltage at the terminals and its lowest dip, the current, the temperature, word of the charger and the new cell's tables. That covers the ways to feed them that exist today, and a new one would need its own claim.
 - **Charge.** The cell's first charge plus what it was given equals, exactly, what it gave, lost with capacity and still holds. It never holds less than nothing or more than its capacity. What it gives is the load times the time that the watch is on and off the charger, and the load is the idle current plus each feature in use, once. The charger gives its whole current until the ceiling, and nothing past it. Printing these books is only tested.
 - **Aging.** No month has more capacity, or less resistance, than the one before. Resistance follows the capacity lost. Aging leaves the state of charge as it was, to a thousandth of a percent, and books just the lost capacity's share of the charge. How much a month ages the cell, and the value that's read off a curve, are only tested.
-- **Shutdowns.** A watch that stays on through a stretch of steady load on its cell was at or above the cutoff at both ends of it. One that shuts down couldn't carry its load then, or a millisecond later. Nothing is claimed of the voltage between the ends, and working out the voltage and the temperature is only tested.
+- **Shutdowns.** A watch that stays on was at or above the cutoff in every millisecond on its cell. One that shuts down couldn't carry its load then, or a millisecond later. The voltage is the resting voltage less current times resistance, rounded down once. Working out the temperature is only tested.
 - **Runtime.** A day's runtime is 24 hours, less the time from each shutdown to the next charge or midnight, and less the wait for a charge if the day began with the watch off. The average and the worst runtime are right for the days that they're given. Gathering those days for a report is only tested.
 - **Unexpected shutdowns.** A shutdown is marked unexpected exactly when the true charge, rounded down to a thousandth of a percent, is above `empty_percent`. The month and day that are picked as a trial's first are the earliest with one. Picking the earliest among trials is only tested.
 
@@ -108,4 +108,4 @@ Reading a study, giving each trial its wearer, ceiling and rule, and writing the
 
 Two slow models, which call none of the program's code, test the whole simulation:
 - src/model.tests ticks through a few crowded minutes of a new cell.
-- src/life_model.tests follows a whole trial to the millisecond, through midnights, months and aging. Every figure of every sample day is compared with it, on over 500 random studies of two to four fast-aging months. Its cells' voltage never rises under a steady load, so that case has a test of its own.
+- src/life_model.tests follows a whole trial to the millisecond, through midnights, months and aging. Every figure of every sample day is compared with it, on over 500 random studies of two to four fast-aging months. Its cells' voltage never rises under a steady load, so the cases where it does have tests of their own.

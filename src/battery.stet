@@ -78,61 +78,153 @@ pub fn Battery.level(self) -> Int {
   @level_of(@stored)
 }
 
-fn Battery.millivolts_at(self, charge: Int, load: Load) -> Int {
-  level = @level_of(charge)
-  @cell.resting_millivolts(level)
-    - @cell.sag_millivolts(level, load.microamps, load.millicelsius, @resistance_factor)
+// The resting voltage less current times resistance, worked out exactly and then rounded down.
+// There's no voltage off the cell's curves, where the code panics.
+spec fn Battery.exact_millivolts(self, level: Int, load: Load) -> Int {
+  if not (0 <= level <= full and covers(@cell.resistance_by_celsius, load.millicelsius)) {
+    return 0
+  }
+
+  height(@cell.volts_by_charge, level) - @exact_sag(level, load)
+}
+
+spec fn Battery.exact_sag(self, level: Int, load: Load) -> Int {
+  if not (0 <= level <= full and covers(@cell.resistance_by_celsius, load.millicelsius)) {
+    return 0
+  }
+
+  sag = load.microamps * @cell.resistance_ohms.units * height(@cell.resistance_by_charge, level)
+    * height(@cell.resistance_by_celsius, load.millicelsius) * @resistance_factor
+
+  sag.ceil_div(1_000_000 * 1000 * 1000 * 1000)
+}
+
+spec fn Battery.level_after(self, load: Load, ms: Int) -> Int {
+  (@stored - load.microamps * ms) / (@microamp_hours * level_step)
+}
+
+// The voltage at the terminals once the cell has carried the load for `ms`.
+spec fn Battery.millivolts_after(self, load: Load, ms: Int) -> Int {
+  @exact_millivolts(@level_after(load, ms), load)
+}
+
+// Says whether the cell would be able to supply the load after carrying it for `ms`.
+pub spec fn Battery.can_supply(self, load: Load, cutoff_millivolts: Int, ms: Int) -> Bool {
+  load.microamps * ms <= @stored and @millivolts_after(load, ms) >= cutoff_millivolts
+}
+
+pub spec fn Battery.can_carry(self, load: Load, cutoff_millivolts: Int, ms: Int) -> Bool {
+  every moment in 0..=ms { @can_supply(load, cutoff_millivolts, moment) }
+}
+
+// Says that `millivolts` is the lowest voltage at any moment of carrying the load for `ms`.
+pub spec fn Battery.is_lowest(self, millivolts: Int, load: Load, ms: Int) -> Bool {
+  (every moment in 0..=ms { millivolts <= @millivolts_after(load, moment) })
+    and any moment in 0..=ms { millivolts == @millivolts_after(load, moment) }
+}
+
+fn Battery.sag_at(self, level: Int, load: Load) -> Int {
+  claim result == @exact_sag(level, load)
+
+  @cell.sag_millivolts(level, load.microamps, load.millicelsius, @resistance_factor)
+}
+
+fn Battery.millivolts_at(self, level: Int, load: Load) -> Int {
+  claim result == @exact_millivolts(level, load)
+
+  @cell.resting_millivolts(level) - @sag_at(level, load)
 }
 
 // The voltage at the terminals.
 pub fn Battery.millivolts(self, load: Load) -> Int {
-  require covers(@cell.resistance_by_celsius, load.millicelsius)
+  claim result == @exact_millivolts(@level(), load)
 
-  // It's the resting voltage less current times resistance, and is never rounded up.
-  spec per_millivolt = 1_000_000 * 1000 * 1000 * 1000
-  claim {
-    exact = height(@cell.volts_by_charge, @level()) * per_millivolt
-      - load.microamps * @cell.resistance_ohms.units * height(@cell.resistance_by_charge, @level())
-        * height(@cell.resistance_by_celsius, load.millicelsius) * @resistance_factor
+  @millivolts_at(@level(), load)
+}
 
-    result * per_millivolt <= exact < (result + 1) * per_millivolt
+fn Battery.level_at(self, load: Load, ms: Size) -> Int {
+  claim result == @level_after(load, ms)
+
+  @level_of(@stored - load.microamps * ms)
+}
+
+fn Battery.lowest_millivolts(self, load: Load, ms: Size) -> Int {
+  proved require load.microamps * ms <= @stored
+
+  claim @is_lowest(result, load, ms)
+
+  @deepen_dip(@millivolts_at(@level_at(load, ms), load), load, 0, ms)
+}
+
+// Returns `dip`, or the lowest voltage between two moments if that's lower. It only looks inside a
+// span whose least charge and greatest resistance, taken together, would make a deeper dip.
+fn Battery.deepen_dip(self, dip: Int, load: Load, from: Size, to: Size) -> Int {
+  proved require from <= to and load.microamps * to <= @stored
+  proved require dip <= @millivolts_after(load, to)
+  decreases to - from
+
+  claim result <= dip and every moment in from..=to { result <= @millivolts_after(load, moment) }
+  claim result == dip or any moment in from..=to { result == @millivolts_after(load, moment) }
+
+  least = @level_at(load, to)
+  peak = curve.peak(@cell.resistance_by_charge, least, @level_at(load, from))
+  if peak == least or @cell.resting_millivolts(least) - @sag_at(peak, load) >= dip {
+    prove every moment in from..=to { dip <= @millivolts_after(load, moment) } by {
+      level_never_rises(self, load, from, moment)
+      level_never_rises(self, load, moment, to)
+      curve.height_never_falls(@cell.volts_by_charge, least, @level_after(load, moment))
+      sag_follows_resistance(self, load, @level_after(load, moment), peak)
+    }
+
+    return dip
   }
 
-  @millivolts_at(@stored, load)
+  middle = (from + to) / 2
+  at_middle = @millivolts_at(@level_at(load, middle), load)
+  later = @deepen_dip(min(dip, at_middle), load, middle + 1, to)
+  @deepen_dip(later, load, from, middle)
 }
 
-// The voltage at the terminals once the cell has carried the load for `ms`.
-pub fn Battery.millivolts_after(self, load: Load, ms: Int) -> Int {
-  @millivolts_at(@stored - load.microamps * ms, load)
+// It's none if the cell would give out at any moment of `ms`.
+fn Battery.carry(self, load: Load, cutoff_millivolts: Int, ms: Size) -> Supply? {
+  claim (result is not none) == @can_carry(load, cutoff_millivolts, ms)
+  claim if result is some(supply) {
+    supply.ms == ms and @is_lowest(supply.lowest_millivolts, load, ms)
+  }
+
+  if load.microamps * ms > @stored { return none }
+  lowest_millivolts = @lowest_millivolts(load, ms)
+  if lowest_millivolts < cutoff_millivolts { none } else { Supply { ms, lowest_millivolts } }
 }
 
-// Says whether the cell would be able to supply the load after carrying it for `ms`.
-pub fn Battery.can_supply(self, load: Load, cutoff_millivolts: Int, ms: Int) -> Bool {
-  left = @stored - load.microamps * ms
-  left >= 0 and @millivolts_at(left, load) >= cutoff_millivolts
-}
+// Returns as much of `ms` as the cell can carry the load for. It tries the whole, and if the cell
+// would give out, finds the millisecond.
+fn Battery.endurance(self, load: Load, cutoff_millivolts: Int, ms: Size) -> Supply {
+  claim result.ms <= ms and load.microamps * result.ms <= @stored
+  claim @is_lowest(result.lowest_millivolts, load, result.ms)
+  claim result.ms == 0 or @can_carry(load, cutoff_millivolts, result.ms)
+  claim result.ms == ms or not @can_carry(load, cutoff_millivolts, result.ms + 1)
 
-// Returns how much of `ms` the cell can go on carrying the load for. It looks at the end, and if
-// the cell has given out by then, finds the millisecond.
-fn Battery.endurance(self, load: Load, cutoff_millivolts: Int, ms: Size) -> Size {
-  proved require @can_supply(load, cutoff_millivolts, 0)
+  if @carry(load, cutoff_millivolts, ms) is some(whole) { return whole }
 
-  claim result <= ms and @can_supply(load, cutoff_millivolts, result)
-  claim if result < ms { not @can_supply(load, cutoff_millivolts, result + 1) }
-
-  if @can_supply(load, cutoff_millivolts, ms) { return ms }
-
-  var holds = 0, gives_out = ms
-  while gives_out - holds > 1 {
+  var longest = Supply { ms: 0, lowest_millivolts: @lowest_millivolts(load, 0) }, too_long = ms
+  while too_long - longest.ms > 1 {
     // The moment when the cell gives out stays between the two.
-    invariant @can_supply(load, cutoff_millivolts, holds)
-      and not @can_supply(load, cutoff_millivolts, gives_out)
+    invariant longest.ms == 0 or @can_carry(load, cutoff_millivolts, longest.ms)
+    invariant longest.ms <= too_long <= ms and not @can_carry(load, cutoff_millivolts, too_long)
+    invariant longest.ms < too_long or ms == 0
+    invariant load.microamps * longest.ms <= @stored
+    invariant @is_lowest(longest.lowest_millivolts, load, longest.ms)
 
-    middle = (holds + gives_out) / 2
-    if @can_supply(load, cutoff_millivolts, middle) { holds = middle } else { gives_out = middle }
+    middle = (longest.ms + too_long) / 2
+    if @carry(load, cutoff_millivolts, middle) is some(part) {
+      longest = part
+    } else {
+      too_long = middle
+    }
   }
 
-  holds
+  longest
 }
 
 // Supplies the load for `ms`, or until the cell gives out.
@@ -140,40 +232,21 @@ pub fn Battery.discharge(edit self, load: Load, cutoff_millivolts: Int, ms: Size
   claim result.ms <= ms
   claim @stored == old @stored - load.microamps * result.ms
   claim @drawn == old @drawn + load.microamps * result.ms
+  claim (old self).is_lowest(result.lowest_millivolts, load, result.ms)
 
-  // The start is the lower end if the cell's resistance falls fast enough as it empties.
-  claim result.lowest_millivolts == min((old self).millivolts(load), @millivolts(load))
-
-  // No load is carried at a voltage under the cutoff, at the start or at the end.
-  claim if result.ms > 0 {
-    (old self).millivolts(load) >= cutoff_millivolts and @millivolts(load) >= cutoff_millivolts
-  }
-
-  // Nor at any moment between them, and no dip is missed.
-  claim if result.ms > 0 {
-    every moment in 0..=result.ms { (old self).can_supply(load, cutoff_millivolts, moment) }
-  }
-
-  claim every moment in 0..=result.ms {
-    result.lowest_millivolts <= (old self).millivolts_after(load, moment)
-  }
+  // No load is carried at a voltage under the cutoff, even for a millisecond.
+  claim if result.ms > 0 { (old self).can_carry(load, cutoff_millivolts, result.ms) }
 
   // It only stops early if the cell can't supply the load now, or couldn't a millisecond later.
   claim if result.ms < ms {
     not @can_supply(load, cutoff_millivolts, 0) or not @can_supply(load, cutoff_millivolts, 1)
   }
 
-  at_start = @millivolts(load)
-  lasted: Size = if at_start < cutoff_millivolts {
-    0
-  } else {
-    @endurance(load, cutoff_millivolts, ms)
-  }
-
-  charge = load.microamps * lasted
+  supply = @endurance(load, cutoff_millivolts, ms)
+  charge = load.microamps * supply.ms
   @stored -= charge
   @drawn += charge
-  Supply { ms: lasted, lowest_millivolts: min(at_start, @millivolts(load)) }
+  supply
 }
 
 // Charges at a steady current for `ms`, or until the cell reaches the ceiling.
@@ -233,4 +306,26 @@ proof fn level_survives_rounding(stored: Size, before: Int, after: Int, level: I
   require level * level_step * before <= stored < (level + 1) * level_step * before
 
   claim level * level_step * after <= stored * after / before < (level + 1) * level_step * after
+}
+
+proof fn level_never_rises(battery: Battery, load: Load, earlier: Size, later: Size) {
+  require earlier <= later, load.microamps * later <= battery.stored
+
+  claim 0 <= battery.level_after(load, later) <= battery.level_after(load, earlier) <= full
+}
+
+proof fn sag_follows_resistance(battery: Battery, load: Load, level: Int, peak: Int) {
+  require 0 <= level <= full, 0 <= peak <= full
+  require height(battery.cell.resistance_by_charge, level)
+    <= height(battery.cell.resistance_by_charge, peak)
+
+  claim battery.exact_sag(level, load) <= battery.exact_sag(peak, load)
+
+  if covers(battery.cell.resistance_by_celsius, load.millicelsius) {
+    curve.height_is_never_negative(battery.cell.resistance_by_celsius, load.millicelsius)
+  }
+
+  if battery.aging.loss(battery.wear) is some(loss) {
+    curve.height_is_never_negative(battery.aging.resistance_by_loss, loss)
+  }
 }

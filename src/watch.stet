@@ -382,9 +382,7 @@ fn Watch.step_on_battery(edit self, ms: Size) {
   spec cutoff = (old @device).design.cutoff_volts.units
 
   // The watch never rides through a load that takes it under the cutoff.
-  claim if ms > 0 and @is_on {
-    (old @battery).millivolts(load_before) >= cutoff and @battery.millivolts(load_before) >= cutoff
-  }
+  claim if ms > 0 and @is_on { (old @battery).can_carry(load_before, cutoff, ms) }
 
   // Nor does it shut down while the cell can carry on.
   claim if old @is_on and not @is_on {
@@ -402,13 +400,16 @@ fn Watch.step_on_battery(edit self, ms: Size) {
       and shutdown.is_unexpected == (@battery.stored * full >= (empty + 1) * @battery.capacity())
   }
 
-  // The sensors learn of the voltage at the terminals, at both ends, and of nothing else.
-  spec at_start = (old @battery).millivolts(load_before)
-  spec so_far = min(at_start, (old @sensors).reading.lowest_millivolts else at_start)
-  claim @sensors.reading == Reading {
-    ..old @sensors.reading,
-    lowest_millivolts: min(so_far, @battery.millivolts(load_before)),
+  // The sensors learn of the lowest voltage at the terminals, and of nothing else.
+  claim any dip: Int {
+    so_far = (old @sensors).reading.lowest_millivolts else dip
+    (old @battery).is_lowest(dip, load_before, @now - old @now)
+      and @sensors.reading.lowest_millivolts is some(lowest)
+      and lowest == min(dip, so_far)
   }
+
+  claim @sensors.reading
+    == Reading { ..old @sensors.reading, lowest_millivolts: @sensors.reading.lowest_millivolts }
 
   load = @load()
   supply = @battery.discharge(load, @device.design.cutoff_volts.units, ms)

@@ -107,7 +107,8 @@ test "a rule follows the gauge, even when the gauge is wrong" {
 }
 
 test "a dip counts even if the voltage has recovered by the end of the pulse" {
-  // The alarm takes the cell from 5 ohms to 1, and so from 3.495 V up to 3.888 V.
+  // The alarm takes the cell from 5 ohms to 1, and so from 3.495 V up to 3.888 V. Just after
+  // the start, the resting voltage rounds down by a millivolt before the sag has shrunk by one.
   cell = Cell { ..plain_cell(), resistance_by_charge: [(0, 1), (99, 1), (100, 5)] }
   var design = plain_design()
   design.jobs["wake"] = JobType { kind: :alarm, uses: ["motor"], ms: 36_000 }
@@ -115,7 +116,7 @@ test "a dip counts even if the voltage has recovered by the end of the pulse" {
   policy = Policy { ceiling: 100, rule: Rule { after_dip_below_volts: 3.6 } }
   var watch = Watch(hardware_of(design, cell), policy, wearer.weather(1))
   log = watch.live(wearer.plan(design, "test")[0], wearer.weather(1))
-  expect log.lowest_millivolts == 3495
+  expect log.lowest_millivolts == 3494
   expect watch.jobs.counts == Counts { due: 1, expired: 1, alarms_due: 1, alarms_rung: 1 }
 }
 
@@ -139,7 +140,7 @@ test "a pulse that's only under the cutoff in its middle shuts the watch down" {
 
 test "a dip in the middle of a pulse counts" {
   (watch, log) = day_with_peak(4, Rule { after_dip_below_volts: 3.2 })
-  expect log.lowest_millivolts == 3116
+  expect log.lowest_millivolts == 3115  // 3.519 V less 0.404 V, just past the peak
   expect watch.jobs.counts == Counts { due: 1, expired: 1, alarms_due: 1, alarms_rung: 1 }
 }
 
