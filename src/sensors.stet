@@ -38,11 +38,23 @@ pub fn Sensors.sample(edit self, millivolts: Int, microamps: Int, millicelsius: 
   @reading = @reading_of(millivolts, microamps, millicelsius)
 }
 
+fn Sensors.millivolts_when_new(self, percent: Int, microamps: Int, millicelsius: Int) -> Int {
+  level = percent * 1000
+  @factory.resting_millivolts(level) - @factory.sag_millivolts(level, microamps, millicelsius, 1000)
+}
+
 // The gauge adds back the sag that a new cell would have, and looks up that voltage, so it reads
 // low when an old cell is under load.
 pub fn Sensors.reading_of(self, millivolts: Int, microamps: Int, millicelsius: Int) -> Reading {
   claim 0 <= millicelsius - result.celsius * 1000 < 1000
   claim result.lowest_millivolts == @reading.lowest_millivolts
+
+  // A new cell would give this voltage somewhere between the percent that's shown and the next.
+  claim 0 <= result.percent <= 100
+  claim result.percent == 0
+    or @millivolts_when_new(result.percent, microamps, millicelsius) <= millivolts
+  claim result.percent == 100
+    or millivolts < @millivolts_when_new(result.percent + 1, microamps, millicelsius)
 
   resting =
     millivolts + @factory.sag_millivolts(@reading.percent * 1000, microamps, millicelsius, 1000)
@@ -55,3 +67,16 @@ pub fn Sensors.notice_voltage(edit self, millivolts: Int) {
 }
 
 pub fn Sensors.notice_charger(edit self) { @reading.lowest_millivolts = none }
+
+// The gauge never swings by itself: it only moves when what it measures does.
+pub proof fn steady_load_keeps_gauge_still(
+  sensors: Sensors,
+  millivolts: Int,
+  microamps: Int,
+  millicelsius: Int,
+) {
+  claim {
+    first = sensors.reading_of(millivolts, microamps, millicelsius)
+    (Sensors { ..sensors, reading: first }).reading_of(millivolts, microamps, millicelsius) == first
+  }
+}
