@@ -28,7 +28,7 @@
 - A background job has to start less than `expires_after_s` after it's due. It goes on waiting while the watch is off. A foreground job that's due then expires at once.
 - A job that's still running when a day ends is reported as waiting.
 - On the charger, the charger powers the watch, nothing is postponed, and there are no shutdowns.
-- The gauge and the thermometer are read once a minute, in whole percent and whole degrees. The gauge goes by voltage, and allows for a new cell's sag, so it reads low when an old cell is under load.
+- The gauge and the thermometer are read once a minute, in whole percent and whole degrees. The gauge shows the charge at which a new cell would give the same voltage under the same load, so it reads low when an old cell is under load. If several charges fit, it stays with its last reading or moves to the first that it meets.
 - The voltage in every millisecond counts for the cutoff, for a dip and for "lowest volts". It's rounded down to a millivolt, and a value that's read off a curve is rounded down to three places.
 - "Lowest volts" includes the voltage that a fatal pulse would have pulled the cell to.
 - Figures in reports are rounded down, so the parts of a total may add up to slightly less.

@@ -96,7 +96,7 @@ These are proved for every run that finishes. Each ends with where its proof sto
 - **Timetables.** A job or an alarm is due once for each time that a booking asks for it, in that millisecond, even past midnight. The numbers counted as due, for each day and for the whole trial, are those in its timetables. The order of jobs that are due together, and turning activities into features, exposure and charging, are only tested.
 - **Alarms.** An alarm never waits in the queue. If the watch is on when one is due, it starts in that millisecond, under any rule. None is missed on a day when the watch stays on throughout. Nothing says that the cell can carry it.
 - **Other jobs.** The number that came due always equals those run, plus those waiting, plus those expired. Splitting those three among the days is only tested.
-- **Rules.** A rule postpones work exactly when one of its conditions holds off the charger. While the watch is on, the rule is asked before each stretch of steady load. The oldest unexpired background job then starts, unless the rule postpones it or another is running. None starts in any other way. What the gauge makes of a voltage is only tested.
+- **Rules.** A rule postpones work exactly when one of its conditions holds off the charger. While the watch is on, the rule is asked before each stretch of steady load. The oldest unexpired background job then starts, unless the rule postpones it or another is running. None starts in any other way. The gauge shows a charge at which a new cell would give the measured voltage, and holds still while its measurements do.
 - **What a rule sees.** It gets the sensors' readings, and whether the watch is busy or charging. The sensors get the voltage at the terminals and its lowest dip, the current, the temperature, word of the charger and the new cell's tables. That covers the ways to feed them that exist today, and a new one would need its own claim.
 - **Charge.** The cell's first charge plus what it was given equals, exactly, what it gave, lost with capacity and still holds. It never holds less than nothing or more than its capacity. What it gives is the load times the time that the watch is on and off the charger, and the load is the idle current plus each feature in use, once. The charger gives its whole current until the ceiling, and nothing past it. Printing these books is only tested.
 - **Aging.** No month has more capacity, or less resistance, than the one before. Resistance follows the capacity lost. Aging leaves the state of charge as it was, to a thousandth of a percent, and books just the lost capacity's share of the charge. How much a month ages the cell, and the value that's read off a curve, are only tested.

@@ -125,11 +125,18 @@ fn Model.millivolts(self, microamps: Int) -> Int {
   on_curve(@study.cell.volts_by_charge, @level()) - @sag(microamps, @level(), @resistance_factor)
 }
 
+// The highest percent at which a new cell would give no more than this voltage.
 fn Model.read_gauge(edit self, microamps: Int) {
-  guess = @millivolts(microamps) + @sag(microamps, @gauge * 1000, 1000)
-  volts = @study.cell.volts_by_charge
-  while @gauge < 100 and on_curve(volts, (@gauge + 1) * 1000) <= guess { @gauge += 1 }
-  while @gauge > 0 and on_curve(volts, @gauge * 1000) > guess { @gauge -= 1 }
+  measured = @millivolts(microamps)
+  var low = 0, high = 100
+  while low < high {
+    percent = (low + high + 1) / 2
+    level = percent * 1000
+    when_new = on_curve(@study.cell.volts_by_charge, level) - @sag(microamps, level, 1000)
+    if when_new <= measured { low = percent } else { high = percent - 1 }
+  }
+
+  @gauge = low
 }
 
 fn Model.is_held(self) -> Bool {

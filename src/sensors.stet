@@ -8,27 +8,15 @@ pub data Reading {
   lowest_millivolts: Int?,  // since the watch was last on the charger
 }
 
-pub type Sensors {
-  pub readonly factory: Frozen<Cell>,
-  millivolts_by_percent: List<Int>,
-  pub readonly reading: Reading,
-}
+pub type Sensors { pub readonly factory: Frozen<Cell>, pub readonly reading: Reading }
   // The tables stay those of a new cell.
-  claim every method {
-    @factory == old @factory and @millivolts_by_percent == old @millivolts_by_percent
-  }
+  claim every method { @factory == old @factory }
+  claim 0 <= @reading.percent <= 100
 
 // The first sample is of a cell at rest.
 pub fn Sensors.new(factory: Frozen<Cell>, millivolts: Int, millicelsius: Int) -> Sensors {
-  var sensors = Sensors {
-    factory,
-    millivolts_by_percent: List.filled_by(
-      101,
-      percent => factory.resting_millivolts(percent * 1000),
-    ),
-    reading: Reading { percent: 0, celsius: 0, lowest_millivolts: none },
-  }
-
+  reading = Reading { percent: 0, celsius: 0, lowest_millivolts: none }
+  var sensors = Sensors { factory, reading }
   sensors.sample(millivolts, 0, millicelsius)
   sensors
 }
@@ -43,22 +31,42 @@ fn Sensors.millivolts_when_new(self, percent: Int, microamps: Int, millicelsius:
   @factory.resting_millivolts(level) - @factory.sag_millivolts(level, microamps, millicelsius, 1000)
 }
 
-// The gauge adds back the sag that a new cell would have, and looks up that voltage, so it reads
-// low when an old cell is under load.
+// Says that a new cell would give this voltage somewhere between `percent` and the next.
+spec fn Sensors.fits(
+  self,
+  percent: Int,
+  millivolts: Int,
+  microamps: Int,
+  millicelsius: Int,
+) -> Bool {
+  0 <= percent <= 100
+    and (percent == 0 or @millivolts_when_new(percent, microamps, millicelsius) <= millivolts)
+    and (percent == 100 or millivolts < @millivolts_when_new(percent + 1, microamps, millicelsius))
+}
+
+// The gauge shows the charge at which a new cell would give this voltage under this load, so it
+// reads low when an old cell is under load. It searches outward from its last reading.
 pub fn Sensors.reading_of(self, millivolts: Int, microamps: Int, millicelsius: Int) -> Reading {
   claim 0 <= millicelsius - result.celsius * 1000 < 1000
   claim result.lowest_millivolts == @reading.lowest_millivolts
+  claim @fits(result.percent, millivolts, microamps, millicelsius)
 
-  // A new cell would give this voltage somewhere between the percent that's shown and the next.
-  claim 0 <= result.percent <= 100
-  claim result.percent == 0
-    or @millivolts_when_new(result.percent, microamps, millicelsius) <= millivolts
-  claim result.percent == 100
-    or millivolts < @millivolts_when_new(result.percent + 1, microamps, millicelsius)
+  // So the gauge never swings by itself: it only moves when what it measures does.
+  claim if @fits(@reading.percent, millivolts, microamps, millicelsius) {
+    result.percent == @reading.percent
+  }
 
-  resting =
-    millivolts + @factory.sag_millivolts(@reading.percent * 1000, microamps, millicelsius, 1000)
-  percent = @millivolts_by_percent[1..].partition_point(step => step <= resting)
+  var percent = @reading.percent
+  loop {
+    if percent < 100 and @millivolts_when_new(percent + 1, microamps, millicelsius) <= millivolts {
+      percent += 1
+    } else if percent > 0 and millivolts < @millivolts_when_new(percent, microamps, millicelsius) {
+      percent -= 1
+    } else {
+      break
+    }
+  }
+
   Reading { ..@reading, percent, celsius: millicelsius.floor_div(1000) }
 }
 
@@ -67,16 +75,3 @@ pub fn Sensors.notice_voltage(edit self, millivolts: Int) {
 }
 
 pub fn Sensors.notice_charger(edit self) { @reading.lowest_millivolts = none }
-
-// The gauge never swings by itself: it only moves when what it measures does.
-pub proof fn steady_load_keeps_gauge_still(
-  sensors: Sensors,
-  millivolts: Int,
-  microamps: Int,
-  millicelsius: Int,
-) {
-  claim {
-    first = sensors.reading_of(millivolts, microamps, millicelsius)
-    (Sensors { ..sensors, reading: first }).reading_of(millivolts, microamps, millicelsius) == first
-  }
-}
