@@ -113,6 +113,7 @@ pub spec fn Battery.can_supply(self, load: Load, cutoff_millivolts: Int, ms: Int
   load.microamps * ms <= @stored and @millivolts_after(load, ms) >= cutoff_millivolts
 }
 
+// Says that the cell can supply the load at every moment of `ms`.
 pub spec fn Battery.can_carry(self, load: Load, cutoff_millivolts: Int, ms: Int) -> Bool {
   every moment in 0..=ms { @can_supply(load, cutoff_millivolts, moment) }
 }
@@ -142,6 +143,7 @@ pub fn Battery.millivolts(self, load: Load) -> Int {
   @millivolts_at(@level(), load)
 }
 
+// The level once the cell has carried the load for `ms`.
 fn Battery.level_at(self, load: Load, ms: Size) -> Int {
   claim result == @level_after(load, ms)
 
@@ -170,8 +172,6 @@ fn Battery.deepen_dip(self, dip: Int, load: Load, from: Size, to: Size) -> Int {
   peak = curve.peak(@cell.resistance_by_charge, least, @level_at(load, from))
   if peak == least or @cell.resting_millivolts(least) - @sag_at(peak, load) >= dip {
     prove every moment in from..=to { dip <= @millivolts_after(load, moment) } by {
-      level_never_rises(self, load, from, moment)
-      level_never_rises(self, load, moment, to)
       curve.height_never_falls(@cell.volts_by_charge, least, @level_after(load, moment))
       sag_follows_resistance(self, load, @level_after(load, moment), peak)
     }
@@ -185,7 +185,7 @@ fn Battery.deepen_dip(self, dip: Int, load: Load, from: Size, to: Size) -> Int {
   @deepen_dip(later, load, from, middle)
 }
 
-// It's none if the cell would give out at any moment of `ms`.
+// What carrying the load for all of `ms` would come to, or none if the cell would give out.
 fn Battery.carry(self, load: Load, cutoff_millivolts: Int, ms: Size) -> Supply? {
   claim (result is not none) == @can_carry(load, cutoff_millivolts, ms)
   claim if result is some(supply) {
@@ -210,11 +210,8 @@ fn Battery.endurance(self, load: Load, cutoff_millivolts: Int, ms: Size) -> Supp
   var longest = Supply { ms: 0, lowest_millivolts: @lowest_millivolts(load, 0) }, too_long = ms
   while too_long - longest.ms > 1 {
     // The moment when the cell gives out stays between the two.
-    invariant longest.ms == 0 or @can_carry(load, cutoff_millivolts, longest.ms)
-    invariant longest.ms <= too_long <= ms and not @can_carry(load, cutoff_millivolts, too_long)
-    invariant longest.ms < too_long or ms == 0
-    invariant load.microamps * longest.ms <= @stored
-    invariant @is_lowest(longest.lowest_millivolts, load, longest.ms)
+    invariant (longest.ms == 0 or @can_carry(load, cutoff_millivolts, longest.ms))
+      and not @can_carry(load, cutoff_millivolts, too_long)
 
     middle = (longest.ms + too_long) / 2
     if @carry(load, cutoff_millivolts, middle) is some(part) {
@@ -308,22 +305,12 @@ proof fn level_survives_rounding(stored: Size, before: Int, after: Int, level: I
   claim level * level_step * after <= stored * after / before < (level + 1) * level_step * after
 }
 
-proof fn level_never_rises(battery: Battery, load: Load, earlier: Size, later: Size) {
-  require earlier <= later, load.microamps * later <= battery.stored
-
-  claim 0 <= battery.level_after(load, later) <= battery.level_after(load, earlier) <= full
-}
-
 proof fn sag_follows_resistance(battery: Battery, load: Load, level: Int, peak: Int) {
   require 0 <= level <= full, 0 <= peak <= full
   require height(battery.cell.resistance_by_charge, level)
     <= height(battery.cell.resistance_by_charge, peak)
 
   claim battery.exact_sag(level, load) <= battery.exact_sag(peak, load)
-
-  if covers(battery.cell.resistance_by_celsius, load.millicelsius) {
-    curve.height_is_never_negative(battery.cell.resistance_by_celsius, load.millicelsius)
-  }
 
   if battery.aging.loss(battery.wear) is some(loss) {
     curve.height_is_never_negative(battery.aging.resistance_by_loss, loss)

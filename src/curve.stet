@@ -92,8 +92,6 @@ proof fn under_ends_and_corners(points: Curve, from: Int, to: Int, x: Int, top: 
   prove segment_end(points, from) <= right <= segment_end(points, to)
   a = if right == segment_end(points, from) { from } else { points[right - 1].0.units }
   b = if right == segment_end(points, to) { to } else { points[right].0.units }
-  prove between(points[right - 1], points[right], a) <= top
-  prove between(points[right - 1], points[right], b) <= top
   line_is_highest_at_an_end(points[right - 1], points[right], a, x, b)
 }
 
