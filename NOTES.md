@@ -1,6 +1,8 @@
 # Notes
 
 ## Open questions about the spec
+- **Should the charge drift through the days that aren't sampled?** Here it only moves on sample days, though the cell ages for the whole month. So a routine that charges a little less than it uses runs down too slowly. If the example's runner only has "run" days and charges until 10:10, the first unexpected shutdown is in month 11 with one sample day, and in month 1 with seven of the same day. The alternative is to repeat the sample days until the month is full, which takes longer and changes what the counts mean.
+- **Should `every_s` of more than a day be refused, or carry over?** Here a booking starts afresh each day, so a timer with `every_s` of a week runs daily, with no warning.
 - **What is "daily runtime"?** It's taken to be the hours of a sample day for which the watch is on, time on the charger included. A watch that lasts from one charge to the next scores 24.
 - **When is a shutdown "unexpected"?** When the cell still holds more than the study's `empty_percent` of its present capacity. The charge is rounded down to a thousandth of a percent first, so the crumb that's left in a flat cell doesn't count.
 - **Does a watch restart by itself?** Here it stays off until it's next put on the charger. One that restarted would lose less runtime, but its first shutdown would come in the same month.
@@ -23,6 +25,8 @@
 - Aging leaves the state of charge as it was. The charge in the lost capacity is booked as "lost with capacity".
 - Curves are never extended. A study is refused if the cell could reach a temperature outside its curves, and a trial stops, with a note, when it outlives an aging curve.
 - A feature draws its current once, however many jobs and activities use it.
+- The cell's temperature moves once a minute, toward what's around it as that minute ends. So an exposure of seconds counts as a whole minute or as none. It moves in whole thousandths of a degree, and so stops up to `thermal_minutes` thousandths short.
+- A time of day is cut to the millisecond. A kind of day that isn't in `sample_days` isn't checked for unknown names.
 - Where activities overlap, the greatest exposure counts, and the charger's temperature overrides it.
 - Background jobs run one at a time, oldest first. Of those due together, yesterday's bookings come first, and then the order is `timers`, `every_day` and the day's own. One that has started is never interrupted by a rule, so a foreground job can still land on top of it.
 - A background job has to start less than `expires_after_s` after it's due. It goes on waiting while the watch is off. A foreground job that's due then expires at once.
@@ -31,4 +35,5 @@
 - The gauge and the thermometer are read once a minute, in whole percent and whole degrees. The gauge shows the charge at which a new cell would give the same voltage under the same load, so it reads low when an old cell is under load. If several charges fit, it stays with its last reading or moves to the first that it meets.
 - The voltage in every millisecond counts for the cutoff, for a dip and for "lowest volts". It's rounded down to a millivolt, and a value that's read off a curve is rounded down to three places.
 - "Lowest volts" includes the voltage that a fatal pulse would have pulled the cell to.
+- The summary's "Earliest" goes by month alone. Of trials that tie, it takes the first in the table.
 - Figures in reports are rounded down, so the parts of a total may add up to slightly less.

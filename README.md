@@ -84,8 +84,10 @@ A study is one JSON object. Numbers have up to three decimal places, and an unkn
 | `sample_days` | The 1 to 31 days, by name, that stand for each month |
 
 - An **activity** has `at` and `until`, such as `"06:30"` or `"06:30:00.250"`, the features that it `uses`?, `charging`?, and `exposure_percent`?, which is how far it takes the watch from wrist to outdoor temperature.
-- A **booking** has a `job` and `at`. With `every_s`?, the job repeats until just before `until`?, or else midnight.
+- A **booking** has a `job` and `at`. With `every_s`?, the job repeats until just before `until`?, or else midnight. It starts afresh each day, so put a weekly job on one of seven sample days.
 - An `until` that isn't later than its `at` is on the next day.
+
+The charge only rises and falls on sample days. If a wearer charges less than they use, list about 30 sample days, or the watch will run down months too late.
 
 The cell is a voltage behind a resistance, and loads are steady currents. Slow polarization, self-heating and a charger's taper aren't modeled. NOTES.md has the smaller rules.
 
@@ -99,12 +101,12 @@ These are proved for every run that finishes. Each ends with where its proof sto
 - **Rules.** A rule postpones work exactly when one of its conditions holds off the charger. While the watch is on, the rule is asked before each stretch of steady load. The oldest unexpired background job then starts, unless the rule postpones it or another is running. None starts in any other way. The gauge shows a charge at which a new cell would give the measured voltage, and holds still while its measurements do.
 - **What a rule sees.** It gets the sensors' readings, and whether the watch is busy or charging. The sensors get the voltage at the terminals and its lowest dip, the current, the temperature, word of the charger and the new cell's tables. That covers the ways to feed them that exist today, and a new one would need its own claim.
 - **Charge.** The cell's first charge plus what it was given equals, exactly, what it gave, lost with capacity and still holds. It never holds less than nothing or more than its capacity. What it gives is the load times the time that the watch is on and off the charger, and the load is the idle current plus each feature in use, once. The charger gives its whole current until the ceiling, and nothing past it. Printing these books is only tested.
-- **Aging.** No month has more capacity, or less resistance, than the one before. Resistance follows the capacity lost. Aging leaves the state of charge as it was, to a thousandth of a percent, and books just the lost capacity's share of the charge. How much a month ages the cell, and the value that's read off a curve, are only tested.
+- **Aging.** No month has more capacity, or less resistance, than the one before. Resistance follows the capacity lost. Aging leaves the state of charge as it was, to a thousandth of a percent, and books just the lost capacity's share of the charge. That each month does age the cell, by how much, and that a trial only stops early when its curves run out, are only tested.
 - **Shutdowns.** A watch that stays on was at or above the cutoff in every millisecond on its cell. One that shuts down couldn't carry its load then, or a millisecond later. The voltage is the resting voltage less current times resistance, rounded down once. Working out the temperature is only tested.
 - **Runtime.** A day's runtime is 24 hours, less the time from each shutdown to the next charge or midnight, and less the wait for a charge if the day began with the watch off. The average and the worst runtime are right for the days that they're given. Gathering those days for a report is only tested.
 - **Unexpected shutdowns.** A shutdown is marked unexpected exactly when the true charge, rounded down to a thousandth of a percent, is above `empty_percent`. The month and day that are picked as a trial's first are the earliest with one. Picking the earliest among trials is only tested.
 
-Reading a study, giving each trial its wearer, ceiling and rule, and writing the reports are only tested. A study's ranges are checked as it's read. Overflow, a timetable's order and staying within a curve are checked at run time.
+Reading a study, reading a value off a curve, giving each trial its wearer, ceiling and rule, and writing the reports are only tested. A study's ranges are checked as it's read. Overflow, a timetable's order and staying within a curve are checked at run time.
 
 Two slow models, which call none of the program's code, test the whole simulation:
 - src/model.tests ticks through a few crowded minutes of a new cell.
