@@ -1,0 +1,80 @@
+// Tests of routines that charge less than they use, through the reports that a team reads.
+import ./cell { Milliamps }
+import ./daily
+import ./routine { Wearer }
+import ./study { Study }
+
+const example: Str = embed "../examples/study.json"
+
+// A "work" day draws 115.145 mAh and has an hour on the charger. "skip" has none, and "long" two.
+const short: Str = embed "../test/short.json"
+
+// Each wearer has the same kinds of day, and its own list of them.
+fn short_study(charger_ma: Milliamps, wearers: [(Text, List<Text>)]) -> Study {
+  var chosen = study.parse(short)
+  pat = chosen.wearers["pat"]
+  chosen.watch.charger_ma = charger_ma
+  chosen.wearers = Map.of(wearers, ((name, days)) => (name, Wearer { ..pat, sample_days: days }))
+  chosen
+}
+
+// The example's runner, with only "run" days and a charge that ends at 10:10.
+fn hurried_runner(days_listed: Int) -> Study {
+  var chosen = study.parse(example.replace(`"until": "11:00"`, `"until": "10:10"`))
+  chosen.months = 12
+  chosen.wearers["runner"].sample_days = List.filled(days_listed, "run")
+  chosen.narrowed("runner", 100, "none")
+}
+
+test "the hurried runner's watch dies on its sixth morning, however often the day is listed" {
+  incident = hurried_runner(each(1, 2, 7, 31)).run()[0].trials[0].life.first_unexpected()
+  expect (incident?.month, incident?.day) == (1, 6)
+}
+
+const run_down_days = """
+  wearer,ceiling_percent,rule,month,sample_day,day_name,capacity_mah,resistance_factor,runtime_s,lowest_percent,lowest_volts,unexpected_shutdowns,ran_flat,first_shutdown_at,jobs_due,jobs_run,jobs_waiting,jobs_expired,alarms_due,alarms_rung,alarms_missed
+  pat,100,none,1,1,work,300.000,1.000,86400.000,75.000,3.482,0,0,,1,1,0,0,1,1,0
+  pat,100,none,1,2,work,300.000,1.000,86400.000,56.618,3.232,0,0,,1,1,0,0,1,1,0
+  pat,100,none,1,3,work,300.000,1.000,86400.000,38.236,3.049,0,0,,1,1,0,0,1,1,0
+  pat,100,none,1,4,work,300.000,1.000,82800.000,21.570,2.865,1,0,07:00:00,1,1,0,0,1,0,1
+  pat,100,none,1,5,work,300.000,1.000,82800.000,4.903,2.699,1,0,07:00:00,1,1,0,0,1,0,1
+  pat,100,none,1,6,work,300.000,1.000,57391.200,0.000,3.180,0,2,02:56:31.200,1,1,0,0,1,0,1
+  pat,100,none,1,7,work,300.000,1.000,46800.000,0.000,3.180,0,1,21:00:00,1,1,0,0,1,0,1
+  pat,100,none,2,1,work,299.094,1.006,46800.000,0.000,3.179,0,1,21:00:00,1,1,0,0,1,0,1
+
+  """
+
+test "a month goes on through shutdowns, until a round draws no more than the charger offers" {
+  expect daily.report(study.parse(short).run()) == run_down_days
+}
+
+const balanced_days = """
+  wearer,ceiling_percent,rule,month,sample_day,day_name,capacity_mah,resistance_factor,runtime_s,lowest_percent,lowest_volts,unexpected_shutdowns,ran_flat,first_shutdown_at,jobs_due,jobs_run,jobs_waiting,jobs_expired,alarms_due,alarms_rung,alarms_missed
+  even,100,none,1,1,work,300.000,1.000,86400.000,75.000,3.482,0,0,,1,1,0,0,1,1,0
+  even,100,none,2,1,work,299.001,1.006,86400.000,61.573,3.228,0,0,,1,1,0,0,1,1,0
+  catches up,100,none,1,1,skip,300.000,1.000,86400.000,60.000,3.780,0,0,,1,1,0,0,0,0,0
+  catches up,100,none,1,2,long,300.000,1.000,86400.000,46.666,3.646,0,0,,1,1,0,0,0,0,0
+  catches up,100,none,2,1,skip,299.001,1.006,86400.000,36.533,3.544,0,0,,1,1,0,0,0,0,0
+  catches up,100,none,2,2,long,299.001,1.006,86400.000,23.155,3.410,0,0,,1,1,0,0,0,0,0
+  falls behind,100,none,1,1,skip,300.000,1.000,86400.000,60.000,3.780,0,0,,1,1,0,0,0,0,0
+  falls behind,100,none,1,2,work,300.000,1.000,86400.000,46.618,3.082,0,0,,1,1,0,0,1,1,0
+  falls behind,100,none,1,3,skip,300.000,1.000,86400.000,20.000,3.380,0,0,,1,1,0,0,0,0,0
+  falls behind,100,none,1,4,work,300.000,1.000,82800.000,8.333,2.683,1,0,07:00:00,1,1,0,0,1,0,1
+  falls behind,100,none,1,5,skip,300.000,1.000,46904.400,0.000,3.180,0,1,13:01:44.400,1,1,0,0,0,0,0
+  falls behind,100,none,1,6,work,300.000,1.000,57600.000,0.000,3.313,0,0,,1,1,0,0,1,0,1
+  falls behind,100,none,1,7,skip,300.000,1.000,28904.400,0.000,3.180,0,1,08:01:44.400,1,0,0,1,0,0,0
+  falls behind,100,none,1,8,work,300.000,1.000,57600.000,0.000,3.313,0,0,,1,1,0,0,1,0,1
+  falls behind,100,none,2,1,skip,299.154,1.005,28822.889,0.000,3.179,0,1,08:00:22.889,1,0,0,1,0,0,0
+  falls behind,100,none,2,2,work,299.154,1.005,57600.000,0.000,3.313,0,0,,1,1,0,0,1,0,1
+
+  """
+
+test "a round is judged as a whole, and equal isn't short" {
+  chosen = short_study(115.145, [
+    ("even", ["work"]),
+    ("catches up", ["skip", "long"]),
+    ("falls behind", ["skip", "work"]),
+  ])
+
+  expect daily.report(chosen.run()) == balanced_days
+}
