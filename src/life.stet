@@ -12,11 +12,14 @@ pub type Months = Int where 1 <= it <= 240
 pub data SampleDay {
   name: Text,
   log: DayLog,
+  drawn: Int,      // in nanocoulombs
   counts: Counts,  // for this day alone
   waiting: Int,    // at its end
 }
 
 pub data Month { microamp_hours: Int, resistance_factor: Int, days: List<SampleDay> }
+
+spec fn Month.drawn(self) -> Int { @days.sum(day => day.drawn) }
 
 // Says that the month reports each of these days, with the jobs and alarms in its timetable.
 spec fn Month.follows(self, days: [Day]) -> Bool {
@@ -60,6 +63,9 @@ pub fn live(
   claim result.jobs.counts.due == result.months.size * days.sum(day => day.other_jobs())
   claim result.jobs.counts.alarms_due == result.months.size * days.sum(day => day.alarms())
 
+  // The days' figures for charge are those in the books.
+  claim result.battery.drawn == result.months.sum(month => month.drawn())
+
   spec empty = hardware.device.design.empty_percent
   claim every month in result.months { month.is_marked_rightly(empty) }
 
@@ -71,13 +77,12 @@ pub fn live(
     invariant every month in months { month.follows(days) }
     invariant watch.jobs.counts.due == months.size * days.sum(day => day.other_jobs())
     invariant watch.jobs.counts.alarms_due == months.size * days.sum(day => day.alarms())
+    invariant watch.battery.drawn == months.sum(month => month.drawn())
     invariant identical(watch.device, hardware.device)
     invariant every month in months { month.is_marked_rightly(empty) }
 
-    drawn_before = watch.battery.drawn
     month = live_month(edit watch, days, wearer.weather(number))
-    wear =
-      month_of_wear(month, watch.battery.drawn - drawn_before, hardware.cell.capacity_mah.units)
+    wear = month_of_wear(month, hardware.cell.capacity_mah.units)
     months.push(month)
     if number == length or not watch.age(wear) { break }
   }
@@ -96,6 +101,7 @@ fn live_month(edit watch: Watch, days: [Day], weather: routine.Weather) -> Month
 
   claim result.is_marked_rightly(watch.device.design.empty_percent)
   claim result.follows(days)
+  claim watch.battery.drawn == old watch.battery.drawn + result.drawn()
   claim watch.jobs.counts.due == old watch.jobs.counts.due + days.sum(day => day.other_jobs())
   claim watch.jobs.counts.alarms_due
     == old watch.jobs.counts.alarms_due + days.sum(day => day.alarms())
@@ -106,23 +112,35 @@ fn live_month(edit watch: Watch, days: [Day], weather: routine.Weather) -> Month
     days: [],
   }
 
-  for day in days {
-    before = watch.jobs.counts
-    log = watch.live(day, weather)
-    counts = watch.jobs.counts.since(before)
-    month.days.push(SampleDay { name: day.name, log, counts, waiting: watch.jobs.waiting() })
-  }
+  for day in days { month.days.push(live_day(edit watch, day, weather)) }
 
   month
 }
 
+fn live_day(edit watch: Watch, day: Day, weather: routine.Weather) -> SampleDay {
+  proved require watch.is_at_midnight()
+
+  claim result.drawn == watch.battery.drawn - old watch.battery.drawn
+
+  counts_before = watch.jobs.counts
+  drawn_before = watch.battery.drawn
+  log = watch.live(day, weather)
+  SampleDay {
+    name: day.name,
+    log,
+    drawn: watch.battery.drawn - drawn_before,
+    counts: watch.jobs.counts.since(counts_before),
+    waiting: watch.jobs.waiting(),
+  }
+}
+
 // Stretches the sample days' wear over a twelfth of a year. A cycle is a new cell's whole capacity.
-fn month_of_wear(month: Month, drawn: Int, new_microamp_hours: Int) -> Wear {
+fn month_of_wear(month: Month, new_microamp_hours: Int) -> Wear {
   sampled = month.days.size
   cycle = new_microamp_hours * nanocoulombs_per_microamp_hour
   Wear {
     millidays: thousandths_per_month(month.days.sum(day => day.log.effective_ms), day_ms, sampled),
-    millicycles: thousandths_per_month(drawn, cycle, sampled),
+    millicycles: thousandths_per_month(month.days.sum(day => day.drawn), cycle, sampled),
   }
 }
 

@@ -257,6 +257,7 @@ fn Model.end_minute(edit self, month: Int) {
 fn Model.live_day(edit self, name: Text, month: Int) -> SampleDay {
   (@log, @counts) = (DayLog { lowest_level: @level() }, Counts {})
   midnight = @now + day
+  drawn_before = @books.drawn
   while @now < midnight {
     @start_what_is_due()
     until = @next_event()
@@ -266,6 +267,7 @@ fn Model.live_day(edit self, name: Text, month: Int) -> SampleDay {
       @books.stored += given
       @books.charged += given
       @log.on_ms += until - @now
+      @log.charger_ms += until - @now
     } else if @is_on {
       @run_on_battery(until)
       @settle()
@@ -277,7 +279,7 @@ fn Model.live_day(edit self, name: Text, month: Int) -> SampleDay {
   }
 
   waiting = @tickets.count(ticket => ticket.job.kind is not :alarm)
-  SampleDay { name, log: @log, counts: @counts, waiting }
+  SampleDay { name, log: @log, drawn: @books.drawn - drawn_before, counts: @counts, waiting }
 }
 
 // How many thousandths of `unit` a month has, if its sample days had `amount` between them.

@@ -37,6 +37,7 @@ pub spec fn Shutdown.is_marked_rightly(self, empty: Percent) -> Bool {
 
 pub data DayLog {
   on_ms: Int = 0,
+  charger_ms: Int = 0,    // with the time at the ceiling
   effective_ms: Int = 0,  // how long the day counts as for the cell's aging
   lowest_level: Int,
   lowest_millivolts: Int? = none,  // on battery power
@@ -55,6 +56,10 @@ spec data Span { ms: Int, is_on: Bool, is_charging: Bool, microamps: Int }
 
 spec fn Span.on_ms(self) -> Int {
   if @is_on { @ms } else { 0 }
+}
+
+spec fn Span.charger_ms(self) -> Int {
+  if @is_charging { @ms } else { 0 }
 }
 
 spec fn Span.drawn(self) -> Int {
@@ -113,11 +118,14 @@ spec fn Watch.has_logged_since(self, earlier: Watch, limit: Int) -> Bool {
   }
 }
 
-// Says that the spans account for all the time, runtime and charge drawn since `earlier`.
+// Says that the spans account for all the time, runtime, time on the charger and charge drawn since
+// `earlier`.
 spec fn Watch.has_spans_since(self, earlier: Watch) -> Bool {
   @spans.sum(span => span.ms) - earlier.spans.sum(span => span.ms) == @now - earlier.now
     and @spans.sum(span => span.on_ms()) - earlier.spans.sum(span => span.on_ms())
       == @today.on_ms - earlier.today.on_ms
+    and @spans.sum(span => span.charger_ms()) - earlier.spans.sum(span => span.charger_ms())
+      == @today.charger_ms - earlier.today.charger_ms
     and @spans.sum(span => span.drawn()) - earlier.spans.sum(span => span.drawn())
       == @battery.drawn - earlier.battery.drawn
 }
@@ -177,6 +185,7 @@ pub fn Watch.live(edit self, day: Day, weather: Weather) -> DayLog {
   // The steps fill the day, and the cell pays for all of the runtime that's off the charger.
   claim @spans.sum(span => span.ms) == day_ms
   claim @spans.sum(span => span.on_ms()) == result.on_ms
+  claim @spans.sum(span => span.charger_ms()) == result.charger_ms
   claim @spans.sum(span => span.drawn()) == @battery.drawn - old @battery.drawn
   claim @battery.stranded == old @battery.stranded
   claim never uses Battery.charge except [Watch.step]
@@ -215,6 +224,7 @@ pub fn Watch.live(edit self, day: Day, weather: Weather) -> DayLog {
 
     invariant @spans.sum(span => span.ms) == @now - midnight
     invariant @spans.sum(span => span.on_ms()) == @today.on_ms
+    invariant @spans.sum(span => span.charger_ms()) == @today.charger_ms
     invariant @spans.sum(span => span.drawn()) == @battery.drawn - old @battery.drawn
 
     // With no more shutdowns, it would be on from now, or from its next charge, until midnight.
@@ -351,6 +361,7 @@ fn Watch.step(edit self, ms: Size) {
 
   claim @battery.drawn == old @battery.drawn + (old self).span(@now - old @now).drawn()
   claim @today.on_ms == old @today.on_ms + (old self).span(@now - old @now).on_ms()
+  claim @today.charger_ms == old @today.charger_ms + (old self).span(@now - old @now).charger_ms()
 
   // Charge only comes from the charger, which gives its whole current until the ceiling.
   spec offered = if old @is_on and old @scene.is_charging {
@@ -367,6 +378,7 @@ fn Watch.step(edit self, ms: Size) {
     @jobs.running == (old @jobs.running).filter(entry => @now < entry.ends)
   }
 
+  if @scene.is_charging { @today.charger_ms += ms }
   if not @is_on {
     @now += ms
   } else if @scene.is_charging {

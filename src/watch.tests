@@ -38,6 +38,13 @@ test "a quiet day draws the idle current" {
   expect watch.battery.drawn == 1000 * day_ms
 }
 
+test "time on the charger counts even at the ceiling" {
+  docked = Activity { at: clock("01:00"), until: clock("04:00"), charging: true }
+  (watch, log) = one_day(Habits { activities: [docked] }, 100)
+  expect watch.battery.charged == 1000 * hour
+  expect log.charger_ms == 3 * hour
+}
+
 test "the radio and the motor together shut down a cold watch that's half full" {
   (watch, log) = one_day(cold_morning(), 57)
   expect log.shutdowns == [
