@@ -2,9 +2,9 @@
 // if the whole month had gone that way. Its charge and its waiting jobs carry over.
 import ./aging { Wear }
 import ./battery { Battery, nanocoulombs_per_microamp_hour }
-import ./cell { Percent }
+import ./cell { Milliamps, Percent }
 import ./jobs { Counts, Jobs }
-import ./routine { Day, Wearer, day_ms }
+import ./routine { Day, Wearer, day_ms, max_sample_days }
 import ./watch { DayLog, Hardware, Policy, Shutdown, Watch }
 
 pub type Months = Int where 1 <= it <= 240
@@ -20,14 +20,34 @@ pub data SampleDay {
 pub data Month { microamp_hours: Int, resistance_factor: Int, days: List<SampleDay> }
 
 spec fn Month.drawn(self) -> Int { @days.sum(day => day.drawn) }
+spec fn Month.jobs_due(self) -> Int { @days.sum(day => day.counts.due) }
+spec fn Month.alarms_due(self) -> Int { @days.sum(day => day.counts.alarms_due) }
 
-// Says that the month reports each of these days, with the jobs and alarms in its timetable.
+// Says that the month is whole rounds of these days, each with the jobs and alarms in its
+// timetable.
 spec fn Month.follows(self, days: [Day]) -> Bool {
-  @days.size == days.size and every i, day in days { @days[i].follows(day) }
+  0 < days.size <= @days.size
+    and @days.size % days.size == 0
+    and every i, day in @days { day.follows(days[i % days.size]) }
 }
 
 spec fn SampleDay.follows(self, day: Day) -> Bool {
   @name == day.name and @counts.due == day.other_jobs() and @counts.alarms_due == day.alarms()
+}
+
+// How much more these days drew than the charger could have given in their time on it.
+spec fn shortfall(days: [SampleDay], charger: Milliamps) -> Int {
+  days.sum(day => day.drawn) - charger.units * days.sum(day => day.log.charger_ms)
+}
+
+// Says that each round has another after it exactly when it fell short and another fits.
+spec fn Month.ends_rightly(self, round_size: Int, charger: Milliamps) -> Bool {
+  round_size > 0 and every end in round_size..=@days.size {
+    if end % round_size == 0 {
+      (end < @days.size)
+        == (shortfall(@days[end - round_size..end], charger) > 0 and end + round_size <= 31)
+    }
+  }
 }
 
 spec fn Month.is_marked_rightly(self, empty: Percent) -> Bool {
@@ -46,7 +66,13 @@ pub fn live(
   days: [Day],
   length: Months,
 ) -> Life {
+  require days.size > 0
+
   claim 1 <= result.months.size <= length
+
+  // A month doesn't end while the routine is running the watch down, or go on once it isn't.
+  spec charger = hardware.device.design.charger_ma
+  claim every month in result.months { month.ends_rightly(days.size, charger) }
 
   // No month has more capacity than an earlier one.
   claim every i in 1..result.months.size {
@@ -60,8 +86,8 @@ pub fn live(
 
   // No job or alarm is dropped or doubled, in a day's counts or in the life's.
   claim every month in result.months { month.follows(days) }
-  claim result.jobs.counts.due == result.months.size * days.sum(day => day.other_jobs())
-  claim result.jobs.counts.alarms_due == result.months.size * days.sum(day => day.alarms())
+  claim result.jobs.counts.due == result.months.sum(month => month.jobs_due())
+  claim result.jobs.counts.alarms_due == result.months.sum(month => month.alarms_due())
 
   // The days' figures for charge are those in the books.
   claim result.battery.drawn == result.months.sum(month => month.drawn())
@@ -75,8 +101,9 @@ pub fn live(
     invariant every month in months { watch.battery.resistance_factor >= month.resistance_factor }
     invariant months.size == number - 1 and watch.is_at_midnight()
     invariant every month in months { month.follows(days) }
-    invariant watch.jobs.counts.due == months.size * days.sum(day => day.other_jobs())
-    invariant watch.jobs.counts.alarms_due == months.size * days.sum(day => day.alarms())
+    invariant every month in months { month.ends_rightly(days.size, charger) }
+    invariant watch.jobs.counts.due == months.sum(month => month.jobs_due())
+    invariant watch.jobs.counts.alarms_due == months.sum(month => month.alarms_due())
     invariant watch.battery.drawn == months.sum(month => month.drawn())
     invariant identical(watch.device, hardware.device)
     invariant every month in months { month.is_marked_rightly(empty) }
@@ -91,7 +118,7 @@ pub fn live(
 }
 
 fn live_month(edit watch: Watch, days: [Day], weather: routine.Weather) -> Month {
-  proved require watch.is_at_midnight()
+  proved require watch.is_at_midnight() and days.size > 0
 
   claim watch.is_at_midnight()
   claim watch.battery.microamp_hours <= result.microamp_hours <= old watch.battery.microamp_hours
@@ -101,10 +128,10 @@ fn live_month(edit watch: Watch, days: [Day], weather: routine.Weather) -> Month
 
   claim result.is_marked_rightly(watch.device.design.empty_percent)
   claim result.follows(days)
+  claim result.ends_rightly(days.size, watch.device.design.charger_ma)
   claim watch.battery.drawn == old watch.battery.drawn + result.drawn()
-  claim watch.jobs.counts.due == old watch.jobs.counts.due + days.sum(day => day.other_jobs())
-  claim watch.jobs.counts.alarms_due
-    == old watch.jobs.counts.alarms_due + days.sum(day => day.alarms())
+  claim watch.jobs.counts.due == old watch.jobs.counts.due + result.jobs_due()
+  claim watch.jobs.counts.alarms_due == old watch.jobs.counts.alarms_due + result.alarms_due()
 
   var month = Month {
     microamp_hours: watch.battery.microamp_hours,

@@ -61,14 +61,16 @@ type Model {
   microamp_hours: Int,
   resistance_factor: Int = 1000,
   books: Books,
+  spare: Int = 0,  // what the charger has offered in this round, less what has been drawn
   log: DayLog = DayLog { lowest_level: 0 },
   counts: Counts = Counts {},
 }
 
-// It starts a day early, since the last sample day runs over into the first.
+// It starts a day early, since the last sample day runs over into the first. Months are made of
+// whole rounds, so the days go round in the same order wherever the months end.
 fn Model.lay_out(edit self) {
   names = @wearer.sample_days
-  for number in -1..@study.months * names.size {
+  for number in -1..@study.months * 31 {
     habits = @wearer.days[names[number.floor_mod(names.size)]]
     for activity in @wearer.every_day.activities + habits.activities {
       from = number * day + activity.at.ms_since_midnight()
@@ -211,6 +213,7 @@ fn Model.draw(edit self, microamps: Int, ms: Int) -> Bool {
   }
 
   @books.drawn += microamps * ms
+  @spare -= microamps * ms
   @log.on_ms += ms
   @now += ms
   true
@@ -263,7 +266,9 @@ fn Model.live_day(edit self, name: Text, month: Int) -> SampleDay {
     until = @next_event()
     if @is_docked() {
       room = @capacity() * @ceiling.units / 100_000 - @books.stored
-      given = min(@study.watch.charger_ma.units * (until - @now), room)
+      offered = @study.watch.charger_ma.units * (until - @now)
+      given = min(offered, room)
+      @spare += offered
       @books.stored += given
       @books.charged += given
       @log.on_ms += until - @now
@@ -282,16 +287,28 @@ fn Model.live_day(edit self, name: Text, month: Int) -> SampleDay {
   SampleDay { name, log: @log, drawn: @books.drawn - drawn_before, counts: @counts, waiting }
 }
 
-// How many thousandths of `unit` a month has, if its sample days had `amount` between them.
-fn Model.per_month(self, amount: Int, unit: Int) -> Int {
-  amount.mul_div(365_000, unit * @wearer.sample_days.size * 12, :half_even) else panic("too large")
+fn Model.live_month(edit self, month: Int) -> List<SampleDay> {
+  names = @wearer.sample_days
+  var days = List<SampleDay>()
+  for _ in 0..31 / names.size {
+    @spare = 0
+    for name in names { days.push(@live_day(name, month)) }
+    if @spare >= 0 { break }
+  }
+
+  days
+}
+
+// How many thousandths of `unit` a month has, if the days that it lived had `amount` between them.
+fn per_month(amount: Int, unit: Int, lived: Int) -> Int {
+  amount.mul_div(365_000, unit * lived * 12, :half_even) else panic("too large")
 }
 
 // Returns false if the aging curves have run out.
-fn Model.age(edit self, effective_ms: Int, drawn: Int) -> Bool {
+fn Model.age(edit self, effective_ms: Int, drawn: Int, lived: Int) -> Bool {
   when_new = @study.cell.capacity_mah.units
-  @millidays += @per_month(effective_ms, day)
-  @millicycles += @per_month(drawn, when_new * 3_600_000)
+  @millidays += per_month(effective_ms, day, lived)
+  @millicycles += per_month(drawn, when_new * 3_600_000, lived)
   by_days = read_curve(@study.aging.loss_by_days, @millidays) else return false
   by_cycles = read_curve(@study.aging.loss_by_cycles, @millicycles) else return false
   loss = by_days + by_cycles
@@ -316,12 +333,12 @@ pub fn modeled(study: Study, wearer: Wearer, ceiling: Percent, rule: Rule) -> Ou
   var months = List<Month>()
   loop {
     drawn_before = model.books.drawn
-    days = wearer.sample_days.map(name => model.live_day(name, months.size))
+    days = model.live_month(months.size)
     effective_ms = days.sum(sample => sample.log.effective_ms)
     resistance_factor = model.resistance_factor
     months.push(Month { microamp_hours: model.microamp_hours, resistance_factor, days })
     if months.size == study.months { break }
-    if not model.age(effective_ms, model.books.drawn - drawn_before) { break }
+    if not model.age(effective_ms, model.books.drawn - drawn_before, days.size) { break }
   }
 
   Outcome { months, books: model.books }

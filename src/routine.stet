@@ -6,6 +6,7 @@ import ./device { Booking, Design, Feature, Mistake }
 import ./jobs { Job }
 
 pub const day_ms = 86_400_000
+pub const max_sample_days = 31  // in a month
 
 // Something that goes on for a while. If `until` isn't later than `at`, it ends on the next day.
 pub data Activity {
@@ -21,7 +22,7 @@ pub data Habits { activities: List<Activity> = [], jobs: List<Booking> = [] }
 pub type Climate = List<Celsius>
   where it.size == 12, "must give a temperature for each of 12 months"
 
-pub type DayNames = List<Text> where 1 <= it.size <= 31, "must list 1 to 31 days"
+pub type DayNames = List<Text> where 1 <= it.size <= max_sample_days, "must list 1 to 31 days"
 
 // Each of a study's "wearers" is read straight into a Wearer.
 pub data Wearer {

@@ -1,6 +1,8 @@
 // Tests of routines that charge less than they use, through the reports that a team reads.
 import ./cell { Milliamps }
+import ./curve { Milli }
 import ./daily
+import ./life { SampleDay }
 import ./routine { Wearer }
 import ./study { Study }
 
@@ -29,6 +31,25 @@ fn hurried_runner(days_listed: Int) -> Study {
 test "the hurried runner's watch dies on its sixth morning, however often the day is listed" {
   incident = hurried_runner(each(1, 2, 7, 31)).run()[0].trials[0].life.first_unexpected()
   expect (incident?.month, incident?.day) == (1, 6)
+}
+
+// The first month's days, for a wearer who lists "work" this many times.
+fn first_month(charger_ma: Milliamps, days_listed: Int) -> List<SampleDay> {
+  chosen = short_study(charger_ma, [("pat", List.filled(days_listed, "work"))])
+  Study { ..chosen, months: 1 }.run()[0].trials[0].life.months[0].days
+}
+
+type WeakCharger = Int where 0 <= it < 115_145  // in microamps
+type DaysListed = Int where 1 <= it <= 31
+
+test "a short list never hides a shutdown that a full month has" (
+  microamps: WeakCharger,
+  days_listed: DaysListed,
+) {
+  charger_ma = Milli.units(microamps)
+  full_month = first_month(charger_ma, 31).first_items(31.round_down(days_listed))
+  last = full_month.find_where(day => not day.log.shutdowns.is_empty()) else full_month.size - 1
+  expect first_month(charger_ma, days_listed).first_items(last + 1) == full_month[..=last]
 }
 
 const run_down_days = """
