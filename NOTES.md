@@ -1,7 +1,6 @@
 # Notes
 
 ## Open questions about the spec
-- **Should the charge drift through the days that aren't sampled?** Here it only moves on sample days, though the cell ages for the whole month. So a routine that charges a little less than it uses runs down too slowly. If the example's runner only has "run" days and charges until 10:10, the first unexpected shutdown is in month 11 with one sample day, and in month 1 with seven of the same day. The alternative is to repeat the sample days until the month is full, which takes longer and changes what the counts mean.
 - **Should `every_s` of more than a day be refused, or carry over?** Here a booking starts afresh each day, so a timer with `every_s` of a week runs daily, with no warning.
 - **What is "daily runtime"?** It's taken to be the hours of a sample day for which the watch is on, time on the charger included. A watch that lasts from one charge to the next scores 24.
 - **When is a shutdown "unexpected"?** When the cell still holds more than the study's `empty_percent` of its present capacity. The charge is rounded down to a thousandth of a percent first, so the crumb that's left in a flat cell doesn't count.
@@ -12,16 +11,19 @@
 
 ## Rules that must always hold
 1. An alarm is never postponed: if the watch is on, it starts when it's due.
-2. Every other job is counted exactly once, as run, waiting or expired.
+2. Every other job is counted exactly once, as run, waiting or expired, on added days too.
 3. A rule for postponing work acts only on what the watch could measure.
 4. Lost capacity never returns.
 5. Charge balances: what the cell began with and was given equals what it gave, lost and still holds.
 6. A pulse that pulls the voltage under the cutoff shuts the watch down, however brief it is, and nothing else does but an empty cell.
+7. A month ends only when its last round didn't fall short or another wouldn't fit in 31 days, and it never repeats a round that didn't fall short.
+8. A trial in which no round falls short lives just its listed days, and its reports say nothing of added days.
 
 ## Other rules that a user would notice
 - A watch starts new, at midnight, on the wrist and charged to its ceiling. Its charge, its temperature and its waiting jobs carry over from day to day and month to month.
 - The sample days go round in a circle: what runs past the last one's midnight also appears in the first, even in month 1.
-- A month is a twelfth of 365 days, and the cell is aged between months. So the capacity "at end" is that of the last month.
+- A round is judged on its own figures, whether or not the watch shut down in it. A watch that's off draws nothing, so a round that it spends mostly off may not fall short, and then ends the month.
+- A month ages the cell by a twelfth of 365 days, however many it lived, and the cell is aged between months. So the capacity "at end" is that of the last month.
 - Aging leaves the state of charge as it was. The charge in the lost capacity is booked as "lost with capacity".
 - Curves are never extended. A study is refused if the cell could reach a temperature outside its curves, and a trial stops, with a note, when it outlives an aging curve.
 - A feature draws its current once, however many jobs and activities use it.

@@ -1,5 +1,8 @@
 // A watch's whole life. Each month, it lives through the sample days, and then the cell is aged as
 // if the whole month had gone that way. Its charge and its waiting jobs carry over.
+//
+// One pass through the sample days is a round. A round that uses more than the charger could give
+// doesn't stand for the days after it, which would start lower, so the month lives those too.
 import ./aging { Wear }
 import ./battery { Battery, nanocoulombs_per_microamp_hour }
 import ./cell { Milliamps, Percent }
@@ -133,15 +136,52 @@ fn live_month(edit watch: Watch, days: [Day], weather: routine.Weather) -> Month
   claim watch.jobs.counts.due == old watch.jobs.counts.due + result.jobs_due()
   claim watch.jobs.counts.alarms_due == old watch.jobs.counts.alarms_due + result.alarms_due()
 
+  charger = watch.device.design.charger_ma
   var month = Month {
     microamp_hours: watch.battery.microamp_hours,
     resistance_factor: watch.battery.resistance_factor,
     days: [],
   }
 
-  for day in days { month.days.push(live_day(edit watch, day, weather)) }
+  loop {
+    invariant watch.is_at_midnight()
+    invariant month.days.size % days.size == 0
+    invariant every i, day in month.days { day.follows(days[i % days.size]) }
+    invariant every end in days.size..=month.days.size {
+      if end % days.size == 0 {
+        shortfall(month.days[end - days.size..end], charger) > 0 and end + days.size <= 31
+      }
+    }
 
-  month
+    invariant month.is_marked_rightly(watch.device.design.empty_percent)
+    invariant watch.battery.drawn == old watch.battery.drawn + month.drawn()
+    invariant watch.jobs.counts.due == old watch.jobs.counts.due + month.jobs_due()
+    invariant watch.jobs.counts.alarms_due == old watch.jobs.counts.alarms_due + month.alarms_due()
+
+    round = live_round(edit watch, days, weather)
+    is_short = falls_short(round, charger)
+    month.days.append(round)
+    if not is_short or month.days.size + days.size > max_sample_days { return month }
+  }
+}
+
+fn falls_short(round: [SampleDay], charger: Milliamps) -> Bool {
+  round.sum(day => day.drawn) > charger.units * round.sum(day => day.log.charger_ms)
+}
+
+fn live_round(edit watch: Watch, days: [Day], weather: routine.Weather) -> List<SampleDay> {
+  proved require watch.is_at_midnight()
+
+  claim watch.is_at_midnight()
+  claim result.size == days.size and every i, day in days { result[i].follows(day) }
+  claim watch.battery.drawn == old watch.battery.drawn + result.sum(day => day.drawn)
+  claim watch.jobs.counts.due == old watch.jobs.counts.due + result.sum(day => day.counts.due)
+  claim watch.jobs.counts.alarms_due
+    == old watch.jobs.counts.alarms_due + result.sum(day => day.counts.alarms_due)
+
+  var round = List<SampleDay>()
+  for day in days { round.push(live_day(edit watch, day, weather)) }
+  round
 }
 
 fn live_day(edit watch: Watch, day: Day, weather: routine.Weather) -> SampleDay {

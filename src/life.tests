@@ -73,9 +73,13 @@ test "a life stops where the aging curves do" {
 test "the days' counts add up to the life's, and waiting jobs carry over" {
   late = Habits { jobs: [Booking { job: "sync", at: clock("23:30") }] }
   life = life_of([late], 3, rule: Rule { below_percent: 100 })
+
+  // With no charger, the watch runs flat on day 5, and day 6 is the first to draw nothing.
+  expect life.months.map(month => month.days.size) == [6, 1, 1]
+
   days = life.months.flat_map(month => month.days)
   expect days.map(day => (day.counts.due, day.counts.expired, day.waiting))
-    == [(1, 0, 1), (1, 1, 1), (1, 1, 1)]
+    == [(1, 0, 1)] + List.filled(7, (1, 1, 1))
 
-  expect life.jobs.counts == Counts { due: 3, expired: 2 }
+  expect life.jobs.counts == Counts { due: 8, expired: 7 }
 }

@@ -156,6 +156,10 @@ test "500 studies agree with the model, and between them reach the hard cases" {
   expect days.any(day => day.log.on_ms == 0)
   expect lives.any(trial => trial.first_unexpected() is some(incident) and incident.month > 1)
 
+  // Months end after one round, after a few, and for want of room.
+  lengths = Set.of(lives.flat_map(trial => trial.months.map(month => month.days.size)))
+  expect [1, 4, 9, 30, 31].all(length => lengths.has(length))
+
   // Waiting jobs and a ringing alarm each carry over into the second month.
   first_months = lives.map(trial => trial.months[0].days)
   expect first_months.any(month => month[month.size - 1].waiting > 1)

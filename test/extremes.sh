@@ -73,3 +73,6 @@ study 240 0.1 100 100 3600 | check 248
 # Two jobs every second, with a backlog that grows for two days.
 days='"d"'
 study 2 100000 0 1 1 | check 4
+
+# The most added days. The charger only matches the idle current, so every round falls short.
+study 240 100000 0 1 3600 | sed 's/"charger_ma": 10000/"charger_ma": 9998/' | check 14880
