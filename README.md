@@ -2,7 +2,7 @@
 
 Ages a smartwatch's battery through years of its wearers' routines, and finds the first month in which a brief power peak shuts down a watch that isn't empty. It compares charge ceilings, and rules for postponing background work.
 
-Each month, the watch lives through a few sample days, with every pulse timed to the millisecond. The cell is then aged as if the whole month had gone that way. Nothing is random, so a study always gives the same answer.
+Each month, the watch lives through a few sample days, with every pulse timed to the millisecond, and goes through them again if they charge less than they use. The cell is then aged as if the whole month had gone that way. Nothing is random, so a study always gives the same answer.
 
 ## Running it
 
@@ -30,7 +30,7 @@ Earliest, with ceiling 100% and rule none:
   The gauge last showed 26%.
 ```
 
-`months` follows each trial month by month, and ends with its books for charge and jobs. `days` is a CSV file with a row for each sample day. Runtime is the time in a day for which the watch is on, in hours and minutes. Counts are for the sample days alone. `--ceiling` may be any percent, and `-` reads the study from standard input.
+`months` follows each trial month by month, and ends with its books for charge and jobs. `days` is a CSV file with a row for each sample day. Runtime is the time in a day for which the watch is on, in hours and minutes. Counts are for the sample days alone, with any that were added. `--ceiling` may be any percent, and `-` reads the study from standard input.
 
 It exits with 1 for a mistake in the study or a name that isn't in it, 2 for a wrong option or a file that can't be read, and 3 if output was lost.
 
@@ -87,7 +87,7 @@ A study is one JSON object. Numbers have up to three decimal places, and an unkn
 - A **booking** has a `job` and `at`. With `every_s`?, the job repeats until just before `until`?, or else midnight. It starts afresh each day, so put a weekly job on one of seven sample days.
 - An `until` that isn't later than its `at` is on the next day.
 
-One pass through `sample_days` is a **round**. It falls short when the charge drawn from the cell is more than `charger_ma` times all of its time on the charger, even at the ceiling. The month then lives another whole round, unless that would take it past 31 days. Added days are sample days in every way: they have the month's weather and cell, are numbered on from the last, and count in every report and in the month's aging.
+One pass through `sample_days` is a **round**. It falls short when the charge drawn from the cell is more than `charger_ma` times all of its time on the charger, even at the ceiling. The month then lives another whole round, unless that would take it past 31 days. Added days are sample days in every way: they have the month's weather and cell, are numbered on from the last, and count in every report and in the month's aging. The summary and `months` say how many a trial had, as in `Note: the routine charges less than it uses, which adds 29 days.`
 
 A list of 16 to 30 days can't go round again, so if it charges less than it uses, the watch still runs down somewhat slowly.
 
@@ -98,7 +98,7 @@ The cell is a voltage behind a resistance, and loads are steady currents. Slow p
 These are proved for every run that finishes. Each ends with where its proof stops.
 
 - **Timetables.** A job or an alarm is due once for each time that a booking asks for it, in that millisecond, even past midnight. The numbers counted as due, for each day and for the whole trial, are those in its timetables. The order of jobs that are due together, and turning activities into features, exposure and charging, are only tested.
-- **Rounds.** A month is whole rounds of the timetables. A round has another after it exactly when it fell short and another fits in 31 days. It's judged on the charge drawn and the time on the charger in the day's own steps. Giving added days the month's weather is only tested.
+- **Rounds.** A month is whole rounds of the timetables. A round has another after it exactly when it fell short and another fits in 31 days. It's judged on the charge drawn and the time on the charger in the day's own steps. Giving added days the month's weather, and counting them for the reports' note, are only tested.
 - **Alarms.** An alarm never waits in the queue. If the watch is on when one is due, it starts in that millisecond, under any rule. None is missed on a day when the watch stays on throughout. Nothing says that the cell can carry it.
 - **Other jobs.** The number that came due always equals those run, plus those waiting, plus those expired. Splitting those three among the days is only tested.
 - **Rules.** A rule postpones work exactly when one of its conditions holds off the charger. While the watch is on, the rule is asked before each stretch of steady load. The oldest unexpired background job then starts, unless the rule postpones it or another is running. None starts in any other way. The gauge shows a charge at which a new cell would give the measured voltage, and holds still while its measurements do.

@@ -60,7 +60,12 @@ spec fn Month.is_marked_rightly(self, empty: Percent) -> Bool {
 }
 
 // There are fewer months than were asked for if the cell outlived its aging curves.
-pub data Life { months: List<Month>, battery: Battery, jobs: Jobs }
+pub data Life {
+  months: List<Month>,
+  added_days: Int,  // those after each month's first round
+  battery: Battery,
+  jobs: Jobs,
+}
 
 pub fn live(
   hardware: Hardware,
@@ -117,7 +122,8 @@ pub fn live(
     if number == length or not watch.age(wear) { break }
   }
 
-  Life { months, battery: watch.battery, jobs: watch.jobs }
+  added_days = months.sum(month => month.days.size - days.size)
+  Life { months, added_days, battery: watch.battery, jobs: watch.jobs }
 }
 
 fn live_month(edit watch: Watch, days: [Day], weather: routine.Weather) -> Month {

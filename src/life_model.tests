@@ -19,7 +19,7 @@ const minute = 60_000
 const day = 1440 * minute
 
 pub data Books { opening: Int, charged: Int = 0, drawn: Int = 0, stranded: Int = 0, stored: Int }
-pub data Outcome { months: List<Month>, books: Books }
+pub data Outcome { months: List<Month>, added_days: Int, books: Books }
 
 data Spell { from: Int, to: Int, activity: Activity }
 data Ticket { job: JobType, due: Int, ends: Int? = none }
@@ -62,6 +62,7 @@ type Model {
   resistance_factor: Int = 1000,
   books: Books,
   spare: Int = 0,  // what the charger has offered in this round, less what has been drawn
+  added_days: Int = 0,
   log: DayLog = DayLog { lowest_level: 0 },
   counts: Counts = Counts {},
 }
@@ -290,7 +291,8 @@ fn Model.live_day(edit self, name: Text, month: Int) -> SampleDay {
 fn Model.live_month(edit self, month: Int) -> List<SampleDay> {
   names = @wearer.sample_days
   var days = List<SampleDay>()
-  for _ in 0..31 / names.size {
+  for round in 0..31 / names.size {
+    if round > 0 { @added_days += names.size }
     @spare = 0
     for name in names { days.push(@live_day(name, month)) }
     if @spare >= 0 { break }
@@ -341,7 +343,7 @@ pub fn modeled(study: Study, wearer: Wearer, ceiling: Percent, rule: Rule) -> Ou
     if not model.age(effective_ms, model.books.drawn - drawn_before, days.size) { break }
   }
 
-  Outcome { months, books: model.books }
+  Outcome { months, added_days: model.added_days, books: model.books }
 }
 
 // Runs a study, and compares every figure of every sample day with the model's.
@@ -352,6 +354,7 @@ pub fn expect_agreement(study: Study) -> List<life.Life> {
     for trial in findings.trials {
       expected = modeled(study, wearer, trial.ceiling, study.rules[trial.rule_name])
       expect trial.life.months == expected.months
+      expect trial.life.added_days == expected.added_days
 
       cell = trial.life.battery
       expect expected.books == Books {

@@ -34,6 +34,7 @@ fn section(study: Study, wearer_name: Str, trial: Trial) -> Text {
   var text = line("Wearer {wearer_name}, with {summary.choices(trial)}")
   text += unicode.format_table(rows, List.filled(headings.size, unicode.Align.right))
   if life.months.size < study.months { text += line("Note: {summary.outlived_curves(life)}") }
+  if life.added_days > 0 { text += line("Note: {summary.fell_short(life)}") }
   if life.first_unexpected() is some(incident) {
     text += "\nFirst unexpected shutdown:\n" + summary.story(incident)
   }

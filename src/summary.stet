@@ -44,6 +44,12 @@ fn section(study: Study, findings: Findings) -> Text {
     }
   }
 
+  for trial in findings.trials {
+    if trial.life.added_days > 0 {
+      text += line("With {choices(trial)}, {fell_short(trial.life)}")
+    }
+  }
+
   text
 }
 
@@ -83,6 +89,10 @@ pub fn choices(trial: Trial) -> Text {
 
 pub fn outlived_curves(life: Life) -> Text {
   "the aging curves run out after month {life.months.size}, so the trial stops there."
+}
+
+pub fn fell_short(life: Life) -> Text {
+  "the routine charges less than it uses, which adds {life.added_days.with_noun("day")}."
 }
 
 pub fn average_on_ms(days: [SampleDay]) -> Int {

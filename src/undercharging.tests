@@ -3,8 +3,10 @@ import ./cell { Milliamps }
 import ./curve { Milli }
 import ./daily
 import ./life { SampleDay }
+import ./monthly
 import ./routine { Wearer }
 import ./study { Study }
+import ./summary
 
 const example: Str = embed "../examples/study.json"
 
@@ -98,4 +100,101 @@ test "a round is judged as a whole, and equal isn't short" {
   ])
 
   expect daily.report(chosen.run()) == balanced_days
+}
+
+fn summary_of(chosen: Study) -> Text { summary.report(chosen, chosen.run()) }
+fn months_of(chosen: Study) -> Text { monthly.report(chosen, chosen.run()) }
+
+const runner_summary = """
+  Wearer runner, over 12 months
+                 first unexpected  average    worst  capacity    jobs     jobs     jobs  alarms
+  ceiling  rule  shutdown          runtime  runtime    at end     run  waiting  expired  missed
+     100%  none  month 1, at 8%      21:43    21:15     94.8%  10,374        0    1,270       0
+
+  Earliest, with ceiling 100% and rule none:
+    Month 1, sample day 6 (run), at 07:15:00.
+    The cell was 8.8% full, at 3.3 °C.
+    253 mA for radio + motor + gps + heart pulled it from 3.626 V to 2.887 V.
+    The gauge last showed 8%.
+  With ceiling 100% and rule none, the routine charges less than it uses, which adds 29 days.
+
+  """
+
+test "the summary counts the added days, and says how many the whole trial had" {
+  expect summary_of(hurried_runner(1)) == runner_summary
+}
+
+const one_and_sixteen_summary = """
+  Wearer one, over 1 month
+                 first unexpected  average    worst  capacity  jobs     jobs     jobs  alarms
+  ceiling  rule  shutdown          runtime  runtime    at end   run  waiting  expired  missed
+     100%  none  none                24:00    24:00    100.0%    31        0        0       0
+      90%  none  none                24:00    24:00    100.0%    31        0        0       0
+  With ceiling 100% and rule none, the routine charges less than it uses, which adds 30 days.
+  With ceiling 90% and rule none, the routine charges less than it uses, which adds 30 days.
+
+  Wearer sixteen, over 1 month
+                 first unexpected  average    worst  capacity  jobs     jobs     jobs  alarms
+  ceiling  rule  shutdown          runtime  runtime    at end   run  waiting  expired  missed
+     100%  none  none                24:00    24:00    100.0%    16        0        0       0
+      90%  none  none                24:00    24:00    100.0%    16        0        0       0
+
+  """
+
+test "each trial with added days gets a line, and a list of 16 has no room for any" {
+  chosen = short_study(114.5, [("one", ["work"]), ("sixteen", List.filled(16, "work"))])
+  expect summary_of(Study { ..chosen, months: 1, ceilings_percent: [100, 90] })
+    == one_and_sixteen_summary
+}
+
+const ten_days_months = """
+  Wearer pat, with ceiling 100% and rule none
+                               average    worst  lowest  lowest  unexpected   ran     jobs  alarms
+  month  capacity  resistance  runtime  runtime  charge   volts   shutdowns  flat  expired  missed
+      1    100.0%       1.00x    23:52    23:00   38.4%   2.991           4     0        0       4
+  Note: the routine charges less than it uses, which adds 20 days.
+
+  First unexpected shutdown:
+    Month 1, sample day 25 (work), at 07:00:00.
+    The cell was 39.2% full, at 30.0 °C.
+    150 mA for motor pulled it from 3.592 V to 2.992 V.
+    The gauge last showed 39%.
+
+  Over all the sample days:
+    3588.145 mAh in: 300.000 at the start, 3288.145 charged
+    3588.145 mAh out: 3433.770 drawn, 0.000 lost with capacity, 154.375 left
+    30 jobs: 30 run, 0 waiting, 0 expired
+    30 alarms: 26 rung, 4 missed
+
+  """
+
+test "the monthly report has the added days in its row and its books, and a note" {
+  chosen = short_study(112, [("pat", List.filled(10, "work"))])
+  expect months_of(Study { ..chosen, months: 1 }) == ten_days_months
+}
+
+test "the notes on added days come after all those on the aging curves" {
+  var chosen = short_study(114.5, [("pat", ["work"])])
+  chosen.ceilings_percent = [100, 90]
+  chosen.aging.loss_by_days = [(0, 0), (1, 0)]
+  outlived = "the aging curves run out after month 1, so the trial stops there."
+  added = "the routine charges less than it uses, which adds 30 days."
+  expect summary_of(chosen).lines().last_items(4) == [
+    "With ceiling 100% and rule none, {outlived}",
+    "With ceiling 90% and rule none, {outlived}",
+    "With ceiling 100% and rule none, {added}",
+    "With ceiling 90% and rule none, {added}",
+  ]
+
+  expect months_of(chosen).lines()[4..7] == ["Note: {outlived}", "Note: {added}", ""]
+}
+
+test "one added day is singular, and a thousand have a comma" {
+  // From 10%, the first day runs flat, and the second draws nothing.
+  flat = short_study(60, [("pat", ["skip"])])
+  expect summary_of(Study { ..flat, months: 1, ceilings_percent: [10] }).ends_with("adds 1 day.\n")
+
+  // It's short by a microamp hour a day, which never runs it down.
+  barely = short_study(115.144, [("pat", ["work"])])
+  expect summary_of(Study { ..barely, months: 34 }).ends_with("adds 1,020 days.\n")
 }
