@@ -237,6 +237,16 @@ test "each kind of failure has its exit code" with scenarios {
   })
 }
 
+test "a weekly timer is refused, and not run daily" with scenarios {
+  with_tool(() => {
+    weekly = walk.replace(`"sync", "at": "07:00"`, `"sync", "at": "07:00", "every_s": 604800`)
+    expect run_command("-", input: weekly) == CommandResult {
+      exit_code: 1,
+      stderr: "watch-aging: watch.timers[0].every_s: must be 1 to 86400\n",
+    }
+  })
+}
+
 test "a reader that goes away ends the tool with 141" with scenarios {
   with_tool(() => {
     process = start_command("walk")

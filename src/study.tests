@@ -58,6 +58,23 @@ test "a routine's times and temperatures are checked" {
     == "wearers.runner.outdoor_celsius: must give a temperature for each of 12 months"
 }
 
+test "no booking can repeat less often than daily, since it starts afresh each day" {
+  (seconds, place) = each(
+    (900, "watch.timers[0]"),
+    (420, "wearers.runner.every_day.jobs[1]"),
+    (300, "wearers.runner.days.run.jobs[0]"),
+  )
+
+  given = `"every_s": ` + "{seconds}"
+  expect mistake_with(given, `"every_s": 86400`) == "no mistake"
+  expect mistake_with(given, each(`"every_s": 86401`, `"every_s": 604800`))
+    == "{place}.every_s: must be 1 to 86400"
+}
+
+test "a background job may wait for a week" {
+  expect mistake_with(`"expires_after_s": 3600`, `"expires_after_s": 604800`) == "no mistake"
+}
+
 test "the curves have to cover each temperature that the cell can reach, in any month" {
   rule = "resistance_by_celsius and pace_by_celsius must both reach"
   expect mistake_with("[-6, -4,", "[-6, -37,") == "no mistake"
