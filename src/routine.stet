@@ -67,6 +67,17 @@ spec fn is_due(booking: Booking, ms: Int) -> Bool {
   first <= ms < end and (ms - first) % (seconds * 1000) == 0
 }
 
+// Once a repeating booking has begun, it leaves its whole interval before the job is next due,
+// even if it's made again the next day.
+claim every booking: Booking {
+  first = booking.at.ms_since_midnight()
+  if booking.every_s is some(seconds) {
+    every ms in first + 1..first + seconds * 1000 {
+      not is_due(booking, ms) and not is_due(booking, ms - day_ms)
+    }
+  }
+}
+
 spec fn times_booked(bookings: [Booking], design: Design, job: Job, ms: Int) -> Int {
   bookings.count(booking => design.is_job(booking.job, job) and is_due(booking, ms))
 }
