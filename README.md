@@ -84,7 +84,7 @@ A study is one JSON object. Numbers have up to three decimal places, and an unkn
 | `sample_days` | The 1 to 31 days, by name, that stand for each month |
 
 - An **activity** has `at` and `until`, such as `"06:30"` or `"06:30:00.250"`, the features that it `uses`?, `charging`?, and `exposure_percent`?, which is how far it takes the watch from wrist to outdoor temperature.
-- A **booking** has a `job` and `at`. With `every_s`?, the job repeats until just before `until`?, or else midnight. It starts afresh each day, so put a weekly job on one of seven sample days.
+- A **booking** has a `job` and `at`. With `every_s`?, from 1 to 86,400, the job repeats until just before `until`?, or else midnight. It starts afresh each day, so put a weekly job on one of seven sample days.
 - An `until` that isn't later than its `at` is on the next day.
 
 One pass through `sample_days` is a **round**. It falls short when the charge drawn from the cell is more than `charger_ma` times all of its time on the charger, even at the ceiling. The month then lives another whole round, unless that would take it past 31 days. Added days are sample days in every way: they have the month's weather and cell, are numbered on from the last, and count in every report and in the month's aging. The summary and `months` say how many a trial had, as in `Note: the routine charges less than it uses, which adds 29 days.`
@@ -97,7 +97,7 @@ The cell is a voltage behind a resistance, and loads are steady currents. Slow p
 
 These are proved for every run that finishes. Each ends with where its proof stops.
 
-- **Timetables.** A job or an alarm is due once for each time that a booking asks for it, in that millisecond, even past midnight. The numbers counted as due, for each day and for the whole trial, are those in its timetables. The order of jobs that are due together, and turning activities into features, exposure and charging, are only tested.
+- **Timetables.** A job or an alarm is due once for each time that a booking asks for it, in that millisecond, even past midnight. Starting afresh the next day never brings a booking's first repeat sooner than `every_s`. The numbers counted as due, for each day and for the whole trial, are those in its timetables. The order of jobs that are due together, and turning activities into features, exposure and charging, are only tested.
 - **Rounds.** A month is whole rounds of the timetables. A round has another after it exactly when it fell short and another fits in 31 days. It's judged on the charge drawn and the time on the charger in the day's own steps. Giving added days the month's weather, and counting them for the reports' note, are only tested.
 - **Alarms.** An alarm never waits in the queue. If the watch is on when one is due, it starts in that millisecond, under any rule. None is missed on a day when the watch stays on throughout. Nothing says that the cell can carry it.
 - **Other jobs.** The number that came due always equals those run, plus those waiting, plus those expired. Splitting those three among the days is only tested.

@@ -9,6 +9,7 @@ pub data Mistake { message: Text }
 
 pub type PulseMs = Int where 1 <= it <= 600_000
 pub type Seconds = Int where 1 <= it <= 604_800
+pub type Interval = Int where 1 <= it <= 86_400  // in seconds. A booking starts afresh each day.
 pub type Minutes = Int where 1 <= it <= 1440
 
 pub data JobType { kind: Kind, uses: List<Text>, ms: PulseMs, expires_after_s: Seconds? = none }
@@ -16,7 +17,7 @@ pub data JobType { kind: Kind, uses: List<Text>, ms: PulseMs, expires_after_s: S
     "must give expires_after_s if its kind is background, and not otherwise"
 
 // When a job is due: at one time, or at intervals from then until just before `until` or midnight.
-pub data Booking { job: Text, at: TimeOfDay, every_s: Seconds? = none, until: TimeOfDay? = none }
+pub data Booking { job: Text, at: TimeOfDay, every_s: Interval? = none, until: TimeOfDay? = none }
   where until is none or every_s is not none, "can't give until without every_s"
 
 // A study's "watch" is read straight into a Design.

@@ -42,7 +42,7 @@ fn Dice.time(edit self) -> TimeOfDay {
 fn Dice.booking(edit self) -> Booking {
   var booking = Booking { job: @pick(job_kinds).0, at: @time() }
   if @rng.chance(0.6) {
-    booking.every_s = @pick([600, 1799, 3600, 86_400, 604_800])
+    booking.every_s = @pick([600, 1799, 3600, 86_399, 86_400])
     if @rng.chance(0.6) { booking.until = @time() }
   }
 
