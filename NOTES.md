@@ -1,13 +1,5 @@
 # Notes
 
-## Open questions about the spec
-- **What is "daily runtime"?** It's taken to be the hours of a sample day for which the watch is on, time on the charger included. A watch that lasts from one charge to the next scores 24.
-- **When is a shutdown "unexpected"?** When the cell still holds more than the study's `empty_percent` of its present capacity. The charge is rounded down to a thousandth of a percent first, so the crumb that's left in a flat cell doesn't count.
-- **Does a watch restart by itself?** Here it stays off until it's next put on the charger. One that restarted would lose less runtime, but its first shutdown would come in the same month.
-- **What about an alarm that's due while the watch is off?** It can't ring and mustn't be postponed, so it's counted as missed. So is one that a shutdown cuts short.
-- **What about any other job that a shutdown cuts short?** It's counted as expired, and isn't tried again.
-- **Do the gauge and the thermometer work while the watch is off?** Here they do, as a separate gauge chip would. It only matters after a charge of under a minute, when a rule may act on a reading that was taken while the watch was off.
-
 ## Rules that must always hold
 1. An alarm is never postponed: if the watch is on, it starts when it's due.
 2. Every other job is counted exactly once, as run, waiting or expired, on added days too.
@@ -19,6 +11,12 @@
 8. A trial in which no round falls short lives just its listed days, and its reports say nothing of added days.
 
 ## Other rules that a user would notice
+- Runtime includes time on the charger, so a watch that lasts from one charge to the next scores 24 hours.
+- A shutdown is unexpected when the cell still holds more than `empty_percent` of its present capacity. The charge is rounded down to a thousandth of a percent first, so the crumb that's left in a flat cell doesn't count.
+- A watch that has shut down stays off until it's next put on the charger.
+- An alarm that's due while the watch is off is counted as missed, and so is one that a shutdown cuts short.
+- Any other job that a shutdown cuts short is counted as expired, and isn't tried again.
+- The gauge and the thermometer go on reading while the watch is off. So after a charge of under a minute, a rule may act on a reading that was taken while it was off.
 - A watch starts new, at midnight, on the wrist and charged to its ceiling. Its charge, its temperature and its waiting jobs carry over from day to day and month to month.
 - The sample days go round in a circle: what runs past the last one's midnight also appears in the first, even in month 1.
 - A round is judged on its own figures, whether or not the watch shut down in it. A watch that's off draws nothing, so a round that it spends mostly off may not fall short, and then ends the month.
