@@ -98,7 +98,7 @@ The cell is a voltage behind a resistance, and loads are steady currents. Slow p
 These are proved for every run that finishes. Each ends with where its proof stops.
 
 - **Timetables.** A job or an alarm is due once for each time that a booking asks for it, in that millisecond, even past midnight. Starting afresh the next day never brings a booking's first repeat sooner than `every_s`. The numbers counted as due, for each day and for the whole trial, are those in its timetables. The order of jobs that are due together, and turning activities into features, exposure and charging, are only tested.
-- **Rounds.** A month is whole rounds of the timetables. A round has another after it exactly when it fell short and another fits in 31 days. It's judged on the charge drawn and the time on the charger in the day's own steps. Giving added days the month's weather, and counting them for the reports' note, are only tested.
+- **Rounds.** A month is whole rounds of the timetables. A round has another after it exactly when it fell short and another fits in 31 days. A day's charge drawn and its time on the charger are those of its steps, and the days' charge adds up to that in the books. Passing that time on to the round, giving added days the month's weather and cell, and counting them for the reports' note are only tested.
 - **Alarms.** An alarm never waits in the queue. If the watch is on when one is due, it starts in that millisecond, under any rule. None is missed on a day when the watch stays on throughout. Nothing says that the cell can carry it.
 - **Other jobs.** The number that came due always equals those run, plus those waiting, plus those expired. Splitting those three among the days is only tested.
 - **Rules.** A rule postpones work exactly when one of its conditions holds off the charger. While the watch is on, the rule is asked before each stretch of steady load. The oldest unexpired background job then starts, unless the rule postpones it or another is running. None starts in any other way. The gauge shows a charge at which a new cell would give the measured voltage, and holds still while its measurements do.
