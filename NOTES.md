@@ -9,6 +9,8 @@
 6. A pulse that pulls the voltage under the cutoff shuts the watch down, however brief it is, and nothing else does but an empty cell.
 7. A month ends only when its last round didn't fall short or another wouldn't fit in 31 days, and it never repeats a round that didn't fall short.
 8. A trial in which no round falls short lives just its listed days, and its reports say nothing of added days.
+9. A margin is never kinder than the truth. The worst-case load is never less than the real one, and no unexpected shutdown comes before the trial's first moment at risk.
+10. Margins change nothing in a trial. No rule sees them, and every other figure stays the same. Without `--margins`, none is worked out or reported.
 
 ## Other rules that a user would notice
 - Runtime includes time on the charger, so a watch that lasts from one charge to the next scores 24 hours.
@@ -34,5 +36,9 @@
 - The gauge and the thermometer are read once a minute, in whole percent and whole degrees. The gauge shows the charge at which a new cell would give the same voltage under the same load, so it reads low when an old cell is under load. If several charges fit, it stays with its last reading or moves to the first that it meets.
 - The voltage in every millisecond counts for the cutoff, for a dip and for "lowest volts". It's rounded down to a millivolt, and a value that's read off a curve is rounded down to three places.
 - "Lowest volts" includes the voltage that a fatal pulse would have pulled the cell to.
-- The summary's "Earliest" goes by month alone. Of trials that tie, it takes the first in the table.
+- The summary's "Earliest" and "Earliest at risk" go by month alone. Of trials that tie, they take the first in the table.
+- The moment between two stretches of steady load has a margin in each, as it has a voltage in each for "lowest volts". A booking that opens then counts only in the later one, so it doesn't meet a pulse that has just ended. One that closes then counts in neither.
+- So midnight has a margin in both days. In the day that it ends, it's written `24:00:00`.
+- The rule isn't asked again because a booking closes. So a dip leaves background jobs out of the worst case only once a job is next due or ends, an activity begins or ends, or the minute turns.
+- A watch that runs down to its cutoff shuts down in the last millisecond that it can carry. If that's unexpected, the moment is at risk though its margin may be zero or more, and its story then shows a voltage that isn't under the cutoff.
 - Figures in reports are rounded down, so the parts of a total may add up to slightly less.
