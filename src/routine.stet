@@ -42,7 +42,11 @@ pub data Scene { features: List<Feature> = [], exposure: Int = 0, is_charging: B
 pub type Change = enter(Scene) | due(Job)
 pub data Cue { at: Int, change: Change }  // `at` is in milliseconds since midnight
 
-pub data Day { name: Text, cues: List<Cue> }
+// A repeating booking is open from `from` until just before `to`. Either may be outside the day.
+pub data Opening { job: Job, from: Int, to: Int }
+
+// Openings aren't cues, since a cue ends a step, and so has the rule asked again.
+pub data Day { name: Text, cues: List<Cue>, openings: List<Opening> }
   where cues.all(cue => 0 <= cue.at < day_ms)
     and every i in 1..cues.size { cues[i - 1].at <= cues[i].at }
 
@@ -127,6 +131,10 @@ fn end_after(start: TimeOfDay, end: TimeOfDay) -> Int {
   end.ms_since_midnight() + if end <= start { day_ms } else { 0 }
 }
 
+fn booking_end(booking: Booking) -> Int {
+  if booking.until is some(until) { end_after(booking.at, until) } else { day_ms }
+}
+
 fn stretch_of(activity: Activity, offset: Int, design: Design, user: Str) -> Stretch {
   Stretch {
     from: offset + activity.at.ms_since_midnight(),
@@ -173,7 +181,7 @@ fn job_cues(booking: Booking, offset: Int, design: Design, user: Str) -> List<Cu
 
   job = design.find_job(booking.job, user)
   step = if booking.every_s is some(seconds) { seconds * 1000 } else { day_ms }
-  end = offset + if booking.until is some(until) { end_after(booking.at, until) } else { day_ms }
+  end = offset + booking_end(booking)
 
   var cues = List<Cue>(), at = offset + booking.at.ms_since_midnight()
   spec first = at
@@ -197,8 +205,15 @@ fn job_cues(booking: Booking, offset: Int, design: Design, user: Str) -> List<Cu
   cues
 }
 
+fn opening_of(booking: Booking, offset: Int, design: Design, user: Str) -> Opening? {
+  to = offset + booking_end(booking)
+  if booking.every_s is none or to <= 0 { return none }
+  from = offset + booking.at.ms_since_midnight()
+  Opening { job: design.find_job(booking.job, user), from, to }
+}
+
 // What's been gathered for one day, in no order yet.
-type Draft { stretches: List<Stretch> = [], dues: List<Cue> = [] }
+type Draft { stretches: List<Stretch> = [], dues: List<Cue> = [], openings: List<Opening> = [] }
 
 fn Draft.add(edit self, habits: Habits, offset: Int, design: Design, user: Str) {
   claim if succeeds {
@@ -211,7 +226,10 @@ fn Draft.add(edit self, habits: Habits, offset: Int, design: Design, user: Str) 
   }
 
   for activity in habits.activities { @stretches.push(stretch_of(activity, offset, design, user)) }
-  for booking in habits.jobs { @dues.append(job_cues(booking, offset, design, user)) }
+  for booking in habits.jobs {
+    @dues.append(job_cues(booking, offset, design, user))
+    if opening_of(booking, offset, design, user) is some(opening) { @openings.push(opening) }
+  }
 }
 
 // A day's timetable includes whatever runs over from the day before.
@@ -234,7 +252,7 @@ fn Wearer.plan_day(self, name: Str, day_before: Str, design: Design, user: Str) 
   // The sort is stable, so a watch that goes on the charger is on for an alarm at that same moment.
   var cues = scene_cues(draft.stretches) + draft.dues
   cues.sort_by_int(cue => cue.at)
-  Day { name, cues }
+  Day { name, cues, openings: draft.openings }
 }
 
 // The sample days follow each other, and the first follows the last.

@@ -71,3 +71,18 @@ test "the temperature follows the month, the exposure and the charger" {
   expect wearer.weather(7).millicelsius(Scene { exposure: full }) == 20_000
   expect wearer.weather(1).millicelsius(Scene { exposure: full, is_charging: true }) == 25_000
 }
+
+test "only a repeating booking is open, until its end or midnight, and into the next day" {
+  habits = Habits {
+    jobs: [
+      Booking { job: "wake", at: clock("06:00") },
+      Booking { job: "buzz", at: clock("23:00"), every_s: 86_400, until: clock("02:00") },
+      Booking { job: "sync", at: clock("08:00"), every_s: 3600 },
+    ],
+  }
+
+  hour = 3_600_000
+  days = wearer_with([Habits {}, habits]).plan(plain_design(), "ann")
+  expect days.map(day => day.openings.map(open => (open.job.id, open.from, open.to)))
+    == [[(1, -hour, 2 * hour)], [(1, 23 * hour, 26 * hour), (2, 8 * hour, 24 * hour)]]
+}
