@@ -144,3 +144,28 @@ pub fn Device.names_in_use(self, steady: [Feature], running: [jobs.Running]) -> 
 
   names
 }
+
+// The features that draw the most at once, if any of the `possible` jobs could be running.
+// Background jobs run one at a time, so only the one that adds the most counts.
+pub fn Device.worst_case(self, steady: [Feature], possible: [Job]) -> List<Feature> {
+  var features = copy steady
+  for job in possible {
+    if job.kind is not :background { features.extend(@features_by_job[job.id]) }
+  }
+
+  background = possible.filter(job => job.kind is :background)
+  if background.min_by(job => (-@microamps_added(job, features), job.id)) is some(heaviest) {
+    features.extend(@features_by_job[heaviest.id])
+  }
+
+  features
+}
+
+fn Device.microamps_added(self, job: Job, in_use: [Feature]) -> Int {
+  var total = 0
+  for feature, microamps in @microamps_by_feature {
+    if @features_by_job[job.id].has(feature) and not in_use.has(feature) { total += microamps }
+  }
+
+  total
+}

@@ -30,3 +30,26 @@ test "the most that a watch can draw is 10 A" {
   heavy: Map<Text, Milliamps> = Map.of_pairs([("radio", 10_000), ("motor", 10_000)])
   expect Device(Design { ..plain_design(), features_ma: heavy }) fails Mistake { .. }
 }
+
+// On its own, "preview" is the heaviest background job. "sync" and "upload" are equals.
+fn worst_case_of(steady: [Text], names: [Str]) -> Text {
+  var design = plain_design()
+  design.features_ma["wifi"] = 100
+  sync = design.jobs["sync"]
+  design.jobs["upload"] = JobType { ..sync, uses: ["wifi", "wifi"] }
+  design.jobs["preview"] = JobType { ..sync, uses: ["motor", "gps"] }
+  design.jobs["map"] = JobType { kind: :foreground, uses: ["gps"], ms: 1 }
+  device = Device(design)
+  possible = names.map(name => design.find_job(name, "test"))
+  features = device.worst_case(design.find_features(steady, "test"), possible)
+  device.names_in_use(features, []).join(" + ")
+}
+
+test worst_case_of {
+  [], []                          => ""
+  ["wifi"], ["wake", "map"]       => "motor + gps + wifi"
+  [], ["sync", "preview"]         => "motor + gps"
+  [], ["sync", "preview", "buzz"] => "radio + motor"
+  [], ["upload", "sync"]          => "radio"
+  ["radio"], ["upload", "sync"]   => "radio + wifi"
+}
