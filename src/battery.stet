@@ -99,13 +99,18 @@ spec fn Battery.exact_sag(self, level: Int, load: Load) -> Int {
   sag.ceil_div(1_000_000 * 1000 * 1000 * 1000)
 }
 
-spec fn Battery.level_after(self, load: Load, ms: Int) -> Int {
+pub spec fn Battery.level_after(self, load: Load, ms: Int) -> Int {
   (@stored - load.microamps * ms) / (@microamp_hours * level_step)
+}
+
+// The voltage that `probe` would give once the cell has carried `load` for `ms`.
+pub spec fn Battery.millivolts_under(self, probe: Load, load: Load, ms: Int) -> Int {
+  @exact_millivolts(@level_after(load, ms), probe)
 }
 
 // The voltage at the terminals once the cell has carried the load for `ms`.
 spec fn Battery.millivolts_after(self, load: Load, ms: Int) -> Int {
-  @exact_millivolts(@level_after(load, ms), load)
+  @millivolts_under(load, load, ms)
 }
 
 // Says whether the cell would be able to supply the load after carrying it for `ms`.
@@ -155,34 +160,95 @@ fn Battery.lowest_millivolts(self, load: Load, ms: Size) -> Int {
 
   claim @is_lowest(result, load, ms)
 
-  @deepen_dip(@millivolts_at(@level_at(load, ms), load), load, 0, ms)
+  @lowest_under(load, load, 0, ms)
+}
+
+// The lowest voltage that `probe` would give between two moments of carrying `load`. The probe
+// draws nothing, so the charge is the real one throughout.
+pub fn Battery.lowest_under(self, probe: Load, load: Load, from: Size, to: Size) -> Int {
+  proved require from <= to and load.microamps * to <= @stored
+
+  claim every moment in from..=to { result <= @millivolts_under(probe, load, moment) }
+  claim any moment in from..=to { result == @millivolts_under(probe, load, moment) }
+
+  @deepen_dip(@millivolts_at(@level_at(load, to), probe), probe, load, from, to)
 }
 
 // Returns `dip`, or the lowest voltage between two moments if that's lower. It only looks inside a
 // span whose least charge and greatest resistance, taken together, would make a deeper dip.
-fn Battery.deepen_dip(self, dip: Int, load: Load, from: Size, to: Size) -> Int {
+fn Battery.deepen_dip(self, dip: Int, probe: Load, load: Load, from: Size, to: Size) -> Int {
   proved require from <= to and load.microamps * to <= @stored
-  proved require dip <= @millivolts_after(load, to)
+  proved require dip <= @millivolts_under(probe, load, to)
   decreases to - from
 
-  claim result <= dip and every moment in from..=to { result <= @millivolts_after(load, moment) }
-  claim result == dip or any moment in from..=to { result == @millivolts_after(load, moment) }
+  claim result <= dip
+  claim every moment in from..=to { result <= @millivolts_under(probe, load, moment) }
+  claim result == dip
+    or any moment in from..=to { result == @millivolts_under(probe, load, moment) }
 
   least = @level_at(load, to)
   peak = curve.peak(@cell.resistance_by_charge, least, @level_at(load, from))
-  if peak == least or @cell.resting_millivolts(least) - @sag_at(peak, load) >= dip {
-    prove every moment in from..=to { dip <= @millivolts_after(load, moment) } by {
+  if peak == least or @cell.resting_millivolts(least) - @sag_at(peak, probe) >= dip {
+    prove every moment in from..=to { dip <= @millivolts_under(probe, load, moment) } by {
       curve.height_never_falls(@cell.volts_by_charge, least, @level_after(load, moment))
-      sag_follows_resistance(self, load, @level_after(load, moment), peak)
+      sag_follows_resistance(self, probe, @level_after(load, moment), peak)
     }
 
     return dip
   }
 
   middle = (from + to) / 2
-  at_middle = @millivolts_at(@level_at(load, middle), load)
-  later = @deepen_dip(min(dip, at_middle), load, middle + 1, to)
-  @deepen_dip(later, load, from, middle)
+  at_middle = @millivolts_at(@level_at(load, middle), probe)
+  later = @deepen_dip(min(dip, at_middle), probe, load, middle + 1, to)
+  @deepen_dip(later, probe, load, from, middle)
+}
+
+// The first of these moments at which `probe` would give less than the cutoff, or else `to`.
+pub fn Battery.first_under(
+  self,
+  probe: Load,
+  load: Load,
+  cutoff_millivolts: Int,
+  from: Size,
+  to: Size,
+) -> Size {
+  proved require from <= to and load.microamps * to <= @stored
+
+  claim from <= result <= to
+  claim every moment in from..result { @millivolts_under(probe, load, moment) >= cutoff_millivolts }
+  claim result == to or @millivolts_under(probe, load, result) < cutoff_millivolts
+
+  var first = from, last = to
+  while first < last {
+    invariant from <= first <= last <= to
+    invariant every moment in from..first {
+      @millivolts_under(probe, load, moment) >= cutoff_millivolts
+    }
+
+    invariant last == to
+      or any moment in first..=last { @millivolts_under(probe, load, moment) < cutoff_millivolts }
+
+    middle = (first + last) / 2
+    if @lowest_under(probe, load, first, middle) < cutoff_millivolts {
+      last = middle
+    } else {
+      first = middle + 1
+    }
+  }
+
+  first
+}
+
+// The last moment of carrying the load for `ms` at which the cell holds more than `empty`.
+pub fn Battery.last_above(self, empty: Percent, load: Load, ms: Size) -> Size? {
+  claim if result is some(last) { last <= ms }
+  claim every moment in 0..=ms {
+    (@level_after(load, moment) > empty.units) == (result is some(last) and moment <= last)
+  }
+
+  spare = @stored - (empty.units + 1) * charge_per_level(@microamp_hours)
+  if spare < 0 { return none }
+  if load.microamps * ms <= spare { ms } else { spare / load.microamps }
 }
 
 // What carrying the load for all of `ms` would come to, or none if the cell would give out.

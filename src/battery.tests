@@ -78,3 +78,27 @@ test "a cell isn't aged past the end of its curves" {
   expect not battery.age(Wear { millidays: 3_000_001, millicycles: 0 })
   expect battery.microamp_hours == 100_000
 }
+
+test "a probe sags the voltage, while only the real load drains the cell" {
+  battery = charged_to(30)
+  expect battery.lowest_under(load_of(250), load_of(10), 0, hour) == 2950
+  expect battery.first_under(load_of(250), load_of(10), 3000, 0, hour) == hour / 2 + 1
+}
+
+test "a probe finds a peak of resistance that the cell passes through" {
+  resistance_by_charge: cell.FactorsByCharge = [(0, 1), (27, 1), (28, 2), (29, 1), (100, 1)]
+  peaked = Cell { ..plain_cell(), resistance_by_charge }
+  battery = Battery.new(Frozen.of(peaked), Frozen.of(plain_aging()), 30)
+
+  // It rests at 3.28 V at the peak, and a millivolt lower just after it.
+  expect battery.lowest_under(load_of(140), load_of(10), 0, hour) == 2999
+  expect battery.first_under(load_of(140), load_of(10), 3000, 0, hour) == hour / 5 + 1
+  expect battery.lowest_under(load_of(140), load_of(10), hour / 2, hour) == 3060
+}
+
+test "a cell is above empty while it holds a whole thousandth of a percent more" {
+  expect charged_to(6).last_above(5, load_of(1), 2 * hour) == hour - 3600
+  expect charged_to(5.001).last_above(5, load_of(1), hour) == 0
+  expect charged_to(5.001).last_above(5, load_of(0), hour) == hour
+  expect charged_to(5).last_above(5, load_of(0), hour) is none
+}
