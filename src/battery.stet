@@ -135,7 +135,7 @@ fn Battery.sag_at(self, level: Int, load: Load) -> Int {
   @cell.sag_millivolts(level, load.microamps, load.millicelsius, @resistance_factor)
 }
 
-fn Battery.millivolts_at(self, level: Int, load: Load) -> Int {
+pub fn Battery.millivolts_at(self, level: Int, load: Load) -> Int {
   claim result == @exact_millivolts(level, load)
 
   @cell.resting_millivolts(level) - @sag_at(level, load)
@@ -149,7 +149,7 @@ pub fn Battery.millivolts(self, load: Load) -> Int {
 }
 
 // The level once the cell has carried the load for `ms`.
-fn Battery.level_at(self, load: Load, ms: Size) -> Int {
+pub fn Battery.level_at(self, load: Load, ms: Size) -> Int {
   claim result == @level_after(load, ms)
 
   @level_of(@stored - load.microamps * ms)
@@ -265,7 +265,7 @@ fn Battery.carry(self, load: Load, cutoff_millivolts: Int, ms: Size) -> Supply? 
 
 // Returns as much of `ms` as the cell can carry the load for. It tries the whole, and if the cell
 // would give out, finds the millisecond.
-fn Battery.endurance(self, load: Load, cutoff_millivolts: Int, ms: Size) -> Supply {
+pub fn Battery.endurance(self, load: Load, cutoff_millivolts: Int, ms: Size) -> Supply {
   claim result.ms <= ms and load.microamps * result.ms <= @stored
   claim @is_lowest(result.lowest_millivolts, load, result.ms)
   claim result.ms == 0 or @can_carry(load, cutoff_millivolts, result.ms)

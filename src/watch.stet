@@ -2,14 +2,14 @@
 //
 // Time moves from one change of load to the next, so a pulse of a millisecond is never stepped
 // over. The slow things, which are temperature, aging and the sensors, are updated once a minute.
-part watch_lemmas
+part watch_lemmas, watch_margins
 
 import ./aging { Aging, Wear }
 import ./battery { Battery, Load }
 import ./cell { Cell, Percent, full }
 import ./device { Device }
-import ./jobs { Jobs }
-import ./routine { Change, Cue, Day, Scene, Weather, day_ms }
+import ./jobs { Job, Jobs }
+import ./routine { Change, Cue, Day, Opening, Scene, Weather, day_ms }
 import ./sensors { Reading, Sensors }
 import ./shedding { Rule }
 
@@ -42,6 +42,8 @@ pub data DayLog {
   lowest_level: Int,
   lowest_millivolts: Int? = none,  // on battery power
   shutdowns: List<Shutdown> = [],
+  lowest_margin: Int? = none,    // in millivolts
+  first_risk: Shutdown? = none,  // the shutdown that the worst case would have been
 }
 
 // A day's runtime, worked out from its shutdowns alone. Each costs the time until the next charge,
@@ -69,6 +71,7 @@ spec fn Span.drawn(self) -> Int {
 pub type Watch {
   pub readonly device: Frozen<Device>,
   policy: Policy,
+  pub readonly with_margins: Bool,
   pub readonly battery: Battery,
   pub readonly jobs: Jobs,
   sensors: Sensors,
@@ -77,6 +80,7 @@ pub type Watch {
   millicelsius: Int,
   weather: Weather,
   scene: Scene = Scene {},
+  openings: List<Opening> = [],  // today's
   today: DayLog,
   spans: ProofOnly<List<Span>> = proof_only([]),  // today's steps
 }
@@ -131,7 +135,12 @@ spec fn Watch.has_spans_since(self, earlier: Watch) -> Bool {
 }
 
 // A new watch, on the wrist at midnight and charged to its ceiling.
-pub fn Watch.new(hardware: Hardware, policy: Policy, weather: Weather) -> Watch {
+pub fn Watch.new(
+  hardware: Hardware,
+  policy: Policy,
+  weather: Weather,
+  with_margins: Bool = false,
+) -> Watch {
   spec at_rest = result.battery.millivolts(Load { microamps: 0, millicelsius: weather.wrist })
   claim identical(result.sensors, Sensors(hardware.cell, at_rest, weather.wrist))
   claim identical(result.device, hardware.device)
@@ -142,6 +151,7 @@ pub fn Watch.new(hardware: Hardware, policy: Policy, weather: Weather) -> Watch 
   Watch {
     device: hardware.device,
     policy,
+    with_margins,
     jobs: Jobs(),
     sensors: Sensors(hardware.cell, resting, weather.wrist),
     millicelsius: weather.wrist,
@@ -212,6 +222,7 @@ pub fn Watch.live(edit self, day: Day, weather: Weather) -> DayLog {
 
   midnight = @now
   @weather = weather
+  @openings = day.openings
   @today = DayLog { lowest_level: @battery.level() }
   @spans = proof_only([])
   proof next_charge_between_cues(day, 0)
@@ -385,6 +396,7 @@ fn Watch.step(edit self, ms: Size) {
     @battery.charge(@device.design.charger_ma.units, @policy.ceiling, ms)
     @work_for(ms)
   } else {
+    if @with_margins { @note_margins(ms) }
     @step_on_battery(ms)
   }
 }

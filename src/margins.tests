@@ -1,0 +1,104 @@
+// Tests of the margins of single days, in round numbers.
+import ./cell { Percent }
+import ./device { Booking, Design }
+import ./routine { Activity, Habits, day_ms }
+import ./samples { clock, hardware_of, plain_design, wearer_with }
+import ./shedding { Rule }
+import ./watch { DayLog, Policy, Watch }
+
+const hour = 3_600_000
+
+fn once(job: Str, at: Str) -> Booking { Booking { job, at: clock(at) } }
+
+// The job is due just once, as the booking opens.
+fn open(job: Str, at: Str, until: Str) -> Booking {
+  Booking { job, at: clock(at), every_s: 86_400, until: clock(until) }
+}
+
+// Lives one January day. Each percent is 10 mV, and each milliamp costs 1 mV.
+fn log_of(
+  jobs: List<Booking>,
+  ceiling: Percent,
+  rule: Rule = Rule {},
+  design: Design = plain_design(),
+  activities: List<Activity> = [],
+) -> DayLog {
+  wearer = wearer_with([Habits { activities, jobs }])
+  weather = wearer.weather(1)
+  var watch = Watch(hardware_of(design), Policy { ceiling, rule }, weather, with_margins: true)
+  watch.live(wearer.plan(design, "test")[0], weather)
+}
+
+test "pulses that could meet are a risk, though they never do" {
+  log = log_of([open("sync", "00:00", "02:00"), once("wake", "01:00")], 20)
+  risk = log.first_risk else panic("it is at risk")
+  expect (risk.at, risk.features, risk.loaded_millivolts) == (hour, ["radio", "motor"], 2988)
+  expect log.lowest_margin == -12
+  expect not log.shutdowns.any(shutdown => shutdown.is_unexpected)
+}
+
+test "a booking doesn't meet a pulse that ends as it opens, or starts as it closes" {
+  (at, first_risk): (Str, Int?) = each(
+    ("00:59:59.500", none),
+    ("00:59:59.501", hour),
+    ("01:59:59.999", 2 * hour - 1),
+    ("02:00", none),
+  )
+  expect log_of([open("sync", "01:00", "02:00"), once("wake", at)], 20).first_risk?.at == first_risk
+}
+
+// The two jobs take as much as two minutes of idling, so 21.1% is down to 20.1% at 00:58.
+test "a margin of zero is safe, and a booking can close between two steps" {
+  (until, lowest, first_risk): (Str, Int, Int?) =
+    each(("00:58:00.001", 0, none), ("00:58:00.002", -1, 58 * 60_000 + 1))
+
+  log = log_of([open("sync", "00:00", "02:00"), open("buzz", "00:10", until)], 21.1)
+  expect (log.lowest_margin, log.first_risk?.at) == (lowest, first_risk)
+}
+
+test "every condition but while_busy leaves out a background job that isn't running" {
+  rule = each(
+    Rule { while_busy: true },
+    Rule { below_percent: 50 },
+    Rule { below_celsius: 40 },
+    Rule { after_dip_below_volts: 3.15 },
+  )
+  log = log_of([open("sync", "00:00", "02:00"), once("wake", "01:00")], 20, rule)
+  expect (log.first_risk is not none) == rule.while_busy
+}
+
+test "a background job that has begun counts, though its own dip now holds work back" {
+  jobs = [once("sync", "00:00"), open("buzz", "00:00:00.500", "01:00")]
+  expect log_of(jobs, 50, Rule { after_dip_below_volts: 3.45 }, activities: [
+    docked("01:00"),
+  ]).lowest_margin == 298
+}
+
+fn docked(at: Str) -> Activity {
+  Activity { at: clock(at), until: clock("00:00"), charging: true }
+}
+
+test "running down to the cutoff is a risk, though the margin is still zero" {
+  log = log_of([], 30, design: Design { ..plain_design(), cutoff_volts: 3.199 })
+  expect log.lowest_margin == 0
+  expect log.first_risk == log.shutdowns[0] and log.shutdowns[0].at == 10 * hour
+}
+
+test "margins stop at empty_percent, so running flat is no risk" {
+  log = log_of([], 10)
+  expect (log.lowest_margin, log.first_risk, log.shutdowns.size) == (49, none, 1)
+  expect log_of([], 5.001).lowest_margin == 49
+  expect log_of([], 5).lowest_margin is none
+}
+
+test "there's no margin on the charger" {
+  expect log_of([once("wake", "01:00")], 50, activities: [docked("00:00")]).lowest_margin is none
+}
+
+test "the midnight that ends a day can be its first moment at risk" {
+  // The day takes 24% and 200 ms of the motor, which leaves a crumb under 20.1%.
+  var design = plain_design()
+  design.features_ma["motor"] = 18.001
+  design.cutoff_volts = 3.181
+  expect log_of([open("buzz", "23:00", "01:00")], 44.101, design: design).first_risk?.at == day_ms
+}
