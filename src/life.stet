@@ -73,6 +73,7 @@ pub fn live(
   wearer: Wearer,
   days: [Day],
   length: Months,
+  with_margins: Bool = false,
 ) -> Life {
   require days.size > 0
 
@@ -103,7 +104,7 @@ pub fn live(
   spec empty = hardware.device.design.empty_percent
   claim every month in result.months { month.is_marked_rightly(empty) }
 
-  var watch = Watch(hardware, policy, wearer.weather(1)), months = List<Month>()
+  var watch = Watch(hardware, policy, wearer.weather(1), with_margins), months = List<Month>()
   for number in 1..length + 1 {
     invariant every month in months { watch.battery.microamp_hours <= month.microamp_hours }
     invariant every month in months { watch.battery.resistance_factor >= month.resistance_factor }
@@ -252,6 +253,17 @@ pub fn Life.first_unexpected(self) -> Incident? {
   for month_index, month in @months {
     for day_index, day in month.days {
       shutdown = day.log.shutdowns.first_where(each => each.is_unexpected) else continue
+      return Incident { month: month_index + 1, day: day_index + 1, day_name: day.name, shutdown }
+    }
+  }
+
+  none
+}
+
+pub fn Life.first_risk(self) -> Incident? {
+  for month_index, month in @months {
+    for day_index, day in month.days {
+      shutdown = day.log.first_risk else continue
       return Incident { month: month_index + 1, day: day_index + 1, day_name: day.name, shutdown }
     }
   }

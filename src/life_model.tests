@@ -22,7 +22,8 @@ pub data Books { opening: Int, charged: Int = 0, drawn: Int = 0, stranded: Int =
 pub data Outcome { months: List<Month>, added_days: Int, books: Books }
 
 data Spell { from: Int, to: Int, activity: Activity }
-data Ticket { job: JobType, due: Int, ends: Int? = none }
+data Window { from: Int, to: Int, name: Text }
+data Ticket { name: Text, job: JobType, due: Int, ends: Int? = none }
 
 fn read_curve(points: [Point], x: Int) -> Int? {
   for i in 1..points.size {
@@ -47,11 +48,14 @@ type Model {
   wearer: Wearer,
   ceiling: Percent,
   rule: Rule,
-  spells_to_come: List<Spell> = [],  // the soonest is last, here and in tickets_to_come
+  spells_to_come: List<Spell> = [],  // the soonest is last, here and in the next two
   tickets_to_come: List<Ticket> = [],
+  windows_to_come: List<Window> = [],
   spells: List<Spell> = [],
   tickets: List<Ticket> = [],
+  windows: List<Window> = [],
   now: Int = 0,
+  day_began: Int = 0,
   is_on: Bool = true,
   millicelsius: Int,
   gauge: Int = 0,
@@ -81,9 +85,17 @@ fn Model.lay_out(edit self) {
     for booking in @study.watch.timers + @wearer.every_day.jobs + habits.jobs {
       var due = number * day + booking.at.ms_since_midnight()
       end = next_time(due, booking.until else TimeOfDay.from_ms_since_midnight(0))
+      if booking.every_s is not none {
+        @windows_to_come.push(Window { from: due, to: end, name: booking.job })
+      }
+
       while due < end {
         if due >= 0 {
-          @tickets_to_come.push(Ticket { job: @study.watch.jobs[booking.job], due })
+          @tickets_to_come.push(Ticket {
+            name: booking.job,
+            job: @study.watch.jobs[booking.job],
+            due,
+          })
         }
 
         seconds = booking.every_s else break
@@ -94,6 +106,7 @@ fn Model.lay_out(edit self) {
 
   @spells_to_come = @spells_to_come.sorted_by(spell => spell.from).reversed()
   @tickets_to_come = @tickets_to_come.sorted_by(ticket => ticket.due).reversed()
+  @windows_to_come = @windows_to_come.sorted_by(window => window.from).reversed()
 }
 
 fn Model.capacity(self) -> Int { @microamp_hours * 3_600_000 }
@@ -145,7 +158,11 @@ fn Model.read_gauge(edit self, microamps: Int) {
 fn Model.is_held(self) -> Bool {
   if @is_docked() { return false }
   (@rule.while_busy and @tickets.any(ticket => ticket.job.kind is not :background))
-    or (@rule.below_percent is some(limit) and @gauge * 1000 < limit.units)
+    or @is_held_by_readings()
+}
+
+fn Model.is_held_by_readings(self) -> Bool {
+  (@rule.below_percent is some(limit) and @gauge * 1000 < limit.units)
     or (@rule.below_celsius is some(limit) and @millicelsius.round_down(1000) < limit.units)
     or @has_dipped
 }
@@ -179,8 +196,14 @@ fn Model.start_what_is_due(edit self) {
     _ = @spells_to_come.pop()
   }
 
+  while @windows_to_come.last() is some(window) and window.from <= @now {
+    @windows.push(window)
+    _ = @windows_to_come.pop()
+  }
+
   now = @now
   @spells.retain(spell => now < spell.to)
+  @windows.retain(window => now < window.to)
   if @is_docked() { (@is_on, @has_dipped) = (true, false) }
 
   while @tickets_to_come.last() is some(ticket) and ticket.due == now {
@@ -220,8 +243,99 @@ fn Model.draw(edit self, microamps: Int, ms: Int) -> Bool {
   true
 }
 
+fn Model.could_run(self, name: Text, job: JobType, moment: Int) -> Bool {
+  if @tickets.any(ticket => ticket.ends is not none and ticket.name == name) { return true }
+  @windows.any(window => moment < window.to and window.name == name)
+    and not (job.kind is :background and @is_held_by_readings())
+}
+
+fn Model.microamps_for(self, uses: [Str]) -> Int {
+  var total = @study.watch.idle_ma.units
+  for feature, current in @study.watch.features_ma {
+    if uses.has(feature) { total += current.units }
+  }
+
+  total
+}
+
+fn Model.worst_uses(self, moment: Int) -> List<Str> {
+  var uses = List<Str>()
+  for spell in @spells {
+    for feature in spell.activity.uses { uses.push(feature) }
+  }
+
+  for name, job in @study.watch.jobs {
+    if job.kind is :background or not @could_run(name, job, moment) { continue }
+    for feature in job.uses { uses.push(feature) }
+  }
+
+  var worst = uses, most = -1
+  for name, job in @study.watch.jobs {
+    if job.kind is not :background or not @could_run(name, job, moment) { continue }
+    var more = uses
+    for feature in job.uses { more.push(feature) }
+    if @microamps_for(more) > most { (most, worst) = (@microamps_for(more), more) }
+  }
+
+  worst
+}
+
+// The level at an earlier moment of the stretch that has just drawn `microamps`.
+fn Model.level_at(self, moment: Int, microamps: Int) -> Int {
+  (@books.stored + microamps * (@now - moment)) * 100_000 / @capacity()
+}
+
+fn Model.margin_at(self, moment: Int, microamps: Int) -> Int {
+  level = @level_at(moment, microamps)
+  sag = @sag(@microamps_for(@worst_uses(moment)), level, @resistance_factor)
+  on_curve(@study.cell.volts_by_charge, level) - sag - @study.watch.cutoff_volts.units
+}
+
+fn Model.risk_at(self, moment: Int, microamps: Int) -> Shutdown {
+  (level, uses) = (@level_at(moment, microamps), @worst_uses(moment))
+  Shutdown {
+    at: moment - @day_began,
+    is_unexpected: true,
+    level,
+    gauge_percent: @gauge,
+    load: Load { microamps: @microamps_for(uses), millicelsius: @millicelsius },
+    features: @study.watch.features_ma.keys().filter(feature => uses.has(feature)),
+    resting_millivolts: on_curve(@study.cell.volts_by_charge, level),
+    loaded_millivolts: @study.watch.cutoff_volts.units + @margin_at(moment, microamps),
+  }
+}
+
+// Looks back over the stretch from `start` until now. A margin only rises when a window closes, so
+// it's lowest just before one does, or at the last moment that has one.
+fn Model.look_back(edit self, start: Int, microamps: Int) {
+  empty = @study.watch.empty_percent.units
+  if @level_at(start, microamps) <= empty { return }
+  var end = @now
+  while @level_at(end, microamps) <= empty { end -= 1 }
+
+  closings = @windows.map(window => window.to - 1).filter(last => last < end)
+  for last in closings.sorted() + [end] {
+    margin = @margin_at(last, microamps)
+    @log.lowest_margin = min(margin, @log.lowest_margin else margin)
+    if margin >= 0 or @log.first_risk is not none { continue }
+
+    var first = last
+    for stride in [1000, 30, 1] {
+      while first - stride >= start and @margin_at(first - stride, microamps) < 0 {
+        first -= stride
+      }
+    }
+
+    @log.first_risk = @risk_at(first, microamps)
+  }
+
+  if not @is_on and @level() > empty and @log.first_risk is none {
+    @log.first_risk = @risk_at(@now, microamps)
+  }
+}
+
 fn Model.run_on_battery(edit self, until: Int) {
-  microamps = @microamps()
+  (start, microamps) = (@now, @microamps())
   if not @draw(microamps, until - @now) {
     for stride in [1000, 30, 1] {
       while @draw(microamps, stride) {}
@@ -240,6 +354,7 @@ fn Model.run_on_battery(edit self, until: Int) {
     })
   }
 
+  @look_back(start, microamps)
   millivolts = @millivolts(microamps)
   if @rule.after_dip_below_volts is some(limit) and millivolts < limit.units { @has_dipped = true }
   @log.lowest_millivolts = min(millivolts, @log.lowest_millivolts else millivolts)
@@ -260,6 +375,7 @@ fn Model.end_minute(edit self, month: Int) {
 
 fn Model.live_day(edit self, name: Text, month: Int) -> SampleDay {
   (@log, @counts) = (DayLog { lowest_level: @level() }, Counts {})
+  @day_began = @now
   midnight = @now + day
   drawn_before = @books.drawn
   while @now < midnight {
@@ -346,28 +462,48 @@ pub fn modeled(study: Study, wearer: Wearer, ceiling: Percent, rule: Rule) -> Ou
   Outcome { months, added_days: model.added_days, books: model.books }
 }
 
-// Runs a study, and compares every figure of every sample day with the model's.
+fn without_margins(take months: List<Month>) -> List<Month> {
+  for edit month in months {
+    for edit sample in month.days {
+      sample.log = DayLog { ..sample.log, lowest_margin: none, first_risk: none }
+    }
+  }
+
+  months
+}
+
+// Runs a study with and without margins, and compares every figure of every sample day with the
+// model's. Returns the lives with margins.
 pub fn expect_agreement(study: Study) -> List<life.Life> {
   var lives = List<life.Life>()
-  for findings in study.run() {
+  plain = study.run()
+  for section, findings in study.run(with_margins: true) {
     wearer = study.wearers[findings.wearer_name]
-    for trial in findings.trials {
+    for row, trial in findings.trials {
       expected = modeled(study, wearer, trial.ceiling, study.rules[trial.rule_name])
-      expect trial.life.months == expected.months
-      expect trial.life.added_days == expected.added_days
-
-      cell = trial.life.battery
-      expect expected.books == Books {
-        opening: cell.opening,
-        charged: cell.charged,
-        drawn: cell.drawn,
-        stranded: cell.stranded,
-        stored: cell.stored,
-      }
+      expect_outcome(trial.life, expected)
+      expect_outcome(plain[section].trials[row].life, Outcome {
+        ..expected,
+        months: without_margins(expected.months),
+      })
 
       lives.push(trial.life)
     }
   }
 
   lives
+}
+
+fn expect_outcome(lived: life.Life, expected: Outcome) {
+  expect lived.months == expected.months
+  expect lived.added_days == expected.added_days
+
+  cell = lived.battery
+  expect expected.books == Books {
+    opening: cell.opening,
+    charged: cell.charged,
+    drawn: cell.drawn,
+    stranded: cell.stranded,
+    stored: cell.stored,
+  }
 }

@@ -156,6 +156,18 @@ test "500 studies agree with the model, and between them reach the hard cases" {
   expect days.any(day => day.log.on_ms == 0)
   expect lives.any(trial => trial.first_unexpected() is some(incident) and incident.month > 1)
 
+  // Days are safe, at risk with no shutdown, and at risk by a shutdown alone.
+  logs = days.map(day => day.log)
+  expect logs.any(log => log.lowest_margin is not none and log.first_risk is none)
+  expect logs.any(log => log.first_risk is not none and log.shutdowns.is_empty())
+  expect logs.any(log => log.first_risk is not none and log.lowest_margin == 0)
+
+  // Whatever the model says, no unexpected shutdown comes without warning.
+  for log in logs {
+    shutdown = log.shutdowns.first_where(each => each.is_unexpected) else continue
+    expect log.first_risk is some(risk) and risk.at <= shutdown.at
+  }
+
   // Months end after one round, after a few, and for want of room.
   lengths = Set.of(lives.flat_map(trial => trial.months.map(month => month.days.size)))
   expect [1, 4, 9, 30, 31].all(length => lengths.has(length))

@@ -62,16 +62,22 @@ pub data Trial { rule_name: Text, ceiling: Percent, life: Life }
 pub data Findings { wearer_name: Text, trials: List<Trial> }
 
 // The whole study is checked before any of it runs.
-pub fn Study.run(self) -> List<Findings> {
+pub fn Study.run(self, with_margins: Bool = false) -> List<Findings> {
   device = Frozen.of(Device(@watch))
   hardware = Hardware { cell: Frozen.of(@cell), aging: Frozen.of(@aging), device }
   plans = @wearers.map((name, wearer) => (copy name, wearer, @plan(wearer, "wearer {name}")))
   plans.map(((wearer_name, wearer, days)) => {
-    Findings { wearer_name, trials: @trials(hardware, wearer, days) }
+    Findings { wearer_name, trials: @trials(hardware, wearer, days, with_margins) }
   })
 }
 
-fn Study.trials(self, hardware: Hardware, wearer: Wearer, days: [Day]) -> List<Trial> {
+fn Study.trials(
+  self,
+  hardware: Hardware,
+  wearer: Wearer,
+  days: [Day],
+  with_margins: Bool,
+) -> List<Trial> {
   choices = @ceilings_percent.flat_map(ceiling => {
     @rules.map((name, rule) => (copy name, Policy { ceiling, rule }))
   })
@@ -79,7 +85,7 @@ fn Study.trials(self, hardware: Hardware, wearer: Wearer, days: [Day]) -> List<T
   cores.map(choices, ((rule_name, policy)) => Trial {
     rule_name,
     ceiling: policy.ceiling,
-    life: life.live(hardware, policy, wearer, days, @months),
+    life: life.live(hardware, policy, wearer, days, @months, with_margins),
   })
 }
 
