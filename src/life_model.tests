@@ -433,7 +433,7 @@ fn Model.age(edit self, effective_ms: Int, drawn: Int, lived: Int) -> Bool {
   @resistance_factor = read_curve(@study.aging.resistance_by_loss, loss) else return false
 
   left = when_new - when_new * loss / 100_000
-  kept = @books.stored * left / @microamp_hours
+  kept = Int(i128(@books.stored) * left / @microamp_hours)
   @books.stranded += @books.stored - kept
   (@books.stored, @microamp_hours) = (kept, left)
   true

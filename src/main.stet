@@ -14,6 +14,7 @@ type Report = summary | months | days
 data Options {
   study: cli.FileOrDash,      // the study, as JSON, or - for standard input
   report: Report = :summary,  // what to print
+  margins: Bool,              // also report when the watch could first shut down
   wearer: Text?,              // try only this wearer
   ceiling: Percent?,          // try only this charge ceiling
   rule: Text?,                // try only this rule
@@ -22,6 +23,7 @@ data Options {
 Options is cli.Cli {
   study as "STUDY"
   report as "--report"
+  margins as "--margins"
   wearer as "--wearer NAME"
   ceiling as "--ceiling PERCENT"
   rule as "--rule NAME"
@@ -29,9 +31,9 @@ Options is cli.Cli {
 
 fn report(source: [u8], options: Options) -> Text {
   chosen = study.parse(source).narrowed(options.wearer, options.ceiling, options.rule)
-  findings = chosen.run()
+  findings = chosen.run(options.margins)
   match options.report {
-    :summary => summary.report(chosen, findings)
+    :summary => summary.report(chosen, findings, options.margins)
     :months => monthly.report(chosen, findings)
     :days => daily.report(findings)
   }

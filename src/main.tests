@@ -8,6 +8,9 @@ const walk: Str = embed "../test/walk.json"
 // Its two sample days are unlike, and so are its counts, so that no column can pass for another.
 const mixed: Str = embed "../test/mixed.json"
 
+// Its messages and syncs never quite meet.
+const near_miss: Str = embed "../test/near_miss.json"
+
 fn with_tool(scene: fn()) {
   scenarios.run(main, autostart: false, files: [("walk", walk)], scene)
 }
@@ -163,8 +166,37 @@ test "each report puts each figure in its own place" with scenarios {
   })
 }
 
+const near_miss_summary = """
+  Wearer pat, over 8 months
+                       first unexpected  first    lowest  average    worst  capacity  jobs     jobs     jobs  alarms
+  ceiling  rule        shutdown          at risk  margin  runtime  runtime    at end   run  waiting  expired  missed
+     100%  none        month 5, at 80%   month 3  -1.554    17:35    11:10     86.0%   684        0      276       0
+     100%  take-turns  month 5, at 80%   month 3  -1.554    17:35    11:10     86.0%   684        0      276       0
+     100%  warm-only   month 5, at 80%   month 5  -0.474    17:35    11:10     86.0%   684        0      276       0
+
+  Earliest, with ceiling 100% and rule none:
+    Month 5, sample day 1 (work), at 07:10:00.
+    The cell was 80.7% full, at 0.0 °C.
+    150 mA for motor + screen + gps pulled it from 3.884 V to 2.984 V.
+    The gauge last showed 57%.
+
+  Earliest at risk, with ceiling 100% and rule none:
+    Month 3, sample day 1 (work), at 07:01:00.
+    The cell was 83.3% full, at 0.0 °C.
+    270 mA for radio + motor + screen + gps would pull it from 3.900 V to 2.820 V.
+    The gauge last showed 71%.
+
+  """
+
+test "--margins adds two columns and a story to the summary" with scenarios {
+  with_tool(() => {
+    expect run_command("- --margins", input: near_miss)
+      == CommandResult { stdout: near_miss_summary }
+  })
+}
+
 test "the figures behind these reports are the model's" {
-  _ = expect_agreement(study.parse(each(walk, mixed)))
+  _ = expect_agreement(study.parse(each(walk, mixed, near_miss)))
 }
 
 test "the monthly report shows a shutdown while idling, and a month with no voltage"

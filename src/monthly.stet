@@ -36,7 +36,7 @@ fn section(study: Study, wearer_name: Str, trial: Trial) -> Text {
   if life.months.size < study.months { text += line("Note: {summary.outlived_curves(life)}") }
   if life.added_days > 0 { text += line("Note: {summary.fell_short(life)}") }
   if life.first_unexpected() is some(incident) {
-    text += "\nFirst unexpected shutdown:\n" + summary.story(incident)
+    text += "\nFirst unexpected shutdown:\n" + summary.story(incident, "pulled")
   }
 
   text + "\n" + books(life)

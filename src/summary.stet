@@ -1,6 +1,5 @@
 // The main report: for each wearer, a table that compares the ceilings and rules.
 import printf
-import time { TimeOfDay }
 import unicode
 import ./cell { full }
 import ./curve { Milli }
@@ -21,21 +20,33 @@ const headings: List<(Text, Text)> = [
   ("alarms", "missed"),
 ]
 
-pub fn report(study: Study, findings: [Findings]) -> Text {
-  findings.map(each => section(study, each)).join("\n")
+const margin_headings: List<(Text, Text)> = [("first", "at risk"), ("lowest", "margin")]
+const margins_column = 3
+
+pub fn report(study: Study, findings: [Findings], with_margins: Bool = false) -> Text {
+  findings.map(each => section(study, each, with_margins)).join("\n")
 }
 
-fn section(study: Study, findings: Findings) -> Text {
+fn section(study: Study, findings: Findings, with_margins: Bool) -> Text {
   var rows = figures.header(headings)
   for trial in findings.trials { rows.push(row(study, trial)) }
-  alignments = [unicode.Align.right, :left, :left] + List.filled(7, unicode.Align.right)
+  var alignments: List<unicode.Align> = [:right, :left, :left]
+  if with_margins {
+    cells = findings.trials.map(trial => margin_cells(study, trial.life))
+    figures.insert_columns(edit rows, margins_column, figures.header(margin_headings) + cells)
+    alignments += [:left, :right]
+  }
+
+  alignments += List.filled(7, unicode.Align.right)
   var text = line("Wearer {findings.wearer_name}, over {study.months.with_noun("month")}")
   text += unicode.format_table(rows, alignments)
 
-  // If several trials share the earliest month, this takes the first of them in the table.
-  incidents = findings.trials.filter_map(trial => (trial, try trial.life.first_unexpected()))
-  if incidents.min_by(((_, incident)) => incident.month) is some((trial, incident)) {
-    text += "\n" + line("Earliest, with {choices(trial)}:") + story(incident)
+  if earliest(findings.trials, life => life.first_unexpected()) is some((chosen, incident)) {
+    text += "\n" + line("Earliest, with {chosen}:") + story(incident, "pulled")
+  }
+
+  if earliest(findings.trials, life => life.first_risk()) is some((chosen, incident)) {
+    text += "\n" + line("Earliest at risk, with {chosen}:") + story(incident, "would pull")
   }
 
   for trial in findings.trials {
@@ -51,6 +62,13 @@ fn section(study: Study, findings: Findings) -> Text {
   }
 
   text
+}
+
+// Returns the incident with its trial's choices. If several trials share the earliest month, this
+// takes the first of them in the table.
+fn earliest(trials: [Trial], first_in: fn(Life) -> Incident?) -> (Text, Incident)? {
+  incidents = trials.filter_map(trial => (choices(trial), try first_in(trial.life)))
+  incidents.min_by(((_, incident)) => incident.month)
 }
 
 fn row(study: Study, trial: Trial) -> List<Text> {
@@ -70,14 +88,24 @@ fn row(study: Study, trial: Trial) -> List<Text> {
   ]
 }
 
+fn margin_cells(study: Study, life: Life) -> List<Text> {
+  [
+    if life.first_risk() is some(incident) {
+      "month {incident.month}"
+    } else {
+      none_found(study, life)
+    },
+    lowest_margin(life.months.flat_map(month => month.days)),
+  ]
+}
+
 fn verdict(study: Study, life: Life) -> Text {
-  if life.first_unexpected() is some(incident) {
-    "month {incident.month}, at {incident.shutdown.level / 1000}%"
-  } else if life.months.size < study.months {
-    "none by month {life.months.size}"
-  } else {
-    "none"
-  }
+  incident = life.first_unexpected() else return none_found(study, life)
+  "month {incident.month}, at {incident.shutdown.level / 1000}%"
+}
+
+fn none_found(study: Study, life: Life) -> Text {
+  if life.months.size < study.months { "none by month {life.months.size}" } else { "none" }
 }
 
 // Names come from the study, so they mustn't be able to control the terminal.
@@ -108,13 +136,17 @@ pub fn worst_on_ms(days: [SampleDay]) -> Int {
   days.map(day => day.log.on_ms).min() else panic("a month has a sample day")
 }
 
+pub fn lowest_margin(days: [SampleDay]) -> Text {
+  figures.volts(days.filter_map(day => day.log.lowest_margin).min()) else "-"
+}
+
 pub fn capacity(study: Study, microamp_hours: Int) -> Text {
   percent(microamp_hours * full / study.cell.capacity_mah.units)
 }
 
-pub fn story(incident: Incident) -> Text {
+pub fn story(incident: Incident, verb: Str) -> Text {
   shutdown = incident.shutdown
-  at = TimeOfDay.from_ms_since_midnight(shutdown.at)
+  at = figures.time_of_day(shutdown.at)
   users = if shutdown.features.is_empty() { "idling" } else { shutdown.features.join(" + ") }
   celsius = fixed(shutdown.load.millicelsius, 1)
   milliamps = exact(Milli.units(shutdown.load.microamps))
@@ -122,6 +154,6 @@ pub fn story(incident: Incident) -> Text {
   loaded = fixed(shutdown.loaded_millivolts, 3)
   line("  Month {incident.month}, sample day {incident.day} ({incident.day_name}), at {at}.")
     + line("  The cell was {percent(shutdown.level)} full, at {celsius} °C.")
-    + line("  {milliamps} mA for {users} pulled it from {resting} V to {loaded} V.")
+    + line("  {milliamps} mA for {users} {verb} it from {resting} V to {loaded} V.")
     + line("  The gauge last showed {shutdown.gauge_percent}%.")
 }

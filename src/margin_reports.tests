@@ -1,0 +1,152 @@
+// Tests of the reports with --margins.
+import ./cell { MilliampHours, Ohms, VoltageCurve }
+import ./device { Booking, Interval, JobType }
+import ./life_model { expect_agreement }
+import ./routine { Activity, Habits }
+import ./samples { clock }
+import ./study { Study }
+import ./summary
+
+const example: Str = embed "../examples/study.json"
+const near_miss: Str = embed "../test/near_miss.json"
+
+fn repeating(job: Str, at: Str, until: Str? = none, every_s: Interval = 3600) -> Booking {
+  Booking { job, at: clock(at), every_s, until: until.map(time => clock(time)) }
+}
+
+// One month with nothing booked, on a cell that doesn't age or feel the cold.
+fn bare_study(capacity_mah: MilliampHours, ohms: Ohms, volts: VoltageCurve) -> Study {
+  var chosen = study.parse(near_miss).narrowed(none, none, "none")
+  chosen.months = 1
+  chosen.cell.capacity_mah = capacity_mah
+  chosen.cell.resistance_ohms = ohms
+  chosen.cell.volts_by_charge = volts
+  chosen.cell.resistance_by_celsius = [(-20, 1), (50, 1)]
+  chosen.aging.loss_by_days = [(0, 0), (3650, 0)]
+  chosen.watch.jobs["message"].uses = ["motor"]
+  chosen.watch.timers = []
+  chosen.wearers["pat"].days["work"] = Habits {}
+  chosen
+}
+
+fn summary_of(chosen: Study) -> Text {
+  summary.report(chosen, chosen.run(with_margins: true), with_margins: true)
+}
+
+const rivals_summary = """
+  Wearer pat, over 1 month
+                 first unexpected  first    lowest  average    worst  capacity  jobs     jobs     jobs  alarms
+  ceiling  rule  shutdown          at risk  margin  runtime  runtime    at end   run  waiting  expired  missed
+     100%  none  none              none      0.000    24:00    24:00    100.0%    59        0        0       0
+
+  Wearer sam, over 1 month
+                 first unexpected  first    lowest  average    worst  capacity  jobs     jobs     jobs  alarms
+  ceiling  rule  shutdown          at risk  margin  runtime  runtime    at end   run  waiting  expired  missed
+     100%  none  none              month 1  -0.060    24:00    24:00    100.0%    59        0        0       0
+
+  Earliest at risk, with ceiling 100% and rule none:
+    Month 1, sample day 1 (work), at 14:01:00.
+    The cell was 76.2% full, at 20.0 °C.
+    240 mA for motor + screen + wifi would pull it from 3.600 V to 2.940 V.
+    The gauge last showed 100%.
+
+  """
+
+test "the first of the background jobs that add the most counts, and a margin of zero is safe" {
+  var chosen = bare_study(300, 2.5, [(0, 3.6), (100, 3.6)])
+  chosen.cell.resistance_by_celsius = [(0, 1.3), (30, 1), (50, 1)]
+  chosen.watch.features_ma["wifi"] = 120
+  chosen.watch.features_ma["flash"] = 40
+  sync = chosen.watch.jobs["sync"]
+  chosen.watch.jobs = Map.of_pairs([
+    ("message", JobType { kind: :foreground, uses: ["motor", "screen"], ms: 400 }),
+    ("preview", JobType { ..sync, uses: ["motor", "screen", "flash"] }),
+    ("upload", JobType { ..sync, uses: ["wifi"] }),
+    ("sync", sync),
+  ])
+
+  chosen.watch.timers = [
+    repeating("sync", "09:05"),
+    repeating("upload", "09:10"),
+    repeating("preview", "09:15"),
+    repeating("message", "10:20"),
+  ]
+
+  var sam = chosen.wearers["pat"]
+  sam.outdoor_celsius = List.filled_by(12, _ => 20)
+  sam.days["work"].activities = [
+    Activity { at: clock("14:00"), until: clock("14:30"), exposure_percent: 100 },
+  ]
+  chosen.wearers["sam"] = sam
+  expect summary_of(chosen) == rivals_summary
+  _ = expect_agreement(chosen)
+}
+
+const run_down_summary = """
+  Wearer pat, over 3 months
+                 first unexpected  first            lowest  average    worst  capacity   jobs     jobs     jobs  alarms
+  ceiling  rule  shutdown          at risk          margin  runtime  runtime    at end    run  waiting  expired  missed
+     100%  none  month 2, at 24%   month 2          -0.182    22:59    15:10    100.0%  2,856        0      120       0
+       5%  none  none by month 2   none by month 2       -     0:25     0:20    100.0%      4        1       91       0
+
+  Earliest, with ceiling 100% and rule none:
+    Month 2, sample day 24 (work), at 13:10:00.
+    The cell was 24.9% full, at 30.0 °C.
+    125 mA for radio pulled it from 3.249 V to 2.999 V.
+    The gauge last showed 24%.
+
+  Earliest at risk, with ceiling 100% and rule none:
+    Month 2, sample day 10 (work), at 18:11:26.401.
+    The cell was 42.9% full, at 30.0 °C.
+    215 mA for radio + motor would pull it from 3.429 V to 2.999 V.
+    The gauge last showed 43%.
+  With ceiling 100% and rule none, the aging curves run out after month 2, so the trial stops there.
+  With ceiling 5% and rule none, the aging curves run out after month 2, so the trial stops there.
+  With ceiling 100% and rule none, the routine charges less than it uses, which adds 60 days.
+
+  """
+
+test "an added day can be at risk, and a cell that's never above empty has no margin" {
+  var chosen = bare_study(3000, 2, [(0, 3), (100, 4)])
+  chosen.months = 3
+  chosen.ceilings_percent = [100, 5]
+  chosen.aging.loss_by_days = [(0, 0), (40, 0)]
+  chosen.watch.timers = [repeating("sync", "00:10"), repeating("message", "00:20")]
+  chosen.wearers["pat"].every_day.activities[0].until = clock("20:16")
+  expect summary_of(chosen) == run_down_summary
+  _ = expect_agreement(chosen)
+}
+
+const late_sync_summary = """
+  Wearer runner, over 38 months
+                       first unexpected  first     lowest  average    worst  capacity    jobs     jobs     jobs  alarms
+  ceiling  rule        shutdown          at risk   margin  runtime  runtime    at end     run  waiting  expired  missed
+     100%  none        month 37, at 28%  month 13  -0.582    23:59    22:30     81.9%  74,486        0       32       0
+     100%  take-turns  month 37, at 28%  month 13  -0.582    23:59    22:30     81.9%  74,486        0       32       0
+     100%  under-35    none              month 24  -0.114    24:00    24:00     81.9%  74,402        0      116       0
+
+  Earliest, with ceiling 100% and rule none:
+    Month 37, sample day 6 (long run), at 08:00:01.
+    The cell was 28.4% full, at 3.2 °C.
+    163 mA for radio + gps + heart pulled it from 3.749 V to 2.969 V.
+    The gauge last showed 10%.
+
+  Earliest at risk, with ceiling 100% and rule none:
+    Month 13, sample day 6 (long run), at 07:48:50.171.
+    The cell was 38.8% full, at 3.2 °C.
+    278 mA for radio + motor + screen + gps + heart would pull it from 3.785 V to 2.999 V.
+    The gauge last showed 30%.
+
+  """
+
+test "a sync that's a second later moves the first shutdown, but not the first month at risk" {
+  var chosen = study.parse(example).narrowed("runner", 100, none)
+  chosen.months = 38
+  chosen.rules.retain((name, _) => name != "after-dip")
+  as_booked = chosen.narrowed(none, none, "none").run(with_margins: true)
+  life = as_booked[0].trials[0].life
+  expect (life.first_unexpected()?.month, life.first_risk()?.month) == (24, 13)
+
+  chosen.watch.timers[0].at = clock("00:00:01")
+  expect summary_of(chosen) == late_sync_summary
+}
