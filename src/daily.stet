@@ -1,8 +1,7 @@
 // A CSV report with a row for each sample day of each trial, for a spreadsheet or a plot.
 import csv
 import printf
-import time { TimeOfDay }
-import ./figures { exact, fixed }
+import ./figures { exact, fixed, time_of_day, volts }
 import ./life { Month, SampleDay }
 import ./study { Findings }
 
@@ -13,9 +12,10 @@ const columns: List<Text> = [
   "alarms_due", "alarms_rung", "alarms_missed",
 ]
 
-pub fn report(findings: [Findings]) -> Text {
-  var writer = csv.Writer.for_people(',', line_ending: :lf)
-  writer.write_row(columns)
+const margin_columns: List<Text> = ["margin_volts", "first_risk_at"]
+
+pub fn report(findings: [Findings], with_margins: Bool = false) -> Text {
+  var text = line(columns, if with_margins { margin_columns } else { [] })
   for each in findings {
     for trial in each.trials {
       for month_index, month in trial.life.months {
@@ -28,15 +28,25 @@ pub fn report(findings: [Findings]) -> Text {
             "{day_index + 1}",
             day.name,
           ]
-          for label in labels { writer.write_cell(printf.replace_control_chars(label)) }
-          for cell in results(month, day) { writer.write_cell(cell) }
-          writer.end_row()
+          cells = labels.map(label => printf.replace_control_chars(label)) + results(month, day)
+          text += line(cells, if with_margins { margin_results(day) } else { [] })
         }
       }
     }
   }
 
-  writer.take_text()
+  text
+}
+
+// The writer stops a name from running as a formula, but would also put a negative margin in
+// quotes. So the margins' cells, which hold nothing from the study, are added as they are.
+fn line(cells: [Text], margin_cells: [Text]) -> Text {
+  var writer = csv.Writer.for_people(',', line_ending: :lf)
+  for cell in cells { writer.write_cell(cell) }
+  writer.end_row()
+  row = writer.take_text()
+  margins = margin_cells.map(cell => ",{cell}").join("")
+  "{row.trim_suffix("\n")}{margins}\n"
 }
 
 fn results(month: Month, day: SampleDay) -> List<Text> {
@@ -46,14 +56,10 @@ fn results(month: Month, day: SampleDay) -> List<Text> {
     fixed(month.resistance_factor, 3),
     fixed(log.on_ms, 3),
     fixed(log.lowest_level, 3),
-    if log.lowest_millivolts is some(lowest) { fixed(lowest, 3) } else { "" },
+    volts(log.lowest_millivolts) else "",
     "{log.shutdowns.count(shutdown => shutdown.is_unexpected)}",
     "{log.shutdowns.count(shutdown => not shutdown.is_unexpected)}",
-    if log.shutdowns.first() is some(first) {
-      "{TimeOfDay.from_ms_since_midnight(first.at)}"
-    } else {
-      ""
-    },
+    if log.shutdowns.first() is some(first) { time_of_day(first.at) } else { "" },
     "{day.counts.due}",
     "{day.counts.run}",
     "{day.waiting}",
@@ -61,5 +67,12 @@ fn results(month: Month, day: SampleDay) -> List<Text> {
     "{day.counts.alarms_due}",
     "{day.counts.alarms_rung}",
     "{day.counts.alarms_missed}",
+  ]
+}
+
+fn margin_results(day: SampleDay) -> List<Text> {
+  [
+    volts(day.log.lowest_margin) else "",
+    if day.log.first_risk is some(risk) { time_of_day(risk.at) } else { "" },
   ]
 }

@@ -34,8 +34,8 @@ fn report(source: [u8], options: Options) -> Text {
   findings = chosen.run(options.margins)
   match options.report {
     :summary => summary.report(chosen, findings, options.margins)
-    :months => monthly.report(chosen, findings)
-    :days => daily.report(findings)
+    :months => monthly.report(chosen, findings, options.margins)
+    :days => daily.report(findings, options.margins)
   }
 }
 

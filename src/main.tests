@@ -195,6 +195,60 @@ test "--margins adds two columns and a story to the summary" with scenarios {
   })
 }
 
+const near_miss_months = """
+  Wearer pat, with ceiling 100% and rule none
+                               average    worst  lowest  lowest  lowest     days  unexpected   ran     jobs  alarms
+  month  capacity  resistance  runtime  runtime  charge   volts  margin  at risk   shutdowns  flat  expired  missed
+      1    100.0%       1.00x    24:00    24:00   54.7%   3.562   0.315        0           0     0        0       0
+      2     98.0%       1.50x    24:00    24:00   50.3%   3.383   0.021        0           0     0        0       0
+      3     96.0%       2.00x    24:00    24:00   49.3%   3.225  -0.252        1           0     0        0       0
+      4     94.0%       2.50x    24:00    24:00   48.2%   3.067  -0.526        1           0     0        0       0
+      5     92.0%       3.00x    11:10    11:10   80.7%   2.984  -0.736        1           1     0       69       0
+      6     90.0%       3.50x    11:10    11:10   80.3%   2.832  -1.008        1           1     0       69       0
+      7     88.0%       4.00x    11:10    11:10   79.8%   2.679  -1.281        1           1     0       69       0
+      8     86.0%       4.50x    11:10    11:10   79.4%   2.526  -1.554        1           1     0       69       0
+
+  First unexpected shutdown:
+    Month 5, sample day 1 (work), at 07:10:00.
+    The cell was 80.7% full, at 0.0 °C.
+    150 mA for motor + screen + gps pulled it from 3.884 V to 2.984 V.
+    The gauge last showed 57%.
+
+  First at risk:
+    Month 3, sample day 1 (work), at 07:01:00.
+    The cell was 83.3% full, at 0.0 °C.
+    270 mA for radio + motor + screen + gps would pull it from 3.900 V to 2.820 V.
+    The gauge last showed 71%.
+
+  Over all the sample days:
+    1085.890 mAh in: 300.000 at the start, 785.890 charged
+    1085.890 mAh out: 797.995 drawn, 40.428 lost with capacity, 247.466 left
+    960 jobs: 684 run, 0 waiting, 276 expired
+    0 alarms: 0 rung, 0 missed
+
+  """
+
+test "--margins adds to the monthly and daily reports too" with scenarios {
+  with_tool(() => {
+    expect run_command("- --report months --margins --rule none", input: near_miss)
+      == CommandResult { stdout: near_miss_months }
+
+    lines = run_command("- --report days --margins", input: near_miss).stdout.lines()
+    expect lines[3].ends_with(",-0.252,07:01:00")
+  })
+}
+
+test "--margins leaves a row's other cells as they were, even if a name has to be escaped"
+    with scenarios {
+  with_tool(() => {
+    input = near_miss.replace(`"pat"`, `"=1+1,"`)
+    plain = run_command("- --report days", input: input).stdout.lines()[3]
+    expect plain.starts_with(`"'=1+1,`)
+    expect run_command("- --report days --margins", input: input).stdout.lines()[3]
+      == "{plain},-0.252,07:01:00"
+  })
+}
+
 test "the figures behind these reports are the model's" {
   _ = expect_agreement(study.parse(each(walk, mixed, near_miss)))
 }

@@ -1,14 +1,19 @@
 // Tests of the reports with --margins.
-import ./cell { MilliampHours, Ohms, VoltageCurve }
+import ./cell { MilliampHours, Ohms, Percent, VoltageCurve }
+import ./daily
 import ./device { Booking, Interval, JobType }
 import ./life_model { expect_agreement }
+import ./monthly
 import ./routine { Activity, Habits }
 import ./samples { clock }
+import ./shedding { Rule }
 import ./study { Study }
 import ./summary
 
 const example: Str = embed "../examples/study.json"
 const near_miss: Str = embed "../test/near_miss.json"
+
+fn once(job: Str, at: Str) -> Booking { Booking { job, at: clock(at) } }
 
 fn repeating(job: Str, at: Str, until: Str? = none, every_s: Interval = 3600) -> Booking {
   Booking { job, at: clock(at), every_s, until: until.map(time => clock(time)) }
@@ -115,6 +120,12 @@ test "an added day can be at risk, and a cell that's never above empty has no ma
   chosen.wearers["pat"].every_day.activities[0].until = clock("20:16")
   expect summary_of(chosen) == run_down_summary
   _ = expect_agreement(chosen)
+
+  // Month 2 is at risk from its tenth day to its last.
+  (ceiling, cells): (Percent, Str) = each((100, "-0.182 22"), (5, "- 0"))
+  trial = chosen.narrowed(none, ceiling, none)
+  months = monthly.report(trial, trial.run(with_margins: true), with_margins: true)
+  expect months.lines()[4].words().list()[7..9].join(" ") == cells
 }
 
 const late_sync_summary = """
@@ -149,4 +160,66 @@ test "a sync that's a second later moves the first shutdown, but not the first m
 
   chosen.watch.timers[0].at = clock("00:00:01")
   expect summary_of(chosen) == late_sync_summary
+}
+
+fn days_of(chosen: Study) -> Text {
+  daily.report(chosen.run(with_margins: true), with_margins: true)
+}
+
+const open_days = """
+  wearer,ceiling_percent,rule,month,sample_day,day_name,capacity_mah,resistance_factor,runtime_s,lowest_percent,lowest_volts,unexpected_shutdowns,ran_flat,first_shutdown_at,jobs_due,jobs_run,jobs_waiting,jobs_expired,alarms_due,alarms_rung,alarms_missed,margin_volts,first_risk_at
+  pat,100,none,1,1,after late,300.000,1.000,86400.000,66.615,3.225,0,0,,4,4,0,0,0,0,0,-0.045,01:30:00
+  pat,100,none,1,2,end to end,300.000,1.000,86400.000,63.231,3.225,0,0,,8,8,0,0,0,0,0,0.225,
+  pat,100,none,1,3,overlap,300.000,1.000,86400.000,63.231,3.225,0,0,,8,8,0,0,0,0,0,-0.045,12:00:00
+  pat,100,none,1,4,once each,300.000,1.000,86400.000,63.277,3.225,0,0,,1,1,0,0,1,1,0,0.225,
+  pat,100,none,1,5,alarm,300.000,1.000,86400.000,63.277,3.225,0,0,,1,1,0,0,1,1,0,-0.045,06:20:00
+  pat,100,none,1,6,docked,300.000,1.000,86400.000,96.666,,0,0,,32,32,0,0,0,0,0,,
+  pat,100,none,1,7,late,300.000,1.000,86400.000,66.666,3.315,0,0,,1,1,0,0,0,0,0,0.315,
+
+  """
+
+test "a job counts while it's open or running, to the millisecond and past midnight" {
+  var chosen = bare_study(300, 3, [(0, 3.6), (100, 3.6)])
+  chosen.watch.jobs["wake"] = JobType { kind: :alarm, uses: ["motor"], ms: 4000 }
+  afternoon_sync = repeating("sync", "12:00", "16:00")
+  bookings: List<(Text, List<Booking>)> = [
+    ("after late", [repeating("sync", "01:30", "03:00")]),
+    ("end to end", [repeating("message", "08:00", "12:00"), afternoon_sync]),
+    ("overlap", [repeating("message", "08:10", "12:00:00.001"), afternoon_sync]),
+    ("once each", [once("wake", "06:00"), once("sync", "06:00:04")]),
+    ("alarm", [once("wake", "06:20"), repeating("sync", "06:00", "07:00")]),
+    ("docked", [repeating("message", "08:00"), repeating("sync", "08:30")]),
+    ("late", [repeating("message", "23:00", "02:00")]),
+  ]
+
+  edit pat = chosen.wearers["pat"]
+  pat.days = Map.of(bookings, ((name, jobs)) => (name, Habits { jobs }))
+  pat.days["docked"].activities = [
+    Activity { at: clock("00:00"), until: clock("00:00"), charging: true },
+  ]
+  pat.sample_days = pat.days.keys()
+  expect days_of(chosen) == open_days
+  _ = expect_agreement(chosen)
+}
+
+const held_days = """
+  wearer,ceiling_percent,rule,month,sample_day,day_name,capacity_mah,resistance_factor,runtime_s,lowest_percent,lowest_volts,unexpected_shutdowns,ran_flat,first_shutdown_at,jobs_due,jobs_run,jobs_waiting,jobs_expired,alarms_due,alarms_rung,alarms_missed,margin_volts,first_risk_at
+  pat,100,none,1,1,work,100.000,1.000,75544.800,0.000,3.090,0,1,19:59:04.800,2,2,0,0,0,0,0,-0.280,13:23:04.801
+  pat,100,under-50,1,1,work,100.000,1.000,75544.800,0.000,3.090,0,1,19:59:04.800,2,2,0,0,0,0,0,-0.040,18:11:04.801
+
+  """
+
+test "a rule that holds work back puts off the first moment at risk" {
+  var chosen = bare_study(100, 2, [(0, 3.1), (100, 4.1)])
+  chosen.rules["under-50"] = Rule { below_percent: 50 }
+  chosen.watch.timers = [
+    repeating("sync", "00:10", every_s: 86_400),
+    repeating("message", "00:20", every_s: 86_400),
+  ]
+
+  chosen.wearers["pat"].every_day.activities = [
+    Activity { at: clock("23:00"), until: clock("00:00"), charging: true },
+  ]
+  expect days_of(chosen) == held_days
+  _ = expect_agreement(chosen)
 }

@@ -20,23 +20,36 @@ const headings: List<(Text, Text)> = [
   ("alarms", "missed"),
 ]
 
-pub fn report(study: Study, findings: [Findings]) -> Text {
+const margin_headings: List<(Text, Text)> = [("lowest", "margin"), ("days", "at risk")]
+const margins_column = 7
+
+pub fn report(study: Study, findings: [Findings], with_margins: Bool = false) -> Text {
   findings
-    .flat_map(each => each.trials.map(trial => section(study, each.wearer_name, trial)))
+    .flat_map(
+      each => each.trials.map(trial => section(study, each.wearer_name, trial, with_margins))
+    )
     .join("\n")
 }
 
-fn section(study: Study, wearer_name: Str, trial: Trial) -> Text {
+fn section(study: Study, wearer_name: Str, trial: Trial, with_margins: Bool) -> Text {
   life = trial.life
   var rows = figures.header(headings)
   for index, month in life.months { rows.push(row(study, index + 1, month)) }
+  if with_margins {
+    cells = life.months.map(month => margin_cells(month))
+    figures.insert_columns(edit rows, margins_column, figures.header(margin_headings) + cells)
+  }
 
   var text = line("Wearer {wearer_name}, with {summary.choices(trial)}")
-  text += unicode.format_table(rows, List.filled(headings.size, unicode.Align.right))
+  text += unicode.format_table(rows, List.filled(rows[0].size, unicode.Align.right))
   if life.months.size < study.months { text += line("Note: {summary.outlived_curves(life)}") }
   if life.added_days > 0 { text += line("Note: {summary.fell_short(life)}") }
   if life.first_unexpected() is some(incident) {
     text += "\nFirst unexpected shutdown:\n" + summary.story(incident, "pulled")
+  }
+
+  if life.first_risk() is some(incident) {
+    text += "\nFirst at risk:\n" + summary.story(incident, "would pull")
   }
 
   text + "\n" + books(life)
@@ -54,12 +67,17 @@ fn row(study: Study, number: Int, month: Month) -> List<Text> {
     hours(summary.average_on_ms(days)),
     hours(summary.worst_on_ms(days)),
     percent(lowest_level),
-    if lowest_millivolts is some(lowest) { fixed(lowest, 3) } else { "-" },
+    figures.volts(lowest_millivolts) else "-",
     "{shutdowns.count(shutdown => shutdown.is_unexpected)}",
     "{shutdowns.count(shutdown => not shutdown.is_unexpected)}",
     days.sum(day => day.counts.expired).with_commas(),
     days.sum(day => day.counts.alarms_missed).with_commas(),
   ]
+}
+
+fn margin_cells(month: Month) -> List<Text> {
+  days_at_risk = month.days.count(day => day.log.first_risk is not none)
+  [summary.lowest_margin(month.days), "{days_at_risk}"]
 }
 
 fn mah(nanocoulombs: Int) -> Text { fixed(nanocoulombs / nanocoulombs_per_microamp_hour, 3) }
