@@ -148,24 +148,67 @@ pub fn Device.names_in_use(self, steady: [Feature], running: [jobs.Running]) -> 
 // The features that draw the most at once, if any of the `possible` jobs could be running.
 // Background jobs run one at a time, so only the one that adds the most counts.
 pub fn Device.worst_case(self, steady: [Feature], possible: [Job]) -> List<Feature> {
+  // Whichever of them really are running, they draw no more.
+  claim every running: List<jobs.Running> {
+    if jobs.takes_turns(running) and running.all(entry => possible.has(entry.job)) {
+      @design.demand(steady, running) <= @design.demand(result, [])
+    }
+  }
+
   var features = copy steady
-  for job in possible {
+  for done, job in possible {
+    invariant every feature in steady { features.has(feature) }
+    invariant every i in 0..done {
+      possible[i].kind is :background
+        or every feature in @features_of(possible[i]) { features.has(feature) }
+    }
+
     if job.kind is not :background { features.extend(@features_by_job[job.id]) }
   }
 
+  spec certain = features
   background = possible.filter(job => job.kind is :background)
   if background.min_by(job => (-@microamps_added(job, features), job.id)) is some(heaviest) {
     features.extend(@features_by_job[heaviest.id])
   }
 
+  prove every running: List<jobs.Running> {
+    if jobs.takes_turns(running) and running.all(entry => possible.has(entry.job)) {
+      @design.demand(steady, running) <= @design.demand(features, [])
+    }
+  } by {
+    if running.find_where(entry => entry.job.kind is :background) is some(place) {
+      more_features_draw_more(@design, steady, running, certain + @features_of(running[place].job))
+    } else {
+      more_features_draw_more(@design, steady, running, features)
+    }
+  }
+
   features
 }
 
+spec fn Device.features_of(self, job: Job) -> [Feature] { @features_by_job.get(job.id) else [] }
+
 fn Device.microamps_added(self, job: Job, in_use: [Feature]) -> Int {
+  claim result == @design.demand(in_use + @features_of(job), []) - @design.demand(in_use, [])
+
   var total = 0
   for feature, microamps in @microamps_by_feature {
     if @features_by_job[job.id].has(feature) and not in_use.has(feature) { total += microamps }
   }
 
   total
+}
+
+proof fn more_features_draw_more(
+  design: Design,
+  steady: [Feature],
+  running: [jobs.Running],
+  more: [Feature],
+) {
+  require every feature in 0..design.features_ma.size {
+    design.demand_of(feature, steady, running) <= design.demand_of(feature, more, [])
+  }
+
+  claim design.demand(steady, running) <= design.demand(more, [])
 }

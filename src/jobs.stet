@@ -45,12 +45,23 @@ pub type Jobs {
   // Only background work is ever kept waiting.
   claim every entry in @queue { entry.job.kind is :background }
 
+  claim takes_turns(@running)
+
   // Each job is counted once.
   claim @counts.due
     == @counts.run + @counts.expired + @queue.size + @running.count(entry => not is_alarm(entry))
 
   claim @counts.alarms_due
     == @counts.alarms_rung + @counts.alarms_missed + @running.count(entry => is_alarm(entry))
+
+// Says that no two different background jobs are running.
+pub spec fn takes_turns(running: [Running]) -> Bool {
+  every one in running {
+    every other in running {
+      if one.job.kind is :background and other.job.kind is :background { one.job == other.job }
+    }
+  }
+}
 
 fn is_alarm(entry: Running) -> Bool { entry.job.kind is :alarm }
 

@@ -32,6 +32,8 @@ fn Watch.last_before_closing(self, from: Size, limit: Size) -> Size {
 
 // Notes the margins of some moments that all have the same worst case.
 fn Watch.note_stretch(edit self, load: Load, from: Size, to: Size, ends_in_shutdown: Bool) {
+  proved require from <= to and load.microamps * to <= @battery.stored
+
   cutoff = @device.design.cutoff_volts.units
   features = @device.worst_case(@scene.features, @possible_jobs(from))
   worst = Load { ..load, microamps: @device.microamps(features, []) }
