@@ -293,6 +293,7 @@ pub fn Battery.endurance(self, load: Load, cutoff_millivolts: Int, ms: Size) -> 
 // Supplies the load for `ms`, or until the cell gives out.
 pub fn Battery.discharge(edit self, load: Load, cutoff_millivolts: Int, ms: Size) -> Supply {
   claim result.ms <= ms
+  claim result == (old self).endurance(load, cutoff_millivolts, ms)
   claim @stored == old @stored - load.microamps * result.ms
   claim @drawn == old @drawn + load.microamps * result.ms
   claim (old self).is_lowest(result.lowest_millivolts, load, result.ms)
@@ -380,5 +381,28 @@ proof fn sag_follows_resistance(battery: Battery, load: Load, level: Int, peak: 
 
   if battery.aging.loss(battery.wear) is some(loss) {
     curve.height_is_never_negative(battery.aging.resistance_by_loss, loss)
+  }
+}
+
+pub proof fn more_current_sags_more(battery: Battery, probe: Load, load: Load, ms: Int) {
+  require load.microamps <= probe.microamps, load.millicelsius == probe.millicelsius
+
+  claim battery.millivolts_under(probe, load, ms) <= battery.millivolts_under(load, load, ms)
+
+  level = battery.level_after(load, ms)
+  if 0 <= level <= full
+      and covers(battery.cell.resistance_by_celsius, load.millicelsius)
+      and battery.aging.loss(battery.wear) is some(loss) {
+    curve.height_is_never_negative(battery.cell.resistance_by_charge, level)
+    curve.height_is_never_negative(battery.cell.resistance_by_celsius, load.millicelsius)
+    curve.height_is_never_negative(battery.aging.resistance_by_loss, loss)
+    ohms = battery.cell.resistance_ohms.units
+    by_charge = height(battery.cell.resistance_by_charge, level)
+    by_celsius = height(battery.cell.resistance_by_celsius, load.millicelsius)
+    prove load.microamps * ohms <= probe.microamps * ohms
+    prove load.microamps * ohms * by_charge <= probe.microamps * ohms * by_charge
+    prove load.microamps * ohms * by_charge * by_celsius
+      <= probe.microamps * ohms * by_charge * by_celsius
+    prove battery.exact_sag(level, load) <= battery.exact_sag(level, probe)
   }
 }

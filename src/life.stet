@@ -59,6 +59,10 @@ spec fn Month.is_marked_rightly(self, empty: Percent) -> Bool {
   }
 }
 
+spec fn Month.is_forewarned(self) -> Bool {
+  every day in @days { day.log.is_forewarned() }
+}
+
 // There are fewer months than were asked for if the cell outlived its aging curves.
 pub data Life {
   months: List<Month>,
@@ -104,6 +108,10 @@ pub fn live(
   spec empty = hardware.device.design.empty_percent
   claim every month in result.months { month.is_marked_rightly(empty) }
 
+  claim if with_margins {
+    every month in result.months { month.is_forewarned() }
+  }
+
   var watch = Watch(hardware, policy, wearer.weather(1), with_margins), months = List<Month>()
   for number in 1..length + 1 {
     invariant every month in months { watch.battery.microamp_hours <= month.microamp_hours }
@@ -116,6 +124,10 @@ pub fn live(
     invariant watch.battery.drawn == months.sum(month => month.drawn())
     invariant identical(watch.device, hardware.device)
     invariant every month in months { month.is_marked_rightly(empty) }
+    invariant watch.with_margins == with_margins
+    invariant if with_margins {
+      every month in months { month.is_forewarned() }
+    }
 
     month = live_month(edit watch, days, wearer.weather(number))
     wear = month_of_wear(month, hardware.cell.capacity_mah.units)
@@ -137,6 +149,7 @@ fn live_month(edit watch: Watch, days: [Day], weather: routine.Weather) -> Month
     <= watch.battery.resistance_factor
 
   claim result.is_marked_rightly(watch.device.design.empty_percent)
+  claim if watch.with_margins { result.is_forewarned() }
   claim result.follows(days)
   claim result.ends_rightly(days.size, watch.device.design.charger_ma)
   claim watch.battery.drawn == old watch.battery.drawn + result.drawn()
@@ -161,6 +174,7 @@ fn live_month(edit watch: Watch, days: [Day], weather: routine.Weather) -> Month
     }
 
     invariant month.is_marked_rightly(watch.device.design.empty_percent)
+    invariant if watch.with_margins { month.is_forewarned() }
     invariant watch.battery.drawn == old watch.battery.drawn + month.drawn()
     invariant watch.jobs.counts.due == old watch.jobs.counts.due + month.jobs_due()
     invariant watch.jobs.counts.alarms_due == old watch.jobs.counts.alarms_due + month.alarms_due()
@@ -180,6 +194,10 @@ fn live_round(edit watch: Watch, days: [Day], weather: routine.Weather) -> List<
   proved require watch.is_at_midnight()
 
   claim watch.is_at_midnight()
+  claim if watch.with_margins {
+    every day in result { day.log.is_forewarned() }
+  }
+
   claim result.size == days.size and every i, day in days { result[i].follows(day) }
   claim watch.battery.drawn == old watch.battery.drawn + result.sum(day => day.drawn)
   claim watch.jobs.counts.due == old watch.jobs.counts.due + result.sum(day => day.counts.due)
@@ -261,6 +279,24 @@ pub fn Life.first_unexpected(self) -> Incident? {
 }
 
 pub fn Life.first_risk(self) -> Incident? {
+  claim if result is some(found) {
+    @months.get(found.month - 1) is some(month)
+      and month.days.get(found.day - 1) is some(day)
+      and day.name == found.day_name
+      and day.log.first_risk == found.shutdown
+  }
+
+  // No day's first risk comes before it, and so with margins, no unexpected shutdown does.
+  claim every month_index, month in @months {
+    every day_index, day in month.days {
+      if day.log.first_risk is some(risk) {
+        result is some(found)
+          and (found.month, found.day, found.shutdown.at)
+            <= (month_index + 1, day_index + 1, risk.at)
+      }
+    }
+  }
+
   for month_index, month in @months {
     for day_index, day in month.days {
       shutdown = day.log.first_risk else continue

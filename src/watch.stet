@@ -93,6 +93,7 @@ pub type Watch {
   }
 
   claim every method { identical(@device, old @device) }
+  claim every method { @with_margins == old @with_margins }
   claim every shutdown in @today.shutdowns {
     shutdown.is_marked_rightly(@device.design.empty_percent)
   }
@@ -144,6 +145,7 @@ pub fn Watch.new(
   spec at_rest = result.battery.millivolts(Load { microamps: 0, millicelsius: weather.wrist })
   claim identical(result.sensors, Sensors(hardware.cell, at_rest, weather.wrist))
   claim identical(result.device, hardware.device)
+  claim result.with_margins == with_margins
   claim result.policy == policy and result.is_on and result.is_at_midnight()
 
   battery = Battery(hardware.cell, hardware.aging, policy.ceiling)
@@ -181,6 +183,8 @@ pub fn Watch.live(edit self, day: Day, weather: Weather) -> DayLog {
   claim every shutdown in result.shutdowns {
     shutdown.is_marked_rightly(@device.design.empty_percent)
   }
+
+  claim if @with_margins { result.is_forewarned() }
 
   // Only the cell shuts the watch down, and only a shutdown cuts a job short.
   claim never uses Watch.shut_down except [Watch.step_on_battery]
@@ -237,6 +241,9 @@ pub fn Watch.live(edit self, day: Day, weather: Weather) -> DayLog {
     invariant @spans.sum(span => span.on_ms()) == @today.on_ms
     invariant @spans.sum(span => span.charger_ms()) == @today.charger_ms
     invariant @spans.sum(span => span.drawn()) == @battery.drawn - old @battery.drawn
+
+    invariant if @with_margins { @today.is_forewarned() }
+    invariant if @today.first_risk is some(risk) { risk.at <= @now - midnight }
 
     // With no more shutdowns, it would be on from now, or from its next charge, until midnight.
     invariant runtime(day, old @is_on, @today.shutdowns)
@@ -297,6 +304,7 @@ fn Watch.run_until(edit self, until: Int) {
   require @now <= until
 
   claim @now == until
+  claim @has_warned_since(old self)
   claim @has_spans_since(old self)
   claim @has_logged_since(old self, until)
   claim if @is_on { @jobs.counts.alarms_missed == old @jobs.counts.alarms_missed }
@@ -307,6 +315,7 @@ fn Watch.run_until(edit self, until: Int) {
     invariant old @now <= @now <= until
     invariant @has_spans_since(old self)
     invariant @has_logged_since(old self, until)
+    invariant @has_warned_since(old self)
     invariant if @is_on { @jobs.counts.alarms_missed == old @jobs.counts.alarms_missed }
 
     @start_work()
@@ -343,6 +352,8 @@ fn Watch.advance(edit self, until: Int) {
   claim @has_logged_since(old self, until)
   claim if @is_on { @jobs.counts.alarms_missed == old @jobs.counts.alarms_missed }
 
+  claim @has_warned_since(old self)
+
   // The clock alone decides when the sensors are read.
   claim Watch.end_minute.calls.size == if @now > old @now and @now % minute_ms == 0 { 1 } else { 0 }
 
@@ -367,6 +378,8 @@ fn Watch.load(self) -> Load {
 fn Watch.step(edit self, ms: Size) {
   claim old @now <= @now <= old @now + ms
   claim @has_logged_since(old self, old @now + ms)
+  claim @has_warned_since(old self)
+  claim if not @with_margins { Watch.note_margins never called }
   claim if not old @is_on or @scene.is_charging { identical(@sensors, old @sensors) }
   claim if @scene.is_charging { @is_on == old @is_on }
 

@@ -4,8 +4,72 @@
 // A `moment` here counts milliseconds from the start of that step.
 part of watch
 
+// Says that no unexpected shutdown comes before the day's first moment at risk.
+pub spec fn DayLog.is_forewarned(self) -> Bool {
+  every shutdown in @shutdowns {
+    if shutdown.is_unexpected { @first_risk is some(risk) and risk.at <= shutdown.at }
+  }
+}
+
+// Says that since `earlier`, with no cue between, the first risk has been kept, a new one isn't
+// dated after the watch was last on, and an unexpected shutdown has left one.
+spec fn Watch.has_warned_since(self, earlier: Watch) -> Bool {
+  if earlier.today.first_risk is not none { return @today.first_risk == earlier.today.first_risk }
+  if @today.first_risk is some(risk) {
+    return earlier.is_on and risk.at <= earlier.now % day_ms + @today.on_ms - earlier.today.on_ms
+  }
+
+  if @with_margins and earlier.is_on and not @is_on {
+    @today.shutdowns.last() is some(shutdown) and not shutdown.is_unexpected
+  } else {
+    true
+  }
+}
+
+spec fn Watch.differs_only_in_margins(self, other: Watch) -> Bool {
+  today = DayLog {
+    ..other.today,
+    lowest_margin: @today.lowest_margin,
+    first_risk: @today.first_risk,
+  }
+
+  identical(self, Watch { ..other, today })
+}
+
+// Says that the lowest margin is no more than the real load leaves at that moment of a step.
+spec fn Watch.is_no_kinder_at(self, load: Load, moment: Int) -> Bool {
+  @today.lowest_margin is some(lowest)
+    and lowest <= @battery.millivolts_under(load, load, moment) - @device.design.cutoff_volts.units
+}
+
+spec fn DayLog.is_no_kinder_than(self, earlier: DayLog) -> Bool {
+  before = earlier.lowest_margin else return true
+  @lowest_margin is some(lowest) and lowest <= before
+}
+
 // Notes the margins of the next `ms`, or of as much of it as the watch will last.
 fn Watch.note_margins(edit self, ms: Size) {
+  claim @differs_only_in_margins(old self)
+
+  spec real = (old self).load()
+  spec cutoff = (old @device).design.cutoff_volts.units
+  spec end = (old @battery).endurance(real, cutoff, ms).ms
+  spec empty = (old @device).design.empty_percent.units
+  claim @today.is_no_kinder_than(old @today)
+  claim every moment in 0..=end {
+    if @battery.level_after(real, moment) > empty { @is_no_kinder_at(real, moment) }
+  }
+
+  // An unexpected shutdown is always a risk, and otherwise only a voltage under the cutoff is.
+  spec shuts_down = end < ms and (old @battery).level_after(real, end) > empty
+  claim if old @today.first_risk is not none {
+    @today.first_risk == old @today.first_risk
+  } else if @today.first_risk is some(risk) {
+    risk.at <= @now % day_ms + end and (shuts_down or risk.loaded_millivolts < cutoff)
+  } else {
+    not shuts_down
+  }
+
   load = @load()
   lasts = @battery.endurance(load, @device.design.cutoff_volts.units, ms).ms
   last = @battery.last_above(@device.design.empty_percent, load, lasts) else return
@@ -13,6 +77,20 @@ fn Watch.note_margins(edit self, ms: Size) {
   // A booking's job is due as it opens, so none opens inside a step. But any number may close.
   var from: Size = 0
   while from <= last {
+    invariant @differs_only_in_margins(old self)
+    invariant @today.is_no_kinder_than(old @today)
+    invariant every moment in 0..from { @is_no_kinder_at(load, moment) }
+    invariant if old @today.first_risk is not none {
+      @today.first_risk == old @today.first_risk
+    } else if @today.first_risk is some(risk) {
+      risk.at < @now % day_ms + from
+        and (lasts < min(from, ms) or risk.loaded_millivolts < @device.design.cutoff_volts.units)
+    } else {
+      lasts >= min(from, ms)
+    }
+
+    invariant from <= last + 1
+
     to = @last_before_closing(from, last)
     @note_stretch(load, from, to, ends_in_shutdown: to == lasts and lasts < ms)
     from = to + 1
@@ -21,6 +99,8 @@ fn Watch.note_margins(edit self, ms: Size) {
 
 // The last moment before a booking next closes after `from`, or `limit` if that's sooner.
 fn Watch.last_before_closing(self, from: Size, limit: Size) -> Size {
+  claim min(from, limit) <= result <= limit
+
   var last = limit
   for opening in @openings {
     closes = opening.to - @now % day_ms
@@ -33,10 +113,21 @@ fn Watch.last_before_closing(self, from: Size, limit: Size) -> Size {
 // Notes the margins of some moments that all have the same worst case.
 fn Watch.note_stretch(edit self, load: Load, from: Size, to: Size, ends_in_shutdown: Bool) {
   proved require from <= to and load.microamps * to <= @battery.stored
+  proved require load.microamps <= @demand()
+
+  claim @differs_only_in_margins(old self)
+  claim @today.is_no_kinder_than(old @today)
+  claim every moment in from..=to { @is_no_kinder_at(load, moment) }
 
   cutoff = @device.design.cutoff_volts.units
   features = @device.worst_case(@scene.features, @possible_jobs(from))
   worst = Load { ..load, microamps: @device.microamps(features, []) }
+  prove every moment in from..=to {
+    @battery.millivolts_under(worst, load, moment) <= @battery.millivolts_under(load, load, moment)
+  } by {
+    battery.more_current_sags_more(@battery, worst, load, moment)
+  }
+
   margin = @battery.lowest_under(worst, load, from, to) - cutoff
   @today.lowest_margin = min(margin, @today.lowest_margin else margin)
 
@@ -59,6 +150,8 @@ fn Watch.note_stretch(edit self, load: Load, from: Size, to: Size, ends_in_shutd
 
 // The jobs that are running or open, less the open background jobs that the rule is holding back.
 fn Watch.possible_jobs(self, moment: Size) -> List<Job> {
+  claim @jobs.running.all(entry => result.has(entry.job))
+
   // Being busy holds nothing back here, since a pulse can land on work that has begun.
   is_held = @policy.rule.postpones(@sensors.reading, is_busy: false, is_charging: false)
   start = @now % day_ms
