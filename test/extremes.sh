@@ -53,6 +53,13 @@ check() {
     END { if (NR - 1 != rows) { print NR - 1 " rows, not " rows; bad = 1 }; exit bad }
   ' days.csv
 
+  "$PROGRAM" study.json --report days --margins > margins.csv
+  cut -d, -f1-21 margins.csv | diff - days.csv
+  tr -d '"' < margins.csv | awk -F, '
+    NR > 1 && $12 > 0 && $23 == "" { print "a shutdown with no risk: " $0; bad = 1 }
+    END { exit bad }
+  '
+
   "$PROGRAM" study.json --report months > months.txt
   awk '
     / mAh in:/ { total = $1 }

@@ -16,6 +16,8 @@ run_with() {
 
   grep -qF "[99.999, $1]" long.json
   timeout 45 "$PROGRAM" long.json > summary || { echo "it failed, or took over 45 s"; exit 1; }
+  timeout 45 "$PROGRAM" long.json --margins --ceiling 100 > margins ||
+    { echo "with margins, it failed, or took over 45 s"; exit 1; }
 }
 
 # Points that lie on the same line don't change the answer.
