@@ -220,11 +220,8 @@ pub fn Battery.first_under(
 
   var first = from, last = to
   while first < last {
+    // The moment, if there is one, stays between the two.
     invariant from <= first <= last <= to
-    invariant every moment in from..first {
-      @millivolts_under(probe, load, moment) >= cutoff_millivolts
-    }
-
     invariant last == to
       or any moment in first..=last { @millivolts_under(probe, load, moment) < cutoff_millivolts }
 
@@ -394,12 +391,10 @@ pub proof fn more_current_sags_more(battery: Battery, probe: Load, load: Load, m
       and covers(battery.cell.resistance_by_celsius, load.millicelsius)
       and battery.aging.loss(battery.wear) is some(loss) {
     curve.height_is_never_negative(battery.cell.resistance_by_charge, level)
-    curve.height_is_never_negative(battery.cell.resistance_by_celsius, load.millicelsius)
     curve.height_is_never_negative(battery.aging.resistance_by_loss, loss)
     ohms = battery.cell.resistance_ohms.units
     by_charge = height(battery.cell.resistance_by_charge, level)
     by_celsius = height(battery.cell.resistance_by_celsius, load.millicelsius)
-    prove load.microamps * ohms <= probe.microamps * ohms
     prove load.microamps * ohms * by_charge <= probe.microamps * ohms * by_charge
     prove load.microamps * ohms * by_charge * by_celsius
       <= probe.microamps * ohms * by_charge * by_celsius

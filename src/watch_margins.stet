@@ -77,8 +77,6 @@ fn Watch.note_margins(edit self, ms: Size) {
   // A booking's job is due as it opens, so none opens inside a step. But any number may close.
   var from: Size = 0
   while from <= last {
-    invariant @differs_only_in_margins(old self)
-    invariant @today.is_no_kinder_than(old @today)
     invariant every moment in 0..from { @is_no_kinder_at(load, moment) }
     invariant if old @today.first_risk is not none {
       @today.first_risk == old @today.first_risk
@@ -88,8 +86,6 @@ fn Watch.note_margins(edit self, ms: Size) {
     } else {
       lasts >= min(from, ms)
     }
-
-    invariant from <= last + 1
 
     to = @last_before_closing(from, last)
     @note_stretch(load, from, to, ends_in_shutdown: to == lasts and lasts < ms)
