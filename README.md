@@ -11,6 +11,7 @@ Each month, the watch lives through a few sample days, with every pulse timed to
     tmp/main examples/study.json
     tmp/main examples/study.json --report months --wearer runner --ceiling 100 --rule none
     tmp/main examples/study.json --report days > days.csv
+    tmp/main examples/study.json --margins
 
 The first prints a table for each wearer. Narrowed by `--wearer runner --ceiling 100`, it's:
 
@@ -26,13 +27,55 @@ ceiling  rule        shutdown          runtime  runtime    at end     run  waiti
 Earliest, with ceiling 100% and rule none:
   Month 24, sample day 6 (long run), at 07:30:00.
   The cell was 40.7% full, at 4.7 °C.
-  253 mA for radio + motor + gps + heart pulled it from 3.794 V to 2.965 V.
-  The gauge last showed 26%.
+  253 mA for radio + motor + gps + heart pulled it from 3.794 V to 2.964 V.
+  The gauge last showed 27%.
 ```
 
 `months` follows each trial month by month, and ends with its books for charge and jobs. `days` is a CSV file with a row for each sample day. Runtime is the time in a day for which the watch is on, in hours and minutes. Counts are for the sample days alone, with any that were added. `--ceiling` may be any percent, and `-` reads the study from standard input.
 
 It exits with 1 for a mistake in the study or a name that isn't in it, 2 for a wrong option or a file that can't be read, and 3 if output was lost.
+
+## Margins
+
+A shutdown hangs on whether booked times happen to coincide: moving the example's sync timer by one second moves that first shutdown from month 24 to 37. `--margins` also reports when pulses that *could* meet would shut the watch down, which is month 13 either way, and how close a safe trial came. It changes nothing in a trial, and the example takes two to three times as long.
+
+```
+Wearer runner, over 48 months
+                     first unexpected  first     lowest  average    worst  capacity    jobs     jobs     jobs  alarms
+ceiling  rule        shutdown          at risk   margin  runtime  runtime    at end     run  waiting  expired  missed
+   100%  none        month 24, at 40%  month 13  -0.278    23:46    21:15     78.1%  93,072        0    1,056       0
+   100%  take-turns  month 37, at 28%  month 13  -0.627    23:57    21:45     77.9%  93,990        0      138       0
+   100%  under-35    month 37, at 50%  month 24  -0.112    23:58    21:15     77.9%  93,720        0      408       0
+   100%  after-dip   month 37, at 50%  month 36  -0.286    23:55    21:15     78.0%  93,299        0      829       0
+
+…
+
+Earliest at risk, with ceiling 100% and rule none:
+  Month 13, sample day 6 (long run), at 07:48:50.171.
+  The cell was 38.8% full, at 3.2 °C.
+  278 mA for radio + motor + screen + gps + heart would pull it from 3.785 V to 2.999 V.
+  The gauge last showed 30%.
+```
+
+A booking with `every_s` is **open** from its `at` until just before its `until`, or else midnight, and runs into the next day as its jobs do. Other bookings are never open. A job is open while one of its bookings is. The **worst-case load** is the idle current plus these features, each once:
+- those of the activities under way;
+- those of every alarm and foreground job that's running or open;
+- those of the one background job, running or open, that adds the most current. Of equals, it's the first in `jobs`.
+
+A background job that's open but not running is left out if the rule, when last asked, postponed work because of the gauge, the thermometer or a dip. `while_busy` leaves nothing out, since a pulse can land on work that has begun.
+
+The **margin** is the voltage that this load would give, less the cutoff. Every moment that the watch runs on its cell has one, while the cell holds more than `empty_percent`. A moment is **at risk** if its margin is below zero, or if the watch shuts down unexpectedly then.
+
+| Report | What `--margins` adds |
+|-|-|
+| `summary` | Each trial's first month at risk and lowest margin, and the story of the earliest at risk |
+| `months` | Each month's lowest margin and days at risk, and the story of the first moment at risk |
+| `days` | `margin_volts`, the day's lowest, and `first_risk_at` |
+
+Margins are in volts. Where there's none, a table shows `-` and the CSV an empty cell. They have limits:
+- The charge, the temperature and the readings are those of the trial as booked. The worst case draws no charge and causes no dip, so a rule that waits for a dip still depends on real coincidences.
+- A watch that's off has no margin. So a trial that shuts down can show a better lowest margin than one that carries on, as `none` does beside `take-turns` above.
+- A job that isn't open counts only while it really runs. That goes for one that's booked once, and for one that's still waiting after its booking has closed.
 
 ## Writing a study
 
@@ -108,9 +151,10 @@ These are proved for every run that finishes. Each ends with where its proof sto
 - **Shutdowns.** A watch that stays on was at or above the cutoff in every millisecond on its cell. One that shuts down couldn't carry its load then, or a millisecond later. The voltage is the resting voltage less current times resistance, rounded down once. Working out the temperature is only tested.
 - **Runtime.** A day's runtime is 24 hours, less the time from each shutdown to the next charge or midnight, and less the wait for a charge if the day began with the watch off. The average and the worst runtime are right for the days that they're given. Gathering those days for a report is only tested.
 - **Unexpected shutdowns.** A shutdown is marked unexpected exactly when the true charge, rounded down to a thousandth of a percent, is above `empty_percent`. The month and day that are picked as a trial's first are the earliest with one. Picking the earliest among trials is only tested.
+- **Margins.** The worst-case load is never less than the real one. Noting a step's margins leaves the day's lowest no higher than the real voltage less the cutoff, at any of its moments above `empty_percent`, and changes nothing else in the watch. A day with an unexpected shutdown has a moment at risk no later than it, and the one that's picked as a trial's first is the earliest of its days'. When jobs are open, exactly which of them make up the worst case, and so a margin's exact value and the exact first moment at risk, are only tested. So is that a whole trial's other figures are the same with margins as without.
 
 Reading a study, reading a value off a curve, giving each trial its wearer, ceiling and rule, and writing the reports are only tested. A study's ranges are checked as it's read. Overflow, a timetable's order and staying within a curve are checked at run time.
 
 Two slow models, which call none of the program's code, test the whole simulation:
 - src/model.tests ticks through a few crowded minutes of a new cell.
-- src/life_model.tests follows a whole trial to the millisecond, through midnights, months and aging. Every figure of every sample day is compared with it, on over 500 random studies of two to four fast-aging months. Its cells' voltage never rises under a steady load, so the cases where it does have tests of their own.
+- src/life_model.tests follows a whole trial to the millisecond, through midnights, months and aging. Every figure of every sample day is compared with it, on over 500 random studies of two to four fast-aging months, each run with and without margins. Its cells' voltage never rises under a steady load, so the cases where it does have tests of their own.
