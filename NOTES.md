@@ -1,9 +1,12 @@
 # Notes
 
+## Open question
+- Should `skips` ever silence an alarm? Its ticket skips "a job" that uses a listed feature, and doesn't mention alarms, while SPEC.md says that they're never postponed. Rule 1 is kept, so an alarm rings with all its features, and can still shut down a watch whose rule skips the motor.
+
 ## Rules that must always hold
-1. An alarm is never postponed: if the watch is on, it starts when it's due.
-2. Every other job is counted exactly once, as run, waiting or expired, on added days too.
-3. A rule for postponing work acts only on what the watch could measure.
+1. An alarm is never postponed or skipped: if the watch is on, it starts when it's due.
+2. Every other job is counted exactly once, as run, waiting or expired, on added days too. A skipped job is expired at once.
+3. A rule for postponing or skipping work acts only on what the watch could measure.
 4. Lost capacity never returns.
 5. Charge balances: what the cell began with and was given equals what it gave, lost and still holds.
 6. A pulse that pulls the voltage under the cutoff shuts the watch down, however brief it is, and nothing else does but an empty cell.
@@ -11,6 +14,8 @@
 8. A trial in which no round falls short lives just its listed days, and its reports say nothing of added days.
 9. A margin is never kinder than the truth. The worst-case load is never less than the real one, and no unexpected shutdown comes before the trial's first moment at risk.
 10. Margins change nothing in a trial. No rule sees them, and every other figure stays the same. Without `--margins`, none is worked out or reported.
+11. A job that uses no listed feature is never skipped.
+12. A rule with no `skips`, or an empty list, only postpones work, and its reports are just what that gives.
 
 ## Other rules that a user would notice
 - Runtime includes time on the charger, so a watch that lasts from one charge to the next scores 24 hours.
@@ -31,6 +36,9 @@
 - Where activities overlap, the greatest exposure counts, and the charger's temperature overrides it.
 - Background jobs run one at a time, oldest first. Of those due together, yesterday's bookings come first, and then the order is `timers`, `every_day` and the day's own. One that has started is never interrupted by a rule, so a foreground job can still land on top of it.
 - A background job has to start less than `expires_after_s` after it's due. It goes on waiting while the watch is off. A foreground job that's due then expires at once.
+- Only a foreground job is skipped, and only if the gauge, the thermometer or a dip holds work back as it's due, off the charger. A reading taken as that minute turns counts, and a dip from a pulse that starts in that millisecond doesn't.
+- A skipped job never runs, so it doesn't make the watch busy.
+- Every rule's `skips` is checked for unknown names, even if `--rule` picks another. A name may be repeated, or be one that no job uses.
 - A job that's still running when a day ends is reported as waiting.
 - On the charger, the charger powers the watch, nothing is postponed, and there are no shutdowns.
 - The gauge and the thermometer are read once a minute, in whole percent and whole degrees. The gauge shows the charge at which a new cell would give the same voltage under the same load, so it reads low when an old cell is under load. If several charges fit, it stays with its last reading or moves to the first that it meets.
@@ -39,6 +47,6 @@
 - The summary's "Earliest" and "Earliest at risk" go by month alone. Of trials that tie, they take the first in the table.
 - The moment between two stretches of steady load has a margin in each, as it has a voltage in each for "lowest volts". A booking that opens then counts only in the later one, so it doesn't meet a pulse that has just ended. One that closes then counts in neither.
 - So midnight has a margin in both days. In the day that it ends, it's written `24:00:00`.
-- The rule isn't asked again because a booking closes. So a dip leaves background jobs out of the worst case only once a job is next due or ends, an activity begins or ends, or the minute turns.
+- The rule isn't asked again because a booking closes. So a dip leaves background jobs, and those that would be skipped, out of the worst case only once a job is next due or ends, an activity begins or ends, or the minute turns.
 - A watch that runs down to its cutoff shuts down in the last millisecond that it can carry. If that's unexpected, the moment is at risk though its margin may be zero or more, and its story then shows a voltage that isn't under the cutoff.
 - Figures in reports are rounded down, so the parts of a total may add up to slightly less.
