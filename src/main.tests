@@ -333,6 +333,18 @@ test "a weekly timer is refused, and not run daily" with scenarios {
   })
 }
 
+test "a rule that skips an unknown feature is refused, even if another rule is picked"
+    with scenarios {
+  with_tool(() => {
+    quiet = `"quiet": { "below_celsius": 10, "skips": ["screen", "moter"] }`
+    misspelled = near_miss.replace(`"warm-only": { "below_celsius": 10 }`, quiet)
+    expect run_command(each("-", "- --rule none"), input: misspelled) == CommandResult {
+      exit_code: 1,
+      stderr: "watch-aging: rule quiet: there's no feature \"moter\"\n",
+    }
+  })
+}
+
 test "a reader that goes away ends the tool with 141" with scenarios {
   with_tool(() => {
     process = start_command("walk")

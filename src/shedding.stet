@@ -1,4 +1,5 @@
-// Rules for postponing background work. Each of a study's "rules" is read straight into a Rule.
+// Rules for postponing background work and skipping foreground jobs. Each of a study's "rules" is
+// read straight into a Rule.
 import json { Json }
 import ./cell { Celsius, Percent, Volts }
 import ./curve { Milli }
@@ -10,6 +11,7 @@ pub data Rule {
   below_percent: Percent? = none,
   below_celsius: Celsius? = none,
   after_dip_below_volts: Volts? = none,
+  skips: List<Text> = [],  // names of features
 }
 
 pub Rule is Json
@@ -21,7 +23,7 @@ spec fn is_under(thousandths: Int, limit: Milli?) -> Bool {
 // These arguments are all that a rule gets to see. Keep the Battery out of them.
 pub fn Rule.postpones(self, reading: Reading, is_busy: Bool, is_charging: Bool) -> Bool {
   // Work is never held back from the charger's power, or by a rule with no conditions.
-  claim if is_charging or self == (Rule {}) { not result }
+  claim if is_charging or self == (Rule { skips: @skips }) { not result }
 
   // Off the charger, any one condition is enough, and there's no other reason to postpone.
   claim is_charging

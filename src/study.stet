@@ -30,12 +30,15 @@ pub data Study {
 Study is Json
 
 // An unknown field is refused, since a misspelled condition would otherwise be a rule that does
-// nothing.
+// nothing. So is an unknown feature in any rule's `skips`.
 pub fn parse(source: [u8]) -> Study {
-  json.decode_strict<Study>(source) catch e {
+  study = json.decode_strict<Study>(source) catch e {
     place = if e.path.is_empty() { "the study" } else { e.path }
     fail Mistake { message: "{place}: {e.reason}" }
   }
+
+  for name, rule in study.rules { _ = study.watch.find_features(rule.skips, "rule {name}") }
+  study
 }
 
 // Keeps just the wearer, ceiling and rule that are given. The ceiling needn't be one of the

@@ -42,6 +42,15 @@ test "a misspelled or repeated name is refused" {
   expect mistake_with(`"take-turns"`, `"none"`) == "rules.none: appears twice"
 }
 
+fn mistake_with_skips(list: Str) -> Text { mistake_with(`"while_busy": true`, `"skips": ` + list) }
+
+test mistake_with_skips {
+  `[]`                          => "no mistake"
+  `["motor", "heart", "motor"]` => "no mistake"
+  `["Motor"]`                   => `rule take-turns: there's no feature "Motor"`
+  `["motor", "lap"]`            => `rule take-turns: there's no feature "lap"`
+}
+
 test "only a background job has an expiry, so an alarm can't be given one" {
   rule = "must give expires_after_s if its kind is background, and not otherwise"
   expect mistake_with(`"ms": 4000`, `"ms": 4000, "expires_after_s": 5`)
