@@ -3,7 +3,7 @@
 
 pub type Kind =
   | alarm       // starts when it's due, or is missed
-  | foreground  // starts when it's due, or expires
+  | foreground  // starts when it's due, or expires, as it does if a rule skips it
   | background  // waits for its turn, and may be postponed until it expires
 
 pub data Job {
@@ -102,6 +102,12 @@ pub fn Jobs.admit(edit self, job: Job, now: Int, is_on: Bool) {
     :alarm => @counts.alarms_missed += 1
     :foreground => @counts.expired += 1
   }
+}
+
+// Takes a foreground job that has just come due, and that a rule does without.
+pub fn Jobs.skip(edit self) {
+  @counts.due += 1
+  @counts.expired += 1
 }
 
 // The oldest waiting job that hasn't expired. Background jobs run one at a time, so a backlog

@@ -167,6 +167,11 @@ fn Model.is_held_by_readings(self) -> Bool {
     or @has_dipped
 }
 
+fn Model.is_skipped(self, job: JobType) -> Bool {
+  if job.kind is :alarm | :background or @is_docked() { return false }
+  @is_held_by_readings() and @rule.skips.any(feature => job.uses.has(feature))
+}
+
 // Counts and throws away each ticket that has met its fate.
 fn Model.settle(edit self) {
   for index in reverse 0..@tickets.size {
@@ -209,7 +214,12 @@ fn Model.start_what_is_due(edit self) {
   while @tickets_to_come.last() is some(ticket) and ticket.due == now {
     if ticket.job.kind is :alarm { @counts.alarms_due += 1 } else { @counts.due += 1 }
     ends = if ticket.job.kind is :background { none } else { now + ticket.job.ms }
-    @tickets.push(Ticket { ..ticket, ends })
+    if @is_skipped(ticket.job) {
+      @counts.expired += 1
+    } else {
+      @tickets.push(Ticket { ..ticket, ends })
+    }
+
     _ = @tickets_to_come.pop()
   }
 

@@ -33,7 +33,14 @@ type Period = Int where 1 <= it <= 40
 type Spells = List<Spell> where it.size <= 4
 type Repeats = List<Repeat> where it.size <= 4
 data Conditions { while_busy: Bool, when_low: Bool, when_cold: Bool, after_dip: Bool }
-data Case { ceiling: Ceiling, conditions: Conditions, spells: Spells, repeats: Repeats }
+
+data Case {
+  ceiling: Ceiling,
+  conditions: Conditions,
+  is_quiet: Bool,
+  spells: Spells,
+  repeats: Repeats,
+}
 
 data Outcome { off_ms: Int, shutdowns: List<Int>, drawn: Int, counts: Counts, waiting: Int }
 
@@ -87,6 +94,7 @@ fn simulated(case: Case) -> Outcome {
     below_percent: if case.conditions.when_low { 50 } else { none },
     below_celsius: if case.conditions.when_cold { 10 } else { none },
     after_dip_below_volts: if case.conditions.after_dip { 3.2 } else { none },
+    skips: if case.is_quiet { ["motor", "radio"] } else { [] },
   }
 
   wearer = wearer_with([habits_of(case)])
@@ -143,12 +151,17 @@ fn Model.millivolts(self, milliamps: Int) -> Int {
 }
 
 fn Model.start_jobs(edit self, case: Case, now: Int) {
+  is_saving = (case.conditions.when_low and @gauge < 50)
+    or (case.conditions.when_cold and @is_cold)
+    or (case.conditions.after_dip and @has_dipped)
+
+  skips_buzz = case.is_quiet and is_saving and not case.is_in(:charging, now)
   for repeat in case.repeats {
     (from, to) = span(repeat.from, repeat.to)
     if from <= now < to and (now - from) % (repeat.every_s * 1000) == 0 {
       fate: Fate = if repeat.task.uses_radio {
         :queued
-      } else if @is_on {
+      } else if @is_on and not (skips_buzz and repeat.task is :buzz) {
         :started(now)
       } else {
         :lost
@@ -164,11 +177,7 @@ fn Model.start_jobs(edit self, case: Case, now: Int) {
     }
   }
 
-  is_held = (case.conditions.while_busy and @is_running(false))
-    or (case.conditions.when_low and @gauge < 50)
-    or (case.conditions.when_cold and @is_cold)
-    or (case.conditions.after_dip and @has_dipped)
-
+  is_held = (case.conditions.while_busy and @is_running(false)) or is_saving
   if not @is_on or @is_running(true) or (is_held and not case.is_in(:charging, now)) { return }
   if @tickets.find_where(ticket => ticket.fate is :queued) is some(first) {
     @tickets[first].fate = :started(now)
@@ -257,6 +266,7 @@ test "the watch agrees with the model on a busy, cold morning, under every rule"
   case = Case {
     ceiling: each(60, 100),
     conditions,
+    is_quiet: each(false, true),
     spells: [
       Spell { setting: :outdoors, from: 100, to: 400 },
       Spell { setting: :tracking, from: 50, to: 130 },

@@ -179,3 +179,28 @@ test "500 studies agree with the model, and between them reach the hard cases" {
     month.sum(day => day.counts.alarms_due - day.counts.alarms_rung - day.counts.alarms_missed) > 0
   })
 }
+
+// The same study with a list of skips, and perhaps a second foreground job.
+fn skipping_study_from(seed: u64) -> Study {
+  var chosen = study_from(seed), dice = Dice { rng: random.new(~seed) }
+  chosen.rules["rule"].skips = List.filled_by(dice.rng.between(1, 2), _ => dice.pick(features))
+  if dice.rng.chance(0.5) { chosen.watch.jobs["upload"] = dice.job_type(:foreground) }
+  chosen
+}
+
+test "a random study with skips agrees with the model" (seed: u64) {
+  _ = expect_agreement(skipping_study_from(seed))
+}
+
+test "300 studies with skips agree with the model, and many of them do skip jobs" {
+  set_time_limit(120s)
+  var changed = 0
+  for seed in 0..300 {
+    var chosen = skipping_study_from(u64(seed))
+    counts = expect_agreement(chosen)[0].jobs.counts
+    chosen.rules["rule"].skips = []
+    if chosen.run()[0].trials[0].life.jobs.counts != counts { changed += 1 }
+  }
+
+  expect changed >= 50
+}

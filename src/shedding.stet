@@ -3,6 +3,7 @@
 import json { Json }
 import ./cell { Celsius, Percent, Volts }
 import ./curve { Milli }
+import ./device { JobType }
 import ./sensors { Reading }
 
 // Work is postponed while any condition that's given holds.
@@ -41,6 +42,13 @@ pub fn Rule.postpones(self, reading: Reading, is_busy: Bool, is_charging: Bool) 
     and lowest < limit.units
 
   (@while_busy and is_busy) or is_low or is_cold or has_dipped
+}
+
+// Says whether a job that's due now is dropped. An alarm always rings, and background work waits.
+pub fn Rule.would_skip(self, job: JobType, reading: Reading, is_charging: Bool) -> Bool {
+  job.kind is :foreground
+    and @postpones(reading, is_busy: false, is_charging)
+    and job.uses.any(feature => @skips.has(feature))
 }
 
 // No rule lets work through because the watch looks emptier or colder, or its voltage fell further.

@@ -289,6 +289,7 @@ fn Watch.take_cue(edit self, change: Change) {
   }
 
   match change {
+    :due(job) if @would_skip(job) => @jobs.skip()
     :due(job) => @jobs.admit(job, @now, @is_on)
     :enter(scene) => {
       @scene = scene
@@ -298,6 +299,14 @@ fn Watch.take_cue(edit self, change: Change) {
       }
     }
   }
+}
+
+fn Watch.would_skip(self, job: Job) -> Bool {
+  @policy.rule.would_skip(
+    @device.design.jobs.value_at(job.id),
+    @sensors.reading,
+    @scene.is_charging,
+  )
 }
 
 fn Watch.run_until(edit self, until: Int) {

@@ -1,0 +1,156 @@
+// Tests of rules that skip jobs, through the reports that a team reads.
+import ./daily
+import ./device { Booking, JobType }
+import ./jobs { Counts }
+import ./life_model { expect_agreement }
+import ./samples { clock }
+import ./shedding { Rule }
+import ./study { Study }
+import ./summary
+
+// The watch is at 0 °C from 07:01 until just before 08:01, and on the charger from 20:00 to 22:00.
+const near_miss: Str = embed "../test/near_miss.json"
+
+fn quiet() -> Rule { Rule { below_celsius: 10, skips: ["motor"] } }
+
+fn once(job: Str, at: Str) -> Booking { Booking { job, at: clock(at) } }
+
+// One month of one day, in which only these jobs are booked.
+fn one_day(rules: List<(Text, Rule)>, jobs: List<Booking>) -> Study {
+  var chosen = study.parse(near_miss)
+  chosen.months = 1
+  chosen.rules = Map.of_pairs(rules)
+  chosen.watch.timers = []
+  chosen.wearers["pat"].days["work"].jobs = jobs
+  chosen
+}
+
+fn days_of(chosen: Study, with_margins: Bool = false) -> Text {
+  _ = expect_agreement(chosen)
+  daily.report(chosen.run(with_margins), with_margins)
+}
+
+fn four_rules_summary(with_margins: Bool) -> Text {
+  var chosen = study.parse(near_miss)
+  chosen.rules = Map.of_pairs([
+    ("cold", Rule { below_celsius: 10 }),
+    ("cold-quiet", quiet()),
+    ("cold-empty", Rule { below_celsius: 10, skips: [] }),
+    ("busy-quiet", Rule { while_busy: true, skips: ["motor"] }),
+  ])
+
+  _ = expect_agreement(chosen)
+  summary.report(chosen, chosen.run(with_margins), with_margins)
+}
+
+const quiet_summary = """
+  Wearer pat, over 8 months
+                       first unexpected  average    worst  capacity  jobs     jobs     jobs  alarms
+  ceiling  rule        shutdown          runtime  runtime    at end   run  waiting  expired  missed
+     100%  cold        month 5, at 80%     17:35    11:10     86.0%   684        0      276       0
+     100%  cold-quiet  none                24:00    24:00     86.0%   944        0       16       0
+     100%  cold-empty  month 5, at 80%     17:35    11:10     86.0%   684        0      276       0
+     100%  busy-quiet  month 5, at 80%     17:35    11:10     86.0%   684        0      276       0
+
+  Earliest, with ceiling 100% and rule cold:
+    Month 5, sample day 1 (work), at 07:10:00.
+    The cell was 80.7% full, at 0.0 °C.
+    150 mA for motor + screen + gps pulled it from 3.884 V to 2.984 V.
+    The gauge last showed 57%.
+
+  """
+
+test "skipping the motor in the cold saves the watch, and an empty list or while_busy doesn't" {
+  expect four_rules_summary(with_margins: false) == quiet_summary
+}
+
+const cold_days = """
+  wearer,ceiling_percent,rule,month,sample_day,day_name,capacity_mah,resistance_factor,runtime_s,lowest_percent,lowest_volts,unexpected_shutdowns,ran_flat,first_shutdown_at,jobs_due,jobs_run,jobs_waiting,jobs_expired,alarms_due,alarms_rung,alarms_missed
+  pat,100,cold,1,1,work,300.000,1.000,86400.000,56.645,3.619,0,0,,5,5,0,0,0,0,0
+  pat,100,quiet,1,1,work,300.000,1.000,86400.000,56.646,3.628,0,0,,5,3,0,2,0,0,0
+  pat,100,dark,1,1,work,300.000,1.000,86400.000,56.658,3.628,0,0,,5,2,0,3,0,0,0
+
+  """
+
+test "the reading as a job is due decides, and a job that has begun or an activity carries on" {
+  rules: List<(Text, Rule)> = [
+    ("cold", Rule { below_celsius: 10 }),
+    ("quiet", Rule { below_celsius: 10, skips: ["motor", "gps"] }),
+    ("dark", Rule { below_celsius: 10, skips: ["screen"] }),
+  ]
+
+  var chosen = one_day(rules, [
+    once("message", "07:00:59.900"),
+    once("message", "07:01:00"),
+    once("message", "08:00:59.999"),
+    once("message", "08:01:00"),
+    once("glance", "07:30"),
+  ])
+
+  chosen.watch.jobs["glance"] = JobType { kind: :foreground, uses: ["screen"], ms: 5000 }
+  expect days_of(chosen) == cold_days
+}
+
+const dip_days = """
+  wearer,ceiling_percent,rule,month,sample_day,day_name,capacity_mah,resistance_factor,runtime_s,lowest_percent,lowest_volts,unexpected_shutdowns,ran_flat,first_shutdown_at,jobs_due,jobs_run,jobs_waiting,jobs_expired,alarms_due,alarms_rung,alarms_missed
+  pat,100,dip,1,1,work,300.000,1.000,86400.000,56.658,3.594,0,0,,7,5,0,2,0,0,0
+
+  """
+
+test "a dip skips jobs from the next millisecond until the charger" {
+  var chosen = one_day(
+    [("dip", Rule { after_dip_below_volts: 3.7, skips: ["motor"] })],
+    [
+      once("message", "06:00"),
+      once("message", "07:30"),
+      once("lap", "07:30"),
+      once("lap", "07:30:00.001"),
+      once("lap", "12:00"),
+      once("lap", "21:00"),
+      once("lap", "23:00"),
+    ],
+  )
+
+  chosen.watch.jobs["lap"] = JobType { kind: :foreground, uses: ["motor"], ms: 300 }
+  expect days_of(chosen) == dip_days
+}
+
+const low_days = """
+  wearer,ceiling_percent,rule,month,sample_day,day_name,capacity_mah,resistance_factor,runtime_s,lowest_percent,lowest_volts,unexpected_shutdowns,ran_flat,first_shutdown_at,jobs_due,jobs_run,jobs_waiting,jobs_expired,alarms_due,alarms_rung,alarms_missed
+  pat,100,low,1,1,work,300.000,1.000,86400.000,56.662,3.734,0,0,,4,3,0,1,0,0,0
+
+  """
+
+test "background work waits though it uses a listed feature, and the charger skips nothing" {
+  var chosen = one_day(
+    [("low", Rule { below_percent: 70, skips: ["radio", "motor"] })],
+    [
+      once("sync", "18:00"),
+      once("message", "06:00"),
+      once("message", "19:59:59.999"),
+      once("message", "20:00"),
+    ],
+  )
+
+  chosen.watch.jobs["sync"].expires_after_s = 14_400
+  expect days_of(chosen) == low_days
+}
+
+test "an alarm rings with all its features, while a message that uses the same ones is skipped" {
+  var chosen = one_day([("quiet", quiet())], [once("wake", "07:30"), once("message", "07:30")])
+  chosen.watch.jobs["wake"] = JobType { kind: :alarm, uses: ["motor", "screen"], ms: 4000 }
+  lived = expect_agreement(chosen)[0]
+  expect lived.jobs.counts == Counts { due: 1, expired: 1, alarms_due: 1, alarms_rung: 1 }
+
+  // That's 22 hours of idling, an hour of GPS and the alarm.
+  expect lived.battery.drawn == (5000 * 22 + 30_000) * 3_600_000 + 115_000 * 4000
+}
+
+test "being busy skips nothing, and doesn't stop the cold from skipping" {
+  rule = Rule { ..quiet(), while_busy: true }
+  (at, skipped) = each(("06:00", 0), ("07:30", 1))
+  var chosen = one_day([("both", rule)], [once("glance", at), once("message", at)])
+  chosen.watch.jobs["glance"] = JobType { kind: :foreground, uses: ["screen"], ms: 5000 }
+  expect expect_agreement(chosen)[0].jobs.counts
+    == Counts { due: 2, run: 2 - skipped, expired: skipped }
+}
