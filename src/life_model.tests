@@ -257,6 +257,7 @@ fn Model.could_run(self, name: Text, job: JobType, moment: Int) -> Bool {
   if @tickets.any(ticket => ticket.ends is not none and ticket.name == name) { return true }
   @windows.any(window => moment < window.to and window.name == name)
     and not (job.kind is :background and @is_held_by_readings())
+    and not @is_skipped(job)
 }
 
 fn Model.microamps_for(self, uses: [Str]) -> Int {

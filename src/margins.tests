@@ -74,6 +74,26 @@ test "a background job that has begun counts, though its own dip now holds work 
   ]).lowest_margin == 298
 }
 
+test "skips leaves out an open foreground job that uses a listed feature, and never an alarm" {
+  (job, skipped, is_at_risk): (Str, Text, Bool) =
+    each(("buzz", "motor", false), ("buzz", "gps", true), ("wake", "motor", true))
+
+  // The job is due at 20%, and the radio is on at 19%, which is too little for both at once.
+  call = Activity { at: clock("01:00"), until: clock("01:00:01"), uses: ["radio"] }
+  rule = Rule { below_percent: 50, skips: [skipped] }
+  log = log_of([open(job, "00:00", "02:00")], 20, rule, activities: [call, docked("02:00")])
+  expect (log.first_risk is not none) == is_at_risk
+}
+
+test "a dip only leaves a job out once the rule has been asked again" {
+  // The rule sees the call's dip as the minute turns, at 3.489 V. Until then, the motor could add
+  // its 100 mA. Had it counted to the end of the call, the margin would be 8 mV less.
+  call = Activity { at: clock("00:59:59"), until: clock("01:00:30"), uses: ["radio"] }
+  rule = Rule { after_dip_below_volts: 3.39, skips: ["motor"] }
+  log = log_of([open("buzz", "00:00", "02:00")], 50, rule, activities: [call, docked("02:00")])
+  expect log.lowest_margin == 288
+}
+
 fn docked(at: Str) -> Activity {
   Activity { at: clock(at), until: clock("00:00"), charging: true }
 }

@@ -3,6 +3,7 @@ import ./daily
 import ./device { Booking, JobType }
 import ./jobs { Counts }
 import ./life_model { expect_agreement }
+import ./routine { Habits }
 import ./samples { clock }
 import ./shedding { Rule }
 import ./study { Study }
@@ -153,4 +154,51 @@ test "being busy skips nothing, and doesn't stop the cold from skipping" {
   chosen.watch.jobs["glance"] = JobType { kind: :foreground, uses: ["screen"], ms: 5000 }
   expect expect_agreement(chosen)[0].jobs.counts
     == Counts { due: 2, run: 2 - skipped, expired: skipped }
+}
+
+const quiet_margins = """
+  Wearer pat, over 8 months
+                       first unexpected  first    lowest  average    worst  capacity  jobs     jobs     jobs  alarms
+  ceiling  rule        shutdown          at risk  margin  runtime  runtime    at end   run  waiting  expired  missed
+     100%  cold        month 5, at 80%   month 5  -0.474    17:35    11:10     86.0%   684        0      276       0
+     100%  cold-quiet  none              month 5  -0.395    24:00    24:00     86.0%   944        0       16       0
+     100%  cold-empty  month 5, at 80%   month 5  -0.474    17:35    11:10     86.0%   684        0      276       0
+     100%  busy-quiet  month 5, at 80%   month 3  -1.554    17:35    11:10     86.0%   684        0      276       0
+
+  Earliest, with ceiling 100% and rule cold:
+    Month 5, sample day 1 (work), at 07:10:00.
+    The cell was 80.7% full, at 0.0 °C.
+    150 mA for motor + screen + gps pulled it from 3.884 V to 2.984 V.
+    The gauge last showed 57%.
+
+  Earliest at risk, with ceiling 100% and rule busy-quiet:
+    Month 3, sample day 1 (work), at 07:01:00.
+    The cell was 83.3% full, at 0.0 °C.
+    270 mA for radio + motor + screen + gps would pull it from 3.900 V to 2.820 V.
+    The gauge last showed 71%.
+
+  """
+
+test "a watch that skips the motor is still at risk until its thermometer shows the cold" {
+  expect four_rules_summary(with_margins: true) == quiet_margins
+}
+
+const open_days = """
+  wearer,ceiling_percent,rule,month,sample_day,day_name,capacity_mah,resistance_factor,runtime_s,lowest_percent,lowest_volts,unexpected_shutdowns,ran_flat,first_shutdown_at,jobs_due,jobs_run,jobs_waiting,jobs_expired,alarms_due,alarms_rung,alarms_missed,margin_volts,first_risk_at
+  pat,100,quiet,1,1,skipped,300.000,1.000,86400.000,56.666,3.734,0,0,,4,0,0,4,0,0,0,0.734,
+  pat,100,quiet,1,2,under way,300.000,1.000,86400.000,53.329,3.608,0,0,,5,1,0,4,0,0,0,0.608,
+
+  """
+
+test "an open job that would be skipped is left out of the worst case, unless it's running" {
+  var chosen = one_day([("quiet", quiet())], [])
+  edit pat = chosen.wearers["pat"]
+  activities = copy pat.days["work"].activities
+  for (name, at) in [("skipped", "07:10"), ("under way", "07:00:59.900")] {
+    messages = Booking { ..once("message", at), every_s: 600, until: clock("07:50") }
+    pat.days[name] = Habits { activities, jobs: [messages] }
+  }
+
+  pat.sample_days = ["skipped", "under way"]
+  expect days_of(chosen, with_margins: true) == open_days
 }

@@ -144,7 +144,7 @@ fn Watch.note_stretch(edit self, load: Load, from: Size, to: Size, ends_in_shutd
   }
 }
 
-// The jobs that are running or open, less the open background jobs that the rule is holding back.
+// The jobs that are running or open, less the open jobs that the rule would hold back or skip.
 fn Watch.possible_jobs(self, moment: Size) -> List<Job> {
   claim @jobs.running.all(entry => result.has(entry.job))
 
@@ -154,7 +154,9 @@ fn Watch.possible_jobs(self, moment: Size) -> List<Job> {
   var possible = @jobs.running.map(entry => entry.job)
   for opening in @openings {
     is_open = opening.from <= start and start + moment < opening.to
-    if is_open and not (is_held and opening.job.kind is :background) {
+    if is_open
+        and not (is_held and opening.job.kind is :background)
+        and not @would_skip(opening.job) {
       possible.push_unique(opening.job)
     }
   }
