@@ -3,7 +3,7 @@
 import json { Json }
 import ./cell { Celsius, Percent, Volts }
 import ./curve { Milli }
-import ./device { JobType }
+import ./jobs { Kind }
 import ./sensors { Reading }
 
 // Work is postponed while any condition that's given holds.
@@ -44,11 +44,32 @@ pub fn Rule.postpones(self, reading: Reading, is_busy: Bool, is_charging: Bool) 
   (@while_busy and is_busy) or is_low or is_cold or has_dipped
 }
 
-// Says whether a job that's due now is dropped. An alarm always rings, and background work waits.
-pub fn Rule.would_skip(self, job: JobType, reading: Reading, is_charging: Bool) -> Bool {
-  job.kind is :foreground
+// Says whether a job that's due now is dropped.
+pub fn Rule.would_skip(
+  self,
+  kind: Kind,
+  uses: [Text],
+  reading: Reading,
+  is_charging: Bool,
+) -> Bool {
+  // An alarm always rings, background work waits, and the charger's power is never spared.
+  claim if kind is :alarm | :background or is_charging { not result }
+
+  // Nor is a job lost that uses nothing on the list.
+  spec is_listed = any feature in @skips { uses.has(feature) }
+  claim if @skips.is_empty() or not is_listed { not result }
+
+  // For any other, the gauge, the thermometer or a dip is enough, and there's no other reason.
+  claim if kind is :foreground and is_listed and not is_charging {
+    result
+      == (is_under(reading.percent * 1000, @below_percent)
+        or is_under(reading.celsius * 1000, @below_celsius)
+        or (reading.lowest_millivolts is some(dip) and is_under(dip, @after_dip_below_volts)))
+  }
+
+  kind is :foreground
     and @postpones(reading, is_busy: false, is_charging)
-    and job.uses.any(feature => @skips.has(feature))
+    and uses.any(feature => @skips.has(feature))
 }
 
 // No rule lets work through because the watch looks emptier or colder, or its voltage fell further.

@@ -102,6 +102,12 @@ pub spec fn Watch.is_at_midnight(self) -> Bool { @now >= 0 and @now % day_ms == 
 
 spec fn Watch.demand(self) -> Int { @device.design.demand(@scene.features, @jobs.running) }
 
+// Says that the job uses a feature that the rule lists in `skips`.
+spec fn Watch.is_listed(self, job: Job) -> Bool {
+  @device.design.jobs.entry_list().get(job.id) is some(entry)
+    and any feature in entry.value.uses { @policy.rule.skips.has(feature) }
+}
+
 // The next `ms`, if the watch goes on as it is.
 spec fn Watch.span(self, ms: Int) -> Span {
   Span { ms, is_on: @is_on, is_charging: @scene.is_charging, microamps: @demand() }
@@ -217,6 +223,9 @@ pub fn Watch.live(edit self, day: Day, weather: Weather) -> DayLog {
   claim never uses Watch.step except [Watch.advance]
   claim never uses Jobs.start_background except [Watch.start_work]
 
+  // A job is only ever skipped as it comes due.
+  claim never uses Jobs.skip except [Watch.take_cue]
+
   // Only these feed the sensors, and each of them claims what it gives them.
   claim never uses Sensors.new
   claim never uses Sensors.notice_charger except [Watch.take_cue]
@@ -269,6 +278,11 @@ fn Watch.follow(edit self, cue: Cue, midnight: Int) {
     @jobs.running.last() is some(entry) and entry.job == job and entry.ends == @now + job.ms
   }
 
+  // So is a foreground job that uses no feature that the rule lists.
+  claim if cue.change is :due(job) and job.kind is :foreground and @is_on and not @is_listed(job) {
+    @jobs.running.last() is some(entry) and entry.job == job and entry.ends == @now + job.ms
+  }
+
   @run_until(midnight + cue.at)
   @take_cue(cue.change)
 }
@@ -288,6 +302,16 @@ fn Watch.take_cue(edit self, change: Change) {
     change == :due(job) and now == old @now and is_on == old @is_on
   }
 
+  // A job that's skipped is expired at once. It isn't started or kept, and stops no other job.
+  claim if change is :due(job) and (old self).would_skip(job) {
+    @jobs.running == old @jobs.running
+      and @jobs.queue == old @jobs.queue
+      and @jobs.counts.expired == old @jobs.counts.expired + 1
+  }
+
+  // Any other is taken just as if the rule had no skips.
+  claim if change is :due(job) and not (old self).would_skip(job) { Jobs.admit called }
+
   match change {
     :due(job) if @would_skip(job) => @jobs.skip()
     :due(job) => @jobs.admit(job, @now, @is_on)
@@ -302,11 +326,14 @@ fn Watch.take_cue(edit self, change: Change) {
 }
 
 fn Watch.would_skip(self, job: Job) -> Bool {
-  @policy.rule.would_skip(
-    @device.design.jobs.value_at(job.id),
-    @sensors.reading,
-    @scene.is_charging,
-  )
+  // The battery has no say in this.
+  claim result
+    == (job.kind is :foreground
+      and @is_listed(job)
+      and @policy.rule.postpones(@sensors.reading, false, @scene.is_charging))
+
+  uses = @device.design.jobs.value_at(job.id).uses
+  @policy.rule.would_skip(job.kind, uses, @sensors.reading, @scene.is_charging)
 }
 
 fn Watch.run_until(edit self, until: Int) {

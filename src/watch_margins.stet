@@ -148,6 +148,15 @@ fn Watch.note_stretch(edit self, load: Load, from: Size, to: Size, ends_in_shutd
 fn Watch.possible_jobs(self, moment: Size) -> List<Job> {
   claim @jobs.running.all(entry => result.has(entry.job))
 
+  // No rule hides an open alarm, or an open foreground job that uses no listed feature.
+  claim every opening in @openings {
+    is_sure = opening.job.kind is :alarm
+      or (opening.job.kind is :foreground and not @is_listed(opening.job))
+    if is_sure and opening.from <= @now % day_ms and @now % day_ms + moment < opening.to {
+      result.has(opening.job)
+    }
+  }
+
   // Being busy holds nothing back here, since a pulse can land on work that has begun.
   is_held = @policy.rule.postpones(@sensors.reading, is_busy: false, is_charging: false)
   start = @now % day_ms
