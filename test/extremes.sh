@@ -83,3 +83,11 @@ study 2 100000 0 1 1 | check 4
 
 # The most added days. The charger only matches the idle current, so every round falls short.
 study 240 100000 0 1 3600 | sed 's/"charger_ma": 10000/"charger_ma": 9998/' | check 14880
+
+# Makes the alarm a foreground job, which the second rule skips.
+with_skips() {
+  sed 's/"kind": "alarm"/"kind": "foreground"/; s/"below_celsius": 200/&, "skips": ["motor"]/'
+}
+
+# A job to skip every second, beside the growing backlog.
+study 2 100000 0 1 1 | with_skips | check 4
