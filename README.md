@@ -1,6 +1,6 @@
 # watch-aging
 
-Ages a smartwatch's battery through years of its wearers' routines, and finds the first month in which a brief power peak shuts down a watch that isn't empty. It compares charge ceilings, and rules for postponing background work.
+Ages a smartwatch's battery through years of its wearers' routines, and finds the first month in which a brief power peak shuts down a watch that isn't empty. It compares charge ceilings, and rules for postponing background work and skipping other jobs.
 
 Each month, the watch lives through a few sample days, with every pulse timed to the millisecond, and goes through them again if they charge less than they use. The cell is then aged as if the whole month had gone that way. Nothing is random, so a study always gives the same answer.
 
@@ -62,7 +62,7 @@ A booking with `every_s` is **open** from its `at` until just before its `until`
 - those of every alarm and foreground job that's running or open;
 - those of the one background job, running or open, that adds the most current. Of equals, it's the first in `jobs`.
 
-A background job that's open but not running is left out if the rule, when last asked, postponed work because of the gauge, the thermometer or a dip. `while_busy` leaves nothing out, since a pulse can land on work that has begun.
+A background job that's open but not running is left out if the rule, when last asked, postponed work because of the gauge, the thermometer or a dip. `while_busy` leaves nothing out, since a pulse can land on work that has begun. A foreground job that's open but not running is left out if the rule, when last asked, would have skipped it.
 
 The **margin** is the voltage that this load would give, less the cutoff. Every moment that the watch runs on its cell has one, while the cell holds more than `empty_percent`. A moment is **at risk** if its margin is below zero, or if the watch shuts down unexpectedly then.
 
@@ -77,6 +77,28 @@ Margins are in volts. Where there's none, a table shows `-` and the CSV an empty
 - A watch that's off has no margin. So a trial that shuts down can show a better lowest margin than one that carries on, as `none` does beside `take-turns` above.
 - A job that isn't open counts only while it really runs. That goes for one that's booked once, and for one that's still waiting after its booking has closed.
 
+## Skipping jobs
+
+Once a rule holds the radio back, it's the motor that shuts an old watch down. A rule's `skips` tries a low-power mode that does without such pulses. It's a list of names from `features_ma`, and any other name is a mistake in the study.
+
+    "hold": { "below_percent": 35, "below_celsius": 15 },
+    "quiet": { "below_percent": 35, "below_celsius": 15, "skips": ["motor"] }
+
+With these rules, the example's runner gives up about a thousand jobs, and has no shutdown:
+
+```
+                first unexpected  average    worst  capacity    jobs     jobs     jobs  alarms
+ceiling  rule   shutdown          runtime  runtime    at end     run  waiting  expired  missed
+   100%  hold   month 48, at 30%    23:59    22:10     77.9%  93,789        0      339       0
+   100%  quiet  none                24:00    24:00     77.9%  92,713        0    1,415       0
+```
+
+While the rule postpones work because of the gauge, the thermometer or a dip, a foreground job that comes due and uses any listed feature is **skipped**. It draws nothing, not even for its other features, counts as expired at once, and isn't tried again.
+- An alarm is never skipped, so its motor can still shut the watch down. Background jobs go on waiting, whatever they use.
+- The readings at the moment that the job is due decide. A reading taken as that minute turns counts. A dip from a pulse that starts in that same millisecond doesn't.
+- `while_busy` skips nothing, and nothing is skipped on the charger.
+- A job that has begun finishes, and activities keep all their features.
+
 ## Writing a study
 
 A study is one JSON object. Numbers have up to three decimal places, and an unknown field is refused. A curve is a list of `[x, y]` points, joined by straight lines. Fields marked ? may be left out.
@@ -85,7 +107,7 @@ A study is one JSON object. Numbers have up to three decimal places, and an unkn
 |-|-|
 | `months` | How long to run, from 1 to 240 |
 | `ceilings_percent` | The levels at which charging stops |
-| `rules` | Rules by name. A rule postpones background work while any of its conditions holds, so `{}` never does |
+| `rules` | Rules by name. A rule postpones background work while any of its conditions holds, so `{}` never does. It may also have `skips`?, as above |
 | `wearers` | Wearers by name. Each is tried at every ceiling under every rule |
 | `cell`, `aging`, `watch` | See below |
 
@@ -145,16 +167,17 @@ These are proved for every run that finishes. Each ends with where its proof sto
 - **Alarms.** An alarm never waits in the queue. If the watch is on when one is due, it starts in that millisecond, under any rule. None is missed on a day when the watch stays on throughout. Nothing says that the cell can carry it.
 - **Other jobs.** The number that came due always equals those run, plus those waiting, plus those expired. Splitting those three among the days is only tested.
 - **Rules.** A rule postpones work exactly when one of its conditions holds off the charger. While the watch is on, the rule is asked before each stretch of steady load. The oldest unexpired background job then starts, unless the rule postpones it or another is running. None starts in any other way. The gauge shows a charge at which a new cell would give the measured voltage, and holds still while its measurements do.
-- **What a rule sees.** It gets the sensors' readings, and whether the watch is busy or charging. The sensors get the voltage at the terminals and its lowest dip, the current, the temperature, word of the charger and the new cell's tables. That covers the ways to feed them that exist today, and a new one would need its own claim.
+- **Skipping.** A job that comes due is skipped exactly when it's a foreground job that uses a listed feature, and the gauge, the thermometer or a dip holds work back off the charger. It's then counted as expired, and the running and waiting jobs stay as they were. If the watch is on, a foreground job that uses no listed feature starts in the millisecond that it's due. Which readings the watch has in that millisecond is only tested, and so is that a rule with no skips gives the same reports as one with an empty list.
+- **What a rule sees.** It gets the sensors' readings, whether the watch is busy or charging, and a job's kind and features. The sensors get the voltage at the terminals and its lowest dip, the current, the temperature, word of the charger and the new cell's tables. That covers the ways to feed them that exist today, and a new one would need its own claim.
 - **Charge.** The cell's first charge plus what it was given equals, exactly, what it gave, lost with capacity and still holds. It never holds less than nothing or more than its capacity. What it gives is the load times the time that the watch is on and off the charger, and the load is the idle current plus each feature in use, once. The charger gives its whole current until the ceiling, and nothing past it. Printing these books is only tested.
 - **Aging.** No month has more capacity, or less resistance, than the one before. Resistance follows the capacity lost. Aging leaves the state of charge as it was, to a thousandth of a percent, and books just the lost capacity's share of the charge. That each month does age the cell, by how much, and that a trial only stops early when its curves run out, are only tested.
 - **Shutdowns.** A watch that stays on was at or above the cutoff in every millisecond on its cell. One that shuts down couldn't carry its load then, or a millisecond later. The voltage is the resting voltage less current times resistance, rounded down once. Working out the temperature is only tested.
 - **Runtime.** A day's runtime is 24 hours, less the time from each shutdown to the next charge or midnight, and less the wait for a charge if the day began with the watch off. The average and the worst runtime are right for the days that they're given. Gathering those days for a report is only tested.
 - **Unexpected shutdowns.** A shutdown is marked unexpected exactly when the true charge, rounded down to a thousandth of a percent, is above `empty_percent`. The month and day that are picked as a trial's first are the earliest with one. Picking the earliest among trials is only tested.
-- **Margins.** The worst-case load is never less than the real one. Noting a step's margins leaves the day's lowest no higher than the real voltage less the cutoff, at any of its moments above `empty_percent`, and changes nothing else in the watch. A day with an unexpected shutdown has a moment at risk no later than it, and the one that's picked as a trial's first is the earliest of its days'. When jobs are open, exactly which of them make up the worst case, and so a margin's exact value and the exact first moment at risk, are only tested. So is that a whole trial's other figures are the same with margins as without.
+- **Margins.** The worst-case load is never less than the real one. Noting a step's margins leaves the day's lowest no higher than the real voltage less the cutoff, at any of its moments above `empty_percent`, and changes nothing else in the watch. A day with an unexpected shutdown has a moment at risk no later than it, and the one that's picked as a trial's first is the earliest of its days'. An open alarm, or an open foreground job that uses no listed feature, is always among the jobs that the worst case is worked out from. Beyond that, which open jobs make up the worst case, and so a margin's exact value and the exact first moment at risk, are only tested. So is that a whole trial's other figures are the same with margins as without.
 
 Reading a study, reading a value off a curve, giving each trial its wearer, ceiling and rule, and writing the reports are only tested. A study's ranges are checked as it's read. Overflow, a timetable's order and staying within a curve are checked at run time.
 
 Two slow models, which call none of the program's code, test the whole simulation:
 - src/model.tests ticks through a few crowded minutes of a new cell.
-- src/life_model.tests follows a whole trial to the millisecond, through midnights, months and aging. Every figure of every sample day is compared with it, on over 500 random studies of two to four fast-aging months, each run with and without margins. Its cells' voltage never rises under a steady load, so the cases where it does have tests of their own.
+- src/life_model.tests follows a whole trial to the millisecond, through midnights, months and aging. Every figure of every sample day is compared with it, on over 500 random studies of two to four fast-aging months, each run with and without margins, and on over 300 with `skips`. Its cells' voltage never rises under a steady load, so the cases where it does have tests of their own.
