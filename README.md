@@ -162,21 +162,22 @@ The cell is a voltage behind a resistance, and loads are steady currents. Slow p
 
 These are proved for every run that finishes. Each ends with where its proof stops.
 
-- **Timetables.** A job or an alarm is due once for each time that a booking asks for it, in that millisecond, even past midnight. Starting afresh the next day never brings a booking's first repeat sooner than `every_s`. The numbers counted as due, for each day and for the whole trial, are those in its timetables. The order of jobs that are due together, and turning activities into features, exposure and charging, are only tested.
-- **Rounds.** A month is whole rounds of the timetables. A round has another after it exactly when it fell short and another fits in 31 days. A day's charge drawn and its time on the charger are those of its steps, and the days' charge adds up to that in the books. Passing that time on to the round, giving added days the month's weather and cell, and counting them for the reports' note are only tested.
-- **Alarms.** An alarm never waits in the queue. If the watch is on when one is due, it starts in that millisecond, under any rule. None is missed on a day when the watch stays on throughout. Nothing says that the cell can carry it.
+- **Timetables.** A job or an alarm is due once for each time that a booking asks for it, in that millisecond, even past midnight. The numbers counted as due, for each day and for the whole trial, match. A booking's first repeat never comes sooner than `every_s`, though a later one can, when the booking starts afresh the next day. The order of jobs that are due together, and turning activities into features, exposure and charging, are only tested.
+- **Rounds.** A month is whole rounds of the sample days. A round has another after it exactly when it fell short and another fits in 31 days. Each day's charge drawn and time on the charger are counted exactly, and the days' charge adds up to that in the books. Passing that time on to the round, giving added days the month's weather and cell, and counting them for the reports' note are only tested.
+- **Alarms.** An alarm never waits. If the watch is on when one is due, it starts in that millisecond, under any rule. None is missed on a day when the watch stays on throughout. Nothing says that the cell can carry it.
 - **Other jobs.** The number that came due always equals those run, plus those waiting, plus those expired. Splitting those three among the days is only tested.
-- **Rules.** A rule postpones work exactly when one of its conditions holds off the charger. While the watch is on, the rule is asked before each stretch of steady load. The oldest unexpired background job then starts, unless the rule postpones it or another is running. None starts in any other way. The gauge shows a charge at which a new cell would give the measured voltage, and holds still while its measurements do.
-- **Skipping.** A job that comes due is skipped exactly when it's a foreground job that uses a listed feature, and the gauge, the thermometer or a dip holds work back off the charger. It's then counted as expired, and the running and waiting jobs stay as they were. If the watch is on, a foreground job that uses no listed feature starts in the millisecond that it's due. Which readings the watch has in that millisecond is only tested, and so is that a rule with no skips gives the same reports as one with an empty list.
-- **What a rule sees.** It gets the sensors' readings, whether the watch is busy or charging, and a job's kind and features. The sensors get the voltage at the terminals and its lowest dip, the current, the temperature, word of the charger and the new cell's tables. That covers the ways to feed them that exist today, and a new one would need its own claim.
-- **Charge.** The cell's first charge plus what it was given equals, exactly, what it gave, lost with capacity and still holds. It never holds less than nothing or more than its capacity. What it gives is the load times the time that the watch is on and off the charger, and the load is the idle current plus each feature in use, once. The charger gives its whole current until the ceiling, and nothing past it. Printing these books is only tested.
+- **Rules.** A rule postpones work exactly when one of its conditions holds off the charger. While the watch is on, the rule is asked before each stretch of steady load. The oldest waiting background job that hasn't expired then starts, unless the rule postpones it or another is running. None starts in any other way. That jobs keep their place in line past midnight, and aren't expired early then, is only tested.
+- **Skipping.** A job that comes due is skipped exactly when it's a foreground job that uses a listed feature, and the gauge, the thermometer or a dip holds work back off the charger. It's then counted as expired, and the running and waiting jobs stay as they were. If the watch is on, a foreground job that uses no listed feature starts in the millisecond that it's due. Which readings the watch has in that millisecond is only tested, and so is that a rule with no `skips` gives the same reports as one with an empty list.
+- **What a rule sees.** It gets only the sensors' readings, whether the watch is busy or charging, and a job's kind and features. The sensors get only the voltage at the terminals and its lowest dip, the current, the temperature, whether the watch is on the charger, and a new cell's curves. A new way to feed them would need its own claim.
+- **The gauge.** It shows a charge at which the voltage that it expects of a new cell matches the measured one, and holds still while its measurements do. Working out that expected voltage, and so the percent shown, is only tested.
+- **Charge.** The cell's first charge plus what it was given equals, exactly, what it gave, lost with capacity and still holds. It never holds less than nothing or more than its capacity. While the watch runs on its cell, it draws the idle current plus each feature in use, once, and at other times nothing. The charger gives its whole current until the ceiling, and nothing past it.
 - **Aging.** No month has more capacity, or less resistance, than the one before. Resistance follows the capacity lost. Aging leaves the state of charge as it was, to a thousandth of a percent, and books just the lost capacity's share of the charge. That each month does age the cell, by how much, and that a trial only stops early when its curves run out, are only tested.
 - **Shutdowns.** A watch that stays on was at or above the cutoff in every millisecond on its cell. One that shuts down couldn't carry its load then, or a millisecond later. The voltage is the resting voltage less current times resistance, rounded down once. Working out the temperature is only tested.
-- **Runtime.** A day's runtime is 24 hours, less the time from each shutdown to the next charge or midnight, and less the wait for a charge if the day began with the watch off. The average and the worst runtime are right for the days that they're given. Gathering those days for a report is only tested.
+- **Runtime.** A day's runtime is 24 hours, less the time from each shutdown to the next charge or midnight, and less the wait for a charge if the day began with the watch off. The average and the worst runtime are worked out correctly. Gathering the days for them is only tested.
 - **Unexpected shutdowns.** A shutdown is marked unexpected exactly when the true charge, rounded down to a thousandth of a percent, is above `empty_percent`. The month and day that are picked as a trial's first are the earliest with one. Picking the earliest among trials is only tested.
-- **Margins.** The worst-case load is never less than the real one. Noting a step's margins leaves the day's lowest no higher than the real voltage less the cutoff, at any of its moments above `empty_percent`, and changes nothing else in the watch. A day with an unexpected shutdown has a moment at risk no later than it, and the one that's picked as a trial's first is the earliest of its days'. An open alarm, or an open foreground job that uses no listed feature, is always among the jobs that the worst case is worked out from. Beyond that, which open jobs make up the worst case, and so a margin's exact value and the exact first moment at risk, are only tested. So is that a whole trial's other figures are the same with margins as without.
+- **Margins.** The worst-case load is never less than the real one, so no moment's margin is better than the real voltage less the cutoff. No unexpected shutdown comes before the trial's first moment at risk. That margins warn of pulses that *could* meet is only tested: it depends on when bookings are open, and on which open jobs count, alarms included. So a margin's exact value and the exact first moment at risk are only tested, as is that a trial's other figures are the same with margins as without.
 
-Reading a study, reading a value off a curve, giving each trial its wearer, ceiling and rule, and writing the reports are only tested. A study's ranges are checked as it's read. Overflow, a timetable's order and staying within a curve are checked at run time.
+Reading a study, reading a value off a curve, giving each trial its wearer, ceiling and rule, and writing the reports are only tested. So is keeping track of the lowest charge, lowest volts and lowest margin that the reports show. A study's ranges are checked as it's read. Overflow, a timetable's order and staying within a curve are checked at run time.
 
 Two slow models, which call none of the program's code, test the whole simulation:
 - src/model.tests ticks through a few crowded minutes of a new cell.
