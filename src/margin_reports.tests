@@ -223,3 +223,106 @@ test "a rule that holds work back puts off the first moment at risk" {
   expect days_of(chosen) == held_days
   _ = expect_agreement(chosen)
 }
+
+const late_backup_summary = """
+  Wearer runner, over 30 months
+                 first unexpected  first     lowest  average    worst  capacity    jobs     jobs     jobs  alarms
+  ceiling  rule  shutdown          at risk   margin  runtime  runtime    at end     run  waiting  expired  missed
+     100%  hold  none              month 25  -0.038    24:00    24:00     84.0%  58,204        0      626       0
+
+  Earliest at risk, with ceiling 100% and rule hold:
+    Month 25, sample day 2 (run), at 06:45:00.
+    The cell was 46.1% full, at 6.9 °C.
+    278 mA for radio + motor + screen + gps + heart would pull it from 3.823 V to 2.987 V.
+    The gauge last showed 34%.
+
+  """
+
+test "a backup that's held back is a risk, since two minutes earlier it shuts the watch down" {
+  var chosen = study.parse(example).narrowed("runner", 100, none)
+  chosen.months = 30
+  chosen.rules = Map.of_pairs([("hold", Rule { below_percent: 35, below_celsius: 15 })])
+  chosen.watch.jobs["backup"].ms = 600_000
+  chosen.watch.timers[1].at = clock("06:36")
+  expect chosen.run()[0].trials[0].life.first_unexpected()?.month == 25
+
+  chosen.watch.timers[1].at = clock("06:38")
+  expect summary_of(chosen) == late_backup_summary
+}
+
+fn cold(at: Str, until: Str) -> Activity {
+  Activity { at: clock(at), until: clock(until), exposure_percent: 100 }
+}
+
+fn gps(at: Str, until: Str) -> Activity {
+  Activity { at: clock(at), until: clock(until), uses: ["gps"] }
+}
+
+// One month of these days, on a cell of 3 ohms that has 6 in the cold.
+fn cold_study(rule_name: Text, rule: Rule, days: [(Text, List<Activity>)]) -> Study {
+  var chosen = study.parse(near_miss)
+  chosen.months = 1
+  chosen.rules = Map.of_pairs([(rule_name, rule)])
+  chosen.cell.resistance_ohms = 3
+  edit pat = chosen.wearers["pat"]
+  pat.days = Map.of(days, ((name, activities)) => (name, Habits { activities }))
+  pat.sample_days = pat.days.keys()
+  chosen
+}
+
+const backup_days = """
+  wearer,ceiling_percent,rule,month,sample_day,day_name,capacity_mah,resistance_factor,runtime_s,lowest_percent,lowest_volts,unexpected_shutdowns,ran_flat,first_shutdown_at,jobs_due,jobs_run,jobs_waiting,jobs_expired,alarms_due,alarms_rung,alarms_missed,margin_volts,first_risk_at
+  pat,100,cold,1,1,just inside,300.000,1.000,86400.000,59.830,3.583,0,0,,1,1,0,0,0,0,0,-0.042,07:10:59
+  pat,100,cold,1,2,just outside,300.000,1.000,86400.000,56.502,3.563,0,0,,1,1,0,0,0,0,0,0.118,
+  pat,100,cold,1,3,charger breaks it,300.000,1.000,86400.000,56.824,3.563,0,0,,1,1,0,0,0,0,0,-0.064,07:30:15
+  pat,100,cold,1,4,warmth breaks it,300.000,1.000,86400.000,56.416,3.563,0,0,,1,1,0,0,0,0,0,-0.066,07:31:30
+  pat,100,cold,1,5,late walk,300.000,1.000,86400.000,56.666,3.563,0,0,,1,1,0,0,0,0,0,0.231,
+  pat,100,cold,1,6,midnight does not,300.000,1.000,86400.000,63.166,3.763,0,0,,1,0,0,1,0,0,0,0.403,
+
+  """
+
+test "an open background job counts until one unbroken hold has lasted as long as it does" {
+  walk = cold("07:00", "08:00")
+  top_up = Activity { at: clock("07:20:10"), until: clock("07:20:20"), charging: true }
+  var chosen = cold_study("cold", Rule { below_celsius: 10 }, [
+    ("just inside", [walk, gps("07:10:59", "07:12")]),
+    ("just outside", [walk, gps("07:11:01", "07:12")]),
+    ("charger breaks it", [walk, top_up, gps("07:30:15", "07:31")]),
+    (
+      "warmth breaks it",
+      [cold("07:00", "07:20"), cold("07:21", "08:00"), gps("07:31:30", "07:33")],
+    ),
+    ("late walk", [cold("23:40", "00:30")]),
+    ("midnight does not", [gps("00:02", "00:03")]),
+  ])
+
+  chosen.watch.jobs["backup"] = JobType {
+    kind: :background,
+    uses: ["radio"],
+    ms: 600_000,
+    expires_after_s: 60,
+  }
+
+  chosen.watch.timers = [repeating("backup", "00:00", every_s: 86_400)]
+  expect days_of(chosen) == backup_days
+  _ = expect_agreement(chosen)
+}
+
+const ring_days = """
+  wearer,ceiling_percent,rule,month,sample_day,day_name,capacity_mah,resistance_factor,runtime_s,lowest_percent,lowest_volts,unexpected_shutdowns,ran_flat,first_shutdown_at,jobs_due,jobs_run,jobs_waiting,jobs_expired,alarms_due,alarms_rung,alarms_missed,margin_volts,first_risk_at
+  pat,100,quiet,1,1,just inside,300.000,1.000,86400.000,66.404,3.558,0,0,,2,2,0,0,0,0,0,0.029,
+  pat,100,quiet,1,2,just outside,300.000,1.000,86400.000,63.076,3.538,0,0,,2,2,0,0,0,0,0,0.189,
+
+  """
+
+test "an open job that would be skipped counts until the hold has lasted as long as it does" {
+  var chosen = cold_study("quiet", Rule { below_celsius: 10, skips: ["motor"] }, [
+    ("just inside", [cold("07:00", "07:30"), gps("07:01:04", "07:02")]),
+    ("just outside", [cold("07:00", "07:30"), gps("07:01:06", "07:02")]),
+  ])
+
+  chosen.watch.jobs["ring"] = JobType { kind: :foreground, uses: ["motor", "screen"], ms: 5000 }
+  chosen.watch.timers = [repeating("ring", "06:00", "09:00", every_s: 7200)]
+  expect days_of(chosen) == ring_days
+  _ = expect_agreement(chosen)
+}
