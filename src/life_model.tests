@@ -60,6 +60,7 @@ type Model {
   millicelsius: Int,
   gauge: Int = 0,
   has_dipped: Bool = false,
+  hold_began: Int? = none,
   millidays: Int = 0,
   millicycles: Int = 0,
   microamp_hours: Int,
@@ -224,6 +225,12 @@ fn Model.start_what_is_due(edit self) {
   }
 
   @settle()
+  if @is_docked() or not @is_held_by_readings() {
+    @hold_began = none
+  } else if @hold_began is none {
+    @hold_began = now
+  }
+
   if not @is_on or @is_held() { return }
   edit oldest = @tickets.first_where(ticket => ticket.job.kind is :background) else return
   if oldest.ends is none { oldest.ends = now + oldest.job.ms }
@@ -255,9 +262,9 @@ fn Model.draw(edit self, microamps: Int, ms: Int) -> Bool {
 
 fn Model.could_run(self, name: Text, job: JobType, moment: Int) -> Bool {
   if @tickets.any(ticket => ticket.ends is not none and ticket.name == name) { return true }
+  has_had_time_to_end = @hold_began is some(began) and moment - began >= job.ms
   @windows.any(window => moment < window.to and window.name == name)
-    and not (job.kind is :background and @is_held_by_readings())
-    and not @is_skipped(job)
+    and not (has_had_time_to_end and (job.kind is :background or @is_skipped(job)))
 }
 
 fn Model.microamps_for(self, uses: [Str]) -> Int {
@@ -316,16 +323,18 @@ fn Model.risk_at(self, moment: Int, microamps: Int) -> Shutdown {
   }
 }
 
-// Looks back over the stretch from `start` until now. A margin only rises when a window closes, so
-// it's lowest just before one does, or at the last moment that has one.
+// Looks back over the stretch from `start` until now. A margin only rises when a window closes or a
+// hold has lasted as long as a job, so it's lowest just before that, or at the last moment that has
+// one.
 fn Model.look_back(edit self, start: Int, microamps: Int) {
   empty = @study.watch.empty_percent.units
   if @level_at(start, microamps) <= empty { return }
   var end = @now
   while @level_at(end, microamps) <= empty { end -= 1 }
 
-  closings = @windows.map(window => window.to - 1).filter(last => last < end)
-  for last in closings.sorted() + [end] {
+  var rises = @windows.map(window => window.to)
+  if @hold_began is some(began) { rises += @study.watch.jobs.map((_, job) => began + job.ms) }
+  for last in rises.map(rise => rise - 1).filter(last => start <= last < end).sorted() + [end] {
     margin = @margin_at(last, microamps)
     @log.lowest_margin = min(margin, @log.lowest_margin else margin)
     if margin >= 0 or @log.first_risk is not none { continue }

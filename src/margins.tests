@@ -1,8 +1,10 @@
 // Tests of the margins of single days, in round numbers.
-import ./cell { Percent }
-import ./device { Booking, Design }
+import time { TimeOfDay }
+import ./cell { Cell, Percent }
+import ./device { Booking, Design, JobType }
+import ./jobs { Kind }
 import ./routine { Activity, Habits, day_ms }
-import ./samples { clock, hardware_of, plain_design, wearer_with }
+import ./samples { clock, hardware_of, plain_cell, plain_design, wearer_with }
 import ./shedding { Rule }
 import ./watch { DayLog, Policy, Watch }
 
@@ -22,10 +24,12 @@ fn log_of(
   rule: Rule = Rule {},
   design: Design = plain_design(),
   activities: List<Activity> = [],
+  cell: Cell = plain_cell(),
 ) -> DayLog {
   wearer = wearer_with([Habits { activities, jobs }])
   weather = wearer.weather(1)
-  var watch = Watch(hardware_of(design), Policy { ceiling, rule }, weather, with_margins: true)
+  var watch =
+    Watch(hardware_of(design, cell), Policy { ceiling, rule }, weather, with_margins: true)
   watch.live(wearer.plan(design, "test")[0], weather)
 }
 
@@ -92,6 +96,30 @@ test "a dip only leaves a job out once the rule has been asked again" {
   rule = Rule { after_dip_below_volts: 3.39, skips: ["motor"] }
   log = log_of([open("buzz", "00:00", "02:00")], 50, rule, activities: [call, docked("02:00")])
   expect log.lowest_margin == 288
+}
+
+fn near_one(ms: Int) -> TimeOfDay { TimeOfDay.from_ms_since_midnight(hour + ms) }
+
+// The watch is cold from 01:00. A job and a burst of GPS are tried at every tick around then. The
+// cell's voltage doesn't depend on its charge, so moving the job changes nothing else.
+test "wherever an open job is really due, the voltage is no lower than the margin warned" {
+  (kind, tick_ms) = (each(Kind.all), each(1, 200_000))
+  (ms, due, burst) = (each(1..4) * tick_ms, each(-3..4) * tick_ms, each(-3..4) * tick_ms)
+  var design = plain_design()
+  expires_after_s: device.Seconds? = if kind is :background { 3600 } else { none }
+  design.jobs["ping"] = JobType { kind, uses: ["radio"], ms, expires_after_s }
+  activities = [
+    Activity { at: clock("00:59"), until: clock("01:30"), exposure_percent: 100 },
+    Activity { at: near_one(burst), until: near_one(burst + tick_ms), uses: ["gps"] },
+  ]
+
+  cell = Cell { ..plain_cell(), capacity_mah: 100_000, volts_by_charge: [(0, 4), (100, 4)] }
+  rule = Rule { below_celsius: 10, skips: ["radio"] }
+  warned = log_of([open("ping", "00:00", "00:00")], 90, rule, design, activities, cell)
+  moved = log_of([Booking { job: "ping", at: near_one(due) }], 90, rule, design, activities, cell)
+  expect warned.lowest_margin is some(margin)
+    and moved.lowest_millivolts is some(millivolts)
+    and margin <= millivolts - 3000
 }
 
 fn docked(at: Str) -> Activity {
