@@ -47,6 +47,7 @@
 - The summary's "Earliest" and "Earliest at risk" go by month alone. Of trials that tie, they take the first in the table.
 - The moment between two stretches of steady load has a margin in each, as it has a voltage in each for "lowest volts". A booking that opens then counts only in the later one, so it doesn't meet a pulse that has just ended. One that closes then counts in neither.
 - So midnight has a margin in both days. In the day that it ends, it's written `24:00:00`.
-- The rule isn't asked again because a booking closes. So a dip leaves background jobs, and those that would be skipped, out of the worst case only once a job is next due or ends, an activity begins or ends, or the minute turns.
+- The rule isn't asked again because a booking closes, or because a hold has lasted as long as a job. So a dip begins a hold only once a job is next due or ends, an activity begins or ends, or the minute turns.
+- A job is left out of the worst case from the very millisecond in which the hold has lasted for its `ms`. A hold that begins with the trial is timed from then, like any other.
 - A watch that runs down to its cutoff shuts down in the last millisecond that it can carry. If that's unexpected, the moment is at risk though its margin may be zero or more, and its story then shows a voltage that isn't under the cutoff.
 - Figures in reports are rounded down, so the parts of a total may add up to slightly less.

@@ -45,7 +45,7 @@ Wearer runner, over 48 months
 ceiling  rule        shutdown          at risk   margin  runtime  runtime    at end     run  waiting  expired  missed
    100%  none        month 24, at 40%  month 13  -0.278    23:46    21:15     78.1%  93,072        0    1,056       0
    100%  take-turns  month 37, at 28%  month 13  -0.627    23:57    21:45     77.9%  93,990        0      138       0
-   100%  under-35    month 37, at 50%  month 24  -0.112    23:58    21:15     77.9%  93,720        0      408       0
+   100%  under-35    month 37, at 50%  month 24  -0.115    23:58    21:15     77.9%  93,720        0      408       0
    100%  after-dip   month 37, at 50%  month 36  -0.286    23:55    21:15     78.0%  93,299        0      829       0
 
 …
@@ -62,7 +62,9 @@ A booking with `every_s` is **open** from its `at` until just before its `until`
 - those of every alarm and foreground job that's running or open;
 - those of the one background job, running or open, that adds the most current. Of equals, it's the first in `jobs`.
 
-A background job that's open but not running is left out if the rule, when last asked, postponed work because of the gauge, the thermometer or a dip. `while_busy` leaves nothing out, since a pulse can land on work that has begun. A foreground job that's open but not running is left out if the rule, when last asked, would have skipped it.
+A **hold** begins when the rule is asked off the charger, and postpones work because of the gauge, the thermometer or a dip. It ends on the charger, or when the rule is asked and none of those holds. Midnight, a new month and a change of reason don't end it.
+
+A background job that's open but not running is left out once the hold has lasted for that job's `ms`, and so is a foreground job that the rule would skip. Until then it counts, since it could have begun just before the hold. It does so even if its booking opened during the hold. `while_busy` leaves nothing out, since a pulse can land on work that has begun.
 
 The **margin** is the voltage that this load would give, less the cutoff. Every moment that the watch runs on its cell has one, while the cell holds more than `empty_percent`. A moment is **at risk** if its margin is below zero, or if the watch shuts down unexpectedly then.
 

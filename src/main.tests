@@ -172,7 +172,7 @@ const near_miss_summary = """
   ceiling  rule        shutdown          at risk  margin  runtime  runtime    at end   run  waiting  expired  missed
      100%  none        month 5, at 80%   month 3  -1.554    17:35    11:10     86.0%   684        0      276       0
      100%  take-turns  month 5, at 80%   month 3  -1.554    17:35    11:10     86.0%   684        0      276       0
-     100%  warm-only   month 5, at 80%   month 5  -0.474    17:35    11:10     86.0%   684        0      276       0
+     100%  warm-only   month 5, at 80%   month 3  -1.542    17:35    11:10     86.0%   684        0      276       0
 
   Earliest, with ceiling 100% and rule none:
     Month 5, sample day 1 (work), at 07:10:00.

@@ -134,7 +134,7 @@ const late_sync_summary = """
   ceiling  rule        shutdown          at risk   margin  runtime  runtime    at end     run  waiting  expired  missed
      100%  none        month 37, at 28%  month 13  -0.582    23:59    22:30     81.9%  74,486        0       32       0
      100%  take-turns  month 37, at 28%  month 13  -0.582    23:59    22:30     81.9%  74,486        0       32       0
-     100%  under-35    none              month 24  -0.114    24:00    24:00     81.9%  74,402        0      116       0
+     100%  under-35    none              month 24  -0.136    24:00    24:00     81.9%  74,402        0      116       0
 
   Earliest, with ceiling 100% and rule none:
     Month 37, sample day 6 (long run), at 08:00:01.

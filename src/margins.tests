@@ -3,6 +3,7 @@ import time { TimeOfDay }
 import ./cell { Cell, Percent }
 import ./device { Booking, Design, JobType }
 import ./jobs { Kind }
+import ./life
 import ./routine { Activity, Habits, day_ms }
 import ./samples { clock, hardware_of, plain_cell, plain_design, wearer_with }
 import ./shedding { Rule }
@@ -90,12 +91,47 @@ test "skips leaves out an open foreground job that uses a listed feature, and ne
 }
 
 test "a dip only leaves a job out once the rule has been asked again" {
-  // The rule sees the call's dip as the minute turns, at 3.489 V. Until then, the motor could add
-  // its 100 mA. Had it counted to the end of the call, the margin would be 8 mV less.
+  // The rule sees the call's dip as the minute turns, at 3.489 V. Until 200 ms later, the motor
+  // could add its 100 mA. Had it counted to the end of the call, the margin would be 8 mV less.
   call = Activity { at: clock("00:59:59"), until: clock("01:00:30"), uses: ["radio"] }
   rule = Rule { after_dip_below_volts: 3.39, skips: ["motor"] }
   log = log_of([open("buzz", "00:00", "02:00")], 50, rule, activities: [call, docked("02:00")])
   expect log.lowest_margin == 288
+}
+
+fn outdoors(at: Str, until: Str) -> Activity {
+  Activity { at: clock(at), until: clock(until), exposure_percent: 100 }
+}
+
+// The hold begins at 01:00, at 39% and 3 ohms. That's enough for the radio or the motor, not both.
+test "a held job counts for exactly its length, even if its booking opened during the hold" {
+  (at, first_risk): (Str, Int?) = each(("01:00:00.999", hour + 999), ("01:00:01", none))
+  jobs = [open("sync", each("00:00", "01:00:00.500"), "01:10"), once("wake", at)]
+  activities = [outdoors("00:59", "01:30"), docked("01:30")]
+  log = log_of(jobs, 40, Rule { below_celsius: 10 }, activities: activities)
+  expect log.first_risk?.at == first_risk
+}
+
+test "a hold goes on when the gauge takes over from the thermometer" {
+  // The gauge first shows 18% at 01:00. The thermometer shows the warmth a minute after the door.
+  (indoors_at, first_risk): (Str, Int?) = each(("00:59", none), ("00:58", hour + 500))
+  jobs = [open("sync", "00:30", "02:00"), once("wake", "01:00:00.500")]
+  activities = [outdoors("00:10", indoors_at), docked("02:00")]
+  rule = Rule { below_celsius: 10, below_percent: 19 }
+  log = log_of(jobs, 19.99, rule, Design { ..plain_design(), cutoff_volts: 2.99 }, activities)
+  expect log.first_risk?.at == first_risk
+}
+
+test "a hold goes on into a new month" {
+  top_up = Activity { at: clock("01:00"), until: clock("02:00"), charging: true }
+  wearer = wearer_with([Habits { jobs: [open("sync", "00:00", "00:00")], activities: [top_up] }])
+  policy = Policy { ceiling: 100, rule: Rule { below_celsius: 40 } }
+  days = wearer.plan(plain_design(), "test")
+  lived = life.live(hardware_of(plain_design()), policy, wearer, days, 2, with_margins: true)
+
+  // The radio counts just after the top-up, and not at midnight, when the cell is 22% lower.
+  log = lived.months[1].days[0].log
+  expect log.lowest_margin == log.lowest_millivolts.map(millivolts => millivolts - 3000)
 }
 
 fn near_one(ms: Int) -> TimeOfDay { TimeOfDay.from_ms_since_midnight(hour + ms) }

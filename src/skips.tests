@@ -160,9 +160,9 @@ const quiet_margins = """
   Wearer pat, over 8 months
                        first unexpected  first    lowest  average    worst  capacity  jobs     jobs     jobs  alarms
   ceiling  rule        shutdown          at risk  margin  runtime  runtime    at end   run  waiting  expired  missed
-     100%  cold        month 5, at 80%   month 5  -0.474    17:35    11:10     86.0%   684        0      276       0
-     100%  cold-quiet  none              month 5  -0.395    24:00    24:00     86.0%   944        0       16       0
-     100%  cold-empty  month 5, at 80%   month 5  -0.474    17:35    11:10     86.0%   684        0      276       0
+     100%  cold        month 5, at 80%   month 3  -1.542    17:35    11:10     86.0%   684        0      276       0
+     100%  cold-quiet  none              month 3  -1.542    24:00    24:00     86.0%   944        0       16       0
+     100%  cold-empty  month 5, at 80%   month 3  -1.542    17:35    11:10     86.0%   684        0      276       0
      100%  busy-quiet  month 5, at 80%   month 3  -1.554    17:35    11:10     86.0%   684        0      276       0
 
   Earliest, with ceiling 100% and rule cold:
@@ -171,7 +171,7 @@ const quiet_margins = """
     150 mA for motor + screen + gps pulled it from 3.884 V to 2.984 V.
     The gauge last showed 57%.
 
-  Earliest at risk, with ceiling 100% and rule busy-quiet:
+  Earliest at risk, with ceiling 100% and rule cold:
     Month 3, sample day 1 (work), at 07:01:00.
     The cell was 83.3% full, at 0.0 °C.
     270 mA for radio + motor + screen + gps would pull it from 3.900 V to 2.820 V.
@@ -179,7 +179,7 @@ const quiet_margins = """
 
   """
 
-test "a watch that skips the motor is still at risk until its thermometer shows the cold" {
+test "a watch that skips the motor is still at risk as its thermometer first shows the cold" {
   expect four_rules_summary(with_margins: true) == quiet_margins
 }
 

@@ -81,6 +81,7 @@ pub type Watch {
   weather: Weather,
   scene: Scene = Scene {},
   openings: List<Opening> = [],  // today's
+  held_since: Int? = none,       // while the gauge, the thermometer or a dip holds work back
   today: DayLog,
   spans: ProofOnly<List<Span>> = proof_only([]),  // today's steps
 }
@@ -369,9 +370,14 @@ fn Watch.start_work(edit self) {
   spec job = if old @is_on and not is_held { (old @jobs).next_in_turn(old @now) } else { none }
   claim jobs.has_started(job, @now, old @jobs.running, @jobs.running)
   claim @jobs.counts.alarms_missed == old @jobs.counts.alarms_missed
-  claim identical(self, Watch { ..old self, jobs: @jobs })
+  claim identical(self, Watch { ..old self, jobs: @jobs, held_since: @held_since })
 
-  if @is_on and not @is_postponing() { @jobs.start_background(@now) }
+  if not @is_on { return }
+
+  // Being busy is no hold, since a pulse can land on work that has begun.
+  is_holding = @policy.rule.postpones(@sensors.reading, is_busy: false, @scene.is_charging)
+  @held_since = if is_holding { @held_since else @now } else { none }
+  if not @is_postponing() { @jobs.start_background(@now) }
 }
 
 fn Watch.is_postponing(self) -> Bool {

@@ -74,7 +74,8 @@ fn Watch.note_margins(edit self, ms: Size) {
   lasts = @battery.endurance(load, @device.design.cutoff_volts.units, ms).ms
   last = @battery.last_above(@device.design.empty_percent, load, lasts) else return
 
-  // A booking's job is due as it opens, so none opens inside a step. But any number may close.
+  // A booking's job is due as it opens, so none opens inside a step. But any number may stop
+  // counting.
   var from: Size = 0
   while from <= last {
     invariant every moment in 0..from { @is_no_kinder_at(load, moment) }
@@ -87,23 +88,32 @@ fn Watch.note_margins(edit self, ms: Size) {
       lasts >= min(from, ms)
     }
 
-    to = @last_before_closing(from, last)
+    to = @last_before_change(from, last)
     @note_stretch(load, from, to, ends_in_shutdown: to == lasts and lasts < ms)
     from = to + 1
   }
 }
 
-// The last moment before a booking next closes after `from`, or `limit` if that's sooner.
-fn Watch.last_before_closing(self, from: Size, limit: Size) -> Size {
+// The last moment before an open job next stops counting after `from`, or `limit` if that's sooner.
+fn Watch.last_before_change(self, from: Size, limit: Size) -> Size {
   claim min(from, limit) <= result <= limit
 
   var last = limit
   for opening in @openings {
-    closes = opening.to - @now % day_ms
-    if from < closes <= last { last = closes - 1 }
+    stops = @counts_until(opening)
+    if from < stops <= last { last = stops - 1 }
   }
 
   last
+}
+
+// The moment from which an open job is left out. A job that's held back or skipped could have begun
+// just before the hold did, so it counts until the hold has lasted as long as it does.
+fn Watch.counts_until(self, opening: Opening) -> Int {
+  closes = opening.to - @now % day_ms
+  began = @held_since else return closes
+  is_stopped = opening.job.kind is :background or @would_skip(opening.job)
+  if is_stopped { min(closes, began + opening.job.ms - @now) } else { closes }
 }
 
 // Notes the margins of some moments that all have the same worst case.
@@ -144,7 +154,7 @@ fn Watch.note_stretch(edit self, load: Load, from: Size, to: Size, ends_in_shutd
   }
 }
 
-// The jobs that are running or open, less the open jobs that the rule would hold back or skip.
+// The jobs that are running or open, less the open jobs that a hold has ruled out.
 fn Watch.possible_jobs(self, moment: Size) -> List<Job> {
   claim @jobs.running.all(entry => result.has(entry.job))
 
@@ -157,15 +167,9 @@ fn Watch.possible_jobs(self, moment: Size) -> List<Job> {
     }
   }
 
-  // Being busy holds nothing back here, since a pulse can land on work that has begun.
-  is_held = @policy.rule.postpones(@sensors.reading, is_busy: false, is_charging: false)
-  start = @now % day_ms
   var possible = @jobs.running.map(entry => entry.job)
   for opening in @openings {
-    is_open = opening.from <= start and start + moment < opening.to
-    if is_open
-        and not (is_held and opening.job.kind is :background)
-        and not @would_skip(opening.job) {
+    if opening.from <= @now % day_ms and moment < @counts_until(opening) {
       possible.push_unique(opening.job)
     }
   }

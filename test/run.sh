@@ -20,4 +20,4 @@ low='"below_percent": 35, "below_celsius": 15'
 sed "s/\"none\": {}/\"hold\": { $low }, \"quiet\": { $low, \"skips\": [\"motor\"] }/" "$example" |
   "$PROGRAM" - --wearer runner --ceiling 100 --margins > skips
 expect_text skips 'hold        month 48, at 30%  month 37  -0.090'
-expect_text skips 'quiet       none              none       0.033'
+expect_text skips 'quiet       none              month 48  -0.011'
