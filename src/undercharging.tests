@@ -22,9 +22,9 @@ fn short_study(charger_ma: Milliamps, wearers: [(Text, List<Text>)]) -> Study {
   chosen
 }
 
-// The example's runner, with only "run" days and a charge that ends at 10:10.
-fn hurried_runner(days_listed: Int) -> Study {
-  var chosen = study.parse(example.replace(`"until": "11:00"`, `"until": "10:10"`))
+// The example's runner, with only "run" days and a charge that's cut short.
+fn hurried_runner(days_listed: Int, unplugged_at: Str = "10:10") -> Study {
+  var chosen = study.parse(example.replace("11:00", unplugged_at))
   chosen.months = 12
   chosen.wearers["runner"].sample_days = List.filled(days_listed, "run")
   chosen.narrowed("runner", 100, "none")
@@ -197,4 +197,29 @@ test "one added day is singular, and a thousand have a comma" {
   // It's short by a microamp hour a day, which never runs it down.
   barely = short_study(115.144, [("pat", ["work"])])
   expect summary_of(Study { ..barely, months: 34 }).ends_with("adds 1,020 days.\n")
+}
+
+const sixteen_runs_summary = """
+  Wearer runner, over 12 months
+                 first unexpected  average    worst  capacity    jobs     jobs     jobs  alarms
+  ceiling  rule  shutdown          runtime  runtime    at end     run  waiting  expired  missed
+     100%  none  month 10, at 6%     23:44    21:30     94.0%  53,938        0      590       0
+
+  Earliest, with ceiling 100% and rule none:
+    Month 10, sample day 1 (run), at 07:15:00.
+    The cell was 6.1% full, at 14.5 °C.
+    253 mA for radio + motor + gps + heart pulled it from 3.543 V to 2.883 V.
+    The gauge last showed 5%.
+  With ceiling 100% and rule none, the routine charges less than it uses, but 16 days can't go round again, so a shutdown may come months sooner.
+
+  """
+
+test "a list of 16 puts off a shutdown from month 2 to month 10, and the summary warns of that" {
+  expect summary_of(hurried_runner(16, "10:18:30")) == sixteen_runs_summary
+  expect summary_of(hurried_runner(30, "10:18:30"))
+    .ends_with("but 30 days can't go round again, so a shutdown may come months sooner.\n")
+
+  whole_month = summary_of(hurried_runner(31, "10:18:30"))
+  expect whole_month.contains("month 2, at 12%") and not whole_month.contains("the routine")
+  expect not summary_of(hurried_runner(16, "11:00")).contains("the routine")
 }
