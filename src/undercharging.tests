@@ -4,7 +4,9 @@ import ./curve { Milli }
 import ./daily
 import ./life { SampleDay }
 import ./monthly
-import ./routine { Wearer }
+import ./routine { Activity, Wearer }
+import ./samples { clock }
+import ./shedding { Rule }
 import ./study { Study }
 import ./summary
 
@@ -222,4 +224,38 @@ test "a list of 16 puts off a shutdown from month 2 to month 10, and the summary
   whole_month = summary_of(hurried_runner(31, "10:18:30"))
   expect whole_month.contains("month 2, at 12%") and not whole_month.contains("the routine")
   expect not summary_of(hurried_runner(16, "11:00")).contains("the routine")
+}
+
+// Three months, in which only the one that's warm falls short. In the others, the rule skips the
+// morning's motor, which brings a day down to 115 mAh.
+fn short_when_warm(days_listed: Int, warm_month: Int) -> Study {
+  var chosen = short_study(115.1, [("pat", List.filled(days_listed, "work"))])
+  chosen.months = 3
+  chosen.rules = Map.of_pairs([("quiet", Rule { below_celsius: 20, skips: ["motor"] })])
+  chosen.watch.jobs["alarm"].kind = :foreground
+  edit pat = chosen.wearers["pat"]
+  pat.outdoor_celsius[warm_month - 1] = 30
+  pat.every_day.activities = [
+    Activity { at: clock("06:00"), until: clock("08:00"), exposure_percent: 100 },
+  ]
+  chosen
+}
+
+test "a short round in any month gets one note, unless the list is a whole month" {
+  (listed, warm_month) = (each(1..=31), each(1..=4))
+  endings: List<Text> = match listed {
+    _ if warm_month == 4 => []
+    1..=15 => ["which adds {31.round_down(listed) - listed} days."]
+    16..=30 => ["but {listed} days can't go round again, so a shutdown may come months sooner."]
+    else => []
+  }
+
+  chosen = short_when_warm(listed, warm_month)
+  findings = chosen.run()
+  notes = endings.map(ending => "the routine charges less than it uses, {ending}")
+  expect summary.report(chosen, findings).lines()[4..].map(line => copy line)
+    == notes.map(note => "With ceiling 100% and rule quiet, {note}")
+
+  expect monthly.report(chosen, findings).lines()[6..7 + notes.size].map(line => copy line)
+    == notes.map(note => "Note: {note}") + [""]
 }
