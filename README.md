@@ -156,7 +156,7 @@ A study is one JSON object. Numbers have up to three decimal places, and an unkn
 
 One pass through `sample_days` is a **round**. It falls short when the charge drawn from the cell is more than `charger_ma` times all of its time on the charger, even at the ceiling. The month then lives another whole round, unless that would take it past 31 days. Added days are sample days in every way: they have the month's weather and cell, are numbered on from the last, and count in every report and in the month's aging. The summary and `months` say how many a trial had, as in `Note: the routine charges less than it uses, which adds 29 days.`
 
-A list of 16 to 30 days can't go round again, so if it charges less than it uses, the watch still runs down somewhat slowly.
+A list of 16 to 30 days can't go round again, so if it charges less than it uses, the watch runs down too slowly. If any of a trial's rounds falls short, the reports then warn of it, as in `Note: the routine charges less than it uses, but 16 days can't go round again, so a shutdown may come months sooner.` A list of 31 is a whole month, and gets neither note.
 
 The cell is a voltage behind a resistance, and loads are steady currents. Slow polarization, self-heating and a charger's taper aren't modeled. NOTES.md has the smaller rules.
 

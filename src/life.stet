@@ -66,7 +66,8 @@ spec fn Month.is_forewarned(self) -> Bool {
 // There are fewer months than were asked for if the cell outlived its aging curves.
 pub data Life {
   months: List<Month>,
-  added_days: Int,  // those after each month's first round
+  added_days: Int,        // those after each month's first round
+  unrepeated_days: Int?,  // how many are listed, if a round of 16 to 30 fell short
   battery: Battery,
   jobs: Jobs,
 }
@@ -136,7 +137,11 @@ pub fn live(
   }
 
   added_days = months.sum(month => month.days.size - days.size)
-  Life { months, added_days, battery: watch.battery, jobs: watch.jobs }
+  is_unrepeated = days.size < max_sample_days < 2 * days.size
+    and months.any(month => falls_short(month.days, hardware.device.design.charger_ma))
+
+  unrepeated_days = if is_unrepeated { days.size } else { none }
+  Life { months, added_days, unrepeated_days, battery: watch.battery, jobs: watch.jobs }
 }
 
 fn live_month(edit watch: Watch, days: [Day], weather: routine.Weather) -> Month {

@@ -44,6 +44,10 @@ fn section(study: Study, wearer_name: Str, trial: Trial, with_margins: Bool) -> 
   text += unicode.format_table(rows, List.filled(rows[0].size, unicode.Align.right))
   if life.months.size < study.months { text += line("Note: {summary.outlived_curves(life)}") }
   if life.added_days > 0 { text += line("Note: {summary.fell_short(life)}") }
+  if life.unrepeated_days is some(listed) {
+    text += line("Note: {summary.could_not_repeat(listed)}")
+  }
+
   if life.first_unexpected() is some(incident) {
     text += "\nFirst unexpected shutdown:\n" + summary.story(incident, "pulled")
   }

@@ -59,6 +59,10 @@ fn section(study: Study, findings: Findings, with_margins: Bool) -> Text {
     if trial.life.added_days > 0 {
       text += line("With {choices(trial)}, {fell_short(trial.life)}")
     }
+
+    if trial.life.unrepeated_days is some(listed) {
+      text += line("With {choices(trial)}, {could_not_repeat(listed)}")
+    }
   }
 
   text
@@ -121,6 +125,11 @@ pub fn outlived_curves(life: Life) -> Text {
 
 pub fn fell_short(life: Life) -> Text {
   "the routine charges less than it uses, which adds {life.added_days.with_noun("day")}."
+}
+
+pub fn could_not_repeat(days_listed: Int) -> Text {
+  "the routine charges less than it uses, but {days_listed} days can't go round again, "
+    + "so a shutdown may come months sooner."
 }
 
 pub fn average_on_ms(days: [SampleDay]) -> Int {

@@ -140,6 +140,8 @@ const one_and_sixteen_summary = """
   ceiling  rule  shutdown          runtime  runtime    at end   run  waiting  expired  missed
      100%  none  none                24:00    24:00    100.0%    16        0        0       0
       90%  none  none                24:00    24:00    100.0%    16        0        0       0
+  With ceiling 100% and rule none, the routine charges less than it uses, but 16 days can't go round again, so a shutdown may come months sooner.
+  With ceiling 90% and rule none, the routine charges less than it uses, but 16 days can't go round again, so a shutdown may come months sooner.
 
   """
 
