@@ -333,6 +333,22 @@ test "a weekly timer is refused, and not run daily" with scenarios {
   })
 }
 
+test "a burst that ends in the millisecond that it begins is refused, and not run for a day"
+    with scenarios {
+  with_tool(() => {
+    (list, entry, place) = each(
+      (`"exposure_percent": 100 }`, `"uses": ["radio"]`, "wearers.pat.days.work.activities[1]"),
+      (`"every_s": 900 }`, `"job": "sync", "every_s": 1`, "watch.timers[1]"),
+    )
+
+    burst = `, { "at": "12:00:00.0001", "until": "12:00:00.0009", ` + entry + " }"
+    expect run_command("-", input: near_miss.replace(list, list + burst)) == CommandResult {
+      exit_code: 1,
+      stderr: "watch-aging: {place}: can't end later in the same millisecond that it begins\n",
+    }
+  })
+}
+
 test "a rule that skips an unknown feature is refused, even if another rule is picked"
     with scenarios {
   with_tool(() => {
