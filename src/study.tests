@@ -122,3 +122,63 @@ test "the wrist's temperature is checked even if the watch goes straight on the 
     message: "wearer runner: resistance_by_celsius and pace_by_celsius must both reach 46 °C",
   }
 }
+
+// Times around 12:00:00, each with how many billionths of a nanosecond after that it is.
+const fine_times: List<(Text, Int)> = [
+  ("12:00", 0),
+  ("12:00:00.0000", 0),
+  ("12:00:00.000000000000000001", 1),
+  ("12:00:00.00005", 50_000_000_000_000),
+  ("12:00:00.0001", 100_000_000_000_000),
+  ("12:00:00.00010", 100_000_000_000_000),
+  ("12:00:00.0009", 900_000_000_000_000),
+  ("12:00:00.000999999999999999", 999_999_999_999_999),
+  ("12:00:00.001", 1_000_000_000_000_000),
+  ("12:00:00.0011", 1_100_000_000_000_000),
+  ("12:00:00.01", 10_000_000_000_000_000),
+  ("12:00:01.0001", 1_000_100_000_000_000_000),
+]
+
+test "an activity or a booking lasts as long as it's written, to the millisecond, or is refused" {
+  ((at, from), (until, to)) = (each(fine_times), each(fine_times))
+  times = `"at": ` + json.quote(at) + `, "until": ` + json.quote(until)
+  is_booking = each(false, true)
+  habits = if is_booking {
+    `"rest": { "jobs": [{ "job": "lap", "every_s": 86400, ` + times + " }] }"
+  } else {
+    `"rest": { "activities": [{ "uses": ["radio"], ` + times + " }] }"
+  }
+
+  source = example.replace(`"rest": {}`, habits)
+  (first_ms, last_ms) = (from / 1_000_000_000_000_000, to / 1_000_000_000_000_000)
+  if from < to and first_ms == last_ms {
+    expect parse(source) fails Mistake { .. }
+    return
+  }
+
+  // The runner's first sample day is a rest, and the second is a run.
+  study = parse(source)
+  runner = Wearer { ..study.wearers["runner"], sample_days: ["rest", "run"] }
+  days = runner.plan(study.watch, "runner")
+  noon = 43_200_000
+  ends = noon + last_ms + if to > from { 0 } else { routine.day_ms }
+  if is_booking {
+    expect days[0].openings.last().map(open => (open.from, open.to)) == (noon + first_ms, ends)
+  } else {
+    expect radio_switches(days) == [noon + first_ms, ends]
+  }
+}
+
+// When an activity turns the radio on or off, counted from the first day's start.
+fn radio_switches(days: [Day]) -> List<Int> {
+  var switches = List<Int>()
+  for index, day in days {
+    for cue in day.cues {
+      :enter(scene) = cue.change else continue
+      was_on = switches.size % 2 == 1
+      if scene.features.has(0) != was_on { switches.push(index * routine.day_ms + cue.at) }
+    }
+  }
+
+  switches
+}
