@@ -32,7 +32,7 @@
 - Curves are never extended. A study is refused if the cell could reach a temperature outside its curves, and a trial stops, with a note, when it outlives an aging curve.
 - A feature draws its current once, however many jobs and activities use it.
 - The cell's temperature moves once a minute, toward what's around it as that minute ends. So an exposure of seconds counts as a whole minute or as none. It moves in whole thousandths of a degree, and so stops up to `thermal_minutes` thousandths short.
-- A time of day is cut to the millisecond. A kind of day that isn't in `sample_days` isn't checked for unknown names, though its ranges are, such as that of `every_s`.
+- A kind of day that isn't in `sample_days` isn't checked for unknown names, though its ranges are, such as that of `every_s`, and so is an `until` that's later in the same millisecond as its `at`. The same goes for a wearer that `--wearer` leaves out.
 - Where activities overlap, the greatest exposure counts, and the charger's temperature overrides it.
 - Background jobs run one at a time, oldest first. Of those due together, yesterday's bookings come first, and then the order is `timers`, `every_day` and the day's own. One that has started is never interrupted by a rule, so a foreground job can still land on top of it.
 - A background job has to start less than `expires_after_s` after it's due. It goes on waiting while the watch is off. A foreground job that's due then expires at once.

@@ -153,6 +153,7 @@ A study is one JSON object. Numbers have up to three decimal places, and an unkn
 - An **activity** has `at` and `until`, such as `"06:30"` or `"06:30:00.250"`, the features that it `uses`?, `charging`?, and `exposure_percent`?, which is how far it takes the watch from wrist to outdoor temperature.
 - A **booking** has a `job` and `at`. With `every_s`?, from 1 to 86,400, the job repeats until just before `until`?, or else midnight. It starts afresh each day, so put a weekly job on one of seven sample days.
 - An `until` that isn't later than its `at` is on the next day.
+- Times are cut to the millisecond. So an `until` that's later than its `at` as written, but in the same millisecond, is a mistake in the study.
 
 One pass through `sample_days` is a **round**. It falls short when the charge drawn from the cell is more than `charger_ma` times all of its time on the charger, even at the ceiling. The month then lives another whole round, unless that would take it past 31 days. Added days are sample days in every way: they have the month's weather and cell, are numbered on from the last, and count in every report and in the month's aging. The summary and `months` say how many a trial had, as in `Note: the routine charges less than it uses, which adds 29 days.`
 

@@ -1,8 +1,8 @@
 // The watch's hardware and firmware: what each feature draws, and which features each job uses.
 import json { Json }
-import time { TimeOfDay }
 import ./cell { Milliamps, Percent, Volts }
 import ./jobs { Job, Kind }
+import ./written_time { WrittenTime }
 
 // A mistake in a study that no single field shows, such as a name that isn't defined.
 pub data Mistake { message: Text }
@@ -17,8 +17,15 @@ pub data JobType { kind: Kind, uses: List<Text>, ms: PulseMs, expires_after_s: S
     "must give expires_after_s if its kind is background, and not otherwise"
 
 // When a job is due: at one time, or at intervals from then until just before `until` or midnight.
-pub data Booking { job: Text, at: TimeOfDay, every_s: Interval? = none, until: TimeOfDay? = none }
-  where until is none or every_s is not none, "can't give until without every_s"
+pub data Booking {
+  job: Text,
+  at: WrittenTime,
+  every_s: Interval? = none,
+  until: WrittenTime? = none,
+}
+  where until is none or every_s is not none, "can't give until without every_s",
+    not (until is some(end) and at.is_just_before(end)),
+    "can't end later in the same millisecond that it begins"
 
 // A study's "watch" is read straight into a Design.
 pub data Design {

@@ -79,13 +79,13 @@ fn Model.lay_out(edit self) {
   for number in -1..@study.months * 31 {
     habits = @wearer.days[names[number.floor_mod(names.size)]]
     for activity in @wearer.every_day.activities + habits.activities {
-      from = number * day + activity.at.ms_since_midnight()
-      @spells_to_come.push(Spell { from, to: next_time(from, activity.until), activity })
+      from = number * day + activity.at.cut.ms_since_midnight()
+      @spells_to_come.push(Spell { from, to: next_time(from, activity.until.cut), activity })
     }
 
     for booking in @study.watch.timers + @wearer.every_day.jobs + habits.jobs {
-      var due = number * day + booking.at.ms_since_midnight()
-      end = next_time(due, booking.until else TimeOfDay.from_ms_since_midnight(0))
+      var due = number * day + booking.at.cut.ms_since_midnight()
+      end = next_time(due, booking.until?.cut else TimeOfDay.from_ms_since_midnight(0))
       if booking.every_s is not none {
         @windows_to_come.push(Window { from: due, to: end, name: booking.job })
       }

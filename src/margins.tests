@@ -1,11 +1,10 @@
 // Tests of the margins of single days, in round numbers.
-import time { TimeOfDay }
 import ./cell { Cell, Percent }
 import ./device { Booking, Design, JobType }
 import ./jobs { Kind }
 import ./life
 import ./routine { Activity, Habits, day_ms }
-import ./samples { clock, hardware_of, plain_cell, plain_design, wearer_with }
+import ./samples { clock, hardware_of, plain_cell, plain_design, time_at, wearer_with }
 import ./shedding { Rule }
 import ./watch { DayLog, Policy, Watch }
 
@@ -134,8 +133,6 @@ test "a hold goes on into a new month" {
   expect log.lowest_margin == log.lowest_millivolts.map(millivolts => millivolts - 3000)
 }
 
-fn near_one(ms: Int) -> TimeOfDay { TimeOfDay.from_ms_since_midnight(hour + ms) }
-
 // The watch is cold from 01:00. A job and a burst of GPS are tried at every tick around then. The
 // cell's voltage doesn't depend on its charge, so moving the job changes nothing else.
 test "wherever an open job is really due, the voltage is no lower than the margin warned" {
@@ -146,13 +143,14 @@ test "wherever an open job is really due, the voltage is no lower than the margi
   design.jobs["ping"] = JobType { kind, uses: ["radio"], ms, expires_after_s }
   activities = [
     Activity { at: clock("00:59"), until: clock("01:30"), exposure_percent: 100 },
-    Activity { at: near_one(burst), until: near_one(burst + tick_ms), uses: ["gps"] },
+    Activity { at: time_at(hour + burst), until: time_at(hour + burst + tick_ms), uses: ["gps"] },
   ]
 
   cell = Cell { ..plain_cell(), capacity_mah: 100_000, volts_by_charge: [(0, 4), (100, 4)] }
   rule = Rule { below_celsius: 10, skips: ["radio"] }
   warned = log_of([open("ping", "00:00", "00:00")], 90, rule, design, activities, cell)
-  moved = log_of([Booking { job: "ping", at: near_one(due) }], 90, rule, design, activities, cell)
+  moved =
+    log_of([Booking { job: "ping", at: time_at(hour + due) }], 90, rule, design, activities, cell)
   expect warned.lowest_margin is some(margin)
     and moved.lowest_millivolts is some(millivolts)
     and margin <= millivolts - 3000

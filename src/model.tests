@@ -2,13 +2,12 @@
 //
 // The model is of samples.plain_cell, shrunk to 1 mAh so that it runs flat in minutes. Everything
 // happens in the first minutes of the day, on half seconds, and then the watch goes on the charger.
-import time { TimeOfDay }
 import ./cell { Cell }
 import ./curve
 import ./device { Booking, Design, JobType }
 import ./jobs { Counts }
 import ./routine { Activity, Habits, day_ms }
-import ./samples { hardware_of, plain_cell, plain_design, wearer_with }
+import ./samples { hardware_of, plain_cell, plain_design, time_at, wearer_with }
 import ./shedding { Rule }
 import ./watch { Policy, Watch }
 
@@ -46,8 +45,6 @@ data Outcome { off_ms: Int, shutdowns: List<Int>, drawn: Int, counts: Counts, wa
 
 // Both ends are included, in whichever order they were drawn.
 fn span(a: Tick, b: Tick) -> (Int, Int) { (min(a, b) * tick_ms, (max(a, b) + 1) * tick_ms) }
-
-fn time_at(ms: Int) -> TimeOfDay { TimeOfDay.from_ms_since_midnight(ms) }
 
 fn habits_of(case: Case) -> Habits {
   var habits = Habits {

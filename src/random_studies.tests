@@ -3,7 +3,6 @@
 // Times crowd around midnight and 07:00, and pulses last for round times give or take a
 // millisecond, so that things overlap, touch and tie. The cell ages by years in a month.
 import random { Rng }
-import time { TimeOfDay }
 import ./aging { Aging }
 import ./cell { Cell }
 import ./curve { Milli }
@@ -11,8 +10,10 @@ import ./device { Booking, Design, JobType }
 import ./jobs { Kind }
 import ./life_model { expect_agreement }
 import ./routine { Activity, Habits, Wearer, day_ms }
+import ./samples { time_at }
 import ./shedding { Rule }
 import ./study { Study }
+import ./written_time { WrittenTime }
 import ./life
 
 const features: List<Text> = ["radio", "motor", "gps"]
@@ -32,11 +33,11 @@ fn Dice.number(edit self, low: Int, high: Int) -> Milli {
   Milli.units(@rng.between(low * 1000, high * 1000))
 }
 
-fn Dice.time(edit self) -> TimeOfDay {
+fn Dice.time(edit self) -> WrittenTime {
   hour = @pick([0, 0, 7, @rng.below(24)])
   seconds = @pick([0, 1, 60, 600]) * @rng.between(-3, 3)
   ms = @pick([0, 0, -1, 1, @rng.below(1000)])
-  TimeOfDay.from_ms_since_midnight(((hour * 3600 + seconds) * 1000 + ms).floor_mod(day_ms))
+  time_at(((hour * 3600 + seconds) * 1000 + ms).floor_mod(day_ms))
 }
 
 fn Dice.booking(edit self) -> Booking {

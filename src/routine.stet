@@ -1,21 +1,21 @@
 // A wearer's habits, and their translation into a timetable for each sample day.
 import json { Json }
-import time { TimeOfDay }
 import ./cell { Celsius, Percent, full }
 import ./device { Booking, Design, Feature, Mistake }
 import ./jobs { Job }
+import ./written_time { WrittenTime }
 
 pub const day_ms = 86_400_000
 pub const max_sample_days = 31  // in a month
 
 // Something that goes on for a while. If `until` isn't later than `at`, it ends on the next day.
 pub data Activity {
-  at: TimeOfDay,
-  until: TimeOfDay,
+  at: WrittenTime,
+  until: WrittenTime,
   uses: List<Text> = [],
   exposure_percent: Percent = 0,  // how far the watch is from wrist to outdoor temperature
   charging: Bool = false,
-}
+} where not at.is_just_before(until), "can't end later in the same millisecond that it begins"
 
 pub data Habits { activities: List<Activity> = [], jobs: List<Booking> = [] }
 
@@ -127,8 +127,8 @@ pub fn Weather.millicelsius(self, scene: Scene) -> Int {
 // An activity's place in a day. It may begin before that day or end after it.
 data Stretch { from: Int, to: Int, scene: Scene }
 
-fn end_after(start: TimeOfDay, end: TimeOfDay) -> Int {
-  end.ms_since_midnight() + if end <= start { day_ms } else { 0 }
+fn end_after(start: WrittenTime, end: WrittenTime) -> Int {
+  end.ms_since_midnight() + if end.cut <= start.cut { day_ms } else { 0 }
 }
 
 fn booking_end(booking: Booking) -> Int {

@@ -1,3 +1,4 @@
+import time { TimeOfDay }
 import ./samples { clock, plain_design, wearer_with }
 
 fn describe(cue: Cue) -> Text {

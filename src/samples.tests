@@ -5,6 +5,7 @@ import ./cell { Cell }
 import ./device { Design, Device, JobType }
 import ./routine { Habits, Wearer }
 import ./watch { Hardware }
+import ./written_time { WrittenTime }
 
 // It holds 100 mAh, and rests at 3 V plus 10 mV for each percent. Its resistance is 1 ohm from
 // 20 °C up, and 3 ohms at 0 °C.
@@ -48,7 +49,11 @@ pub fn plain_design() -> Design {
   }
 }
 
-pub fn clock(text: Str) -> TimeOfDay { TimeOfDay.parse(text) else panic("that's no time of day") }
+pub fn clock(text: Str) -> WrittenTime {
+  WrittenTime.read(text) else panic("that's no time of day")
+}
+
+pub fn time_at(ms: Int) -> WrittenTime { clock("{TimeOfDay.from_ms_since_midnight(ms)}") }
 
 // It's 0 °C outdoors from November to February, and otherwise 20 °C.
 pub fn wearer_with(days: [Habits]) -> Wearer {
