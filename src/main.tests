@@ -296,6 +296,25 @@ test "the monthly report also says where the aging curves ran out" with scenario
   })
 }
 
+const stopped_days = """
+  wearer,ceiling_percent,rule,month,sample_day,day_name,capacity_mah,resistance_factor,runtime_s,lowest_percent,lowest_volts,unexpected_shutdowns,ran_flat,first_shutdown_at,jobs_due,jobs_run,jobs_waiting,jobs_expired,alarms_due,alarms_rung,alarms_missed
+  pat,100,none,1,1,work,300.000,1.000,86400.000,54.786,3.562,0,0,,120,120,0,0,0,0,0
+  pat,100,none,2,1,work,294.786,1.434,86400.000,50.475,3.404,0,0,,120,120,0,0,0,0,0
+  pat,100,none,3,1,work,289.572,1.869,86400.000,49.585,3.266,0,0,,120,120,0,0,0,0,0
+
+  """
+
+test "the daily report says on standard error where the aging curves ran out" with scenarios {
+  with_tool(() => {
+    input = near_miss.replace("[365, 24]", "[70, 4]")
+    expect run_command("- --report days --rule none", input: input) == CommandResult {
+      stdout: stopped_days,
+      stderr: "watch-aging: wearer pat, with ceiling 100% and rule none: "
+        + "the aging curves run out after month 3, so the trial stops there.\n",
+    }
+  })
+}
+
 test "a name can't send control codes to the terminal" with scenarios {
   with_tool(() => {
     name = each(`"ann"`, `"none"`, `"walk"`, `"radio"`)
