@@ -1,4 +1,5 @@
 // These tests run the real main on a simulated machine.
+import json
 import server/scenarios { CommandResult, run_command, start_command }
 import ./life_model { expect_agreement }
 
@@ -10,6 +11,9 @@ const mixed: Str = embed "../test/mixed.json"
 
 // Its messages and syncs never quite meet.
 const near_miss: Str = embed "../test/near_miss.json"
+
+// Its "work" day charges less than it uses.
+const short: Str = embed "../test/short.json"
 
 fn with_tool(scene: fn()) {
   scenarios.run(main, autostart: false, files: [("walk", walk)], scene)
@@ -312,6 +316,42 @@ test "the daily report says on standard error where the aging curves ran out" wi
       stderr: "watch-aging: wearer pat, with ceiling 100% and rule none: "
         + "the aging curves run out after month 3, so the trial stops there.\n",
     }
+  })
+}
+
+test "every report warns of each trial that stopped early, or fell short with 16 to 30 days"
+    with scenarios {
+  with_tool(() => {
+    (stops_early, listed) = (each(false, true), each(15, 16, 30, 31))
+    input = short
+      .replace("[3650, 12]", if stops_early { "[1, 0]" } else { "[3650, 12]" })
+      .replace(`["work"]`, json.encode(List.filled<Text>(listed, "work")))
+      .replace(`"ceilings_percent": [100]`, `"ceilings_percent": [100, 62.5]`)
+
+    var warnings = List<Text>()
+    if stops_early {
+      warnings.push("the aging curves run out after month 1, so the trial stops there.\n")
+    }
+
+    if listed is 16 | 30 {
+      warnings.push(
+        "the routine charges less than it uses, but {listed} days can't go round again, "
+          + "so a shutdown may come months sooner.\n"
+      )
+    }
+
+    kind = each(Report.all)
+    result = run_command("- --report {kind.name}{each("", " --margins")}", input: input)
+    said = result.stdout + result.stderr
+    expect result.exit_code == 0 and warnings.all(warning => said.count(warning) == 2)
+
+    // A CSV file has no room for them, so they go to standard error, a trial at a time.
+    lines = ["100", "62.5"].flat_map(ceiling => {
+      trial = "wearer pat, with ceiling {ceiling}% and rule none"
+      warnings.map(warning => "watch-aging: {trial}: {warning}")
+    })
+
+    expect result.stderr == if kind is :days { lines.join("") } else { "" }
   })
 }
 
