@@ -16,6 +16,7 @@
 10. Margins change nothing in a trial. No rule sees them, and every other figure stays the same. Without `--margins`, none is worked out or reported.
 11. A job that uses no listed feature is never skipped.
 12. A rule with no `skips`, or an empty list, only postpones work, and its reports are just what that gives.
+13. Every report says when a trial stopped early, or fell short with 16 to 30 days listed.
 
 ## Other rules that a user would notice
 - Runtime includes time on the charger, so a watch that lasts from one charge to the next scores 24 hours.
@@ -27,6 +28,7 @@
 - A watch starts new, at midnight, on the wrist and charged to its ceiling. Its charge, its temperature and its waiting jobs carry over from day to day and month to month.
 - The sample days go round in a circle: what runs past the last one's midnight also appears in the first, even in month 1.
 - A round is judged on its own figures, whether or not the watch shut down in it. A watch that's off draws nothing, so a round that it spends mostly off may not fall short, and then ends the month.
+- The days report says nothing on standard error of added days, since they're rows of its own.
 - A month ages the cell by a twelfth of 365 days, however many it lived, and the cell is aged between months. So the capacity "at end" is that of the last month.
 - Aging leaves the state of charge as it was. The charge in the lost capacity is booked as "lost with capacity".
 - Curves are never extended. A study is refused if the cell could reach a temperature outside its curves, and a trial stops, with a note, when it outlives an aging curve.

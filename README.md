@@ -33,7 +33,11 @@ Earliest, with ceiling 100% and rule none:
 
 `months` follows each trial month by month, and ends with its books for charge and jobs. `days` is a CSV file with a row for each sample day. Runtime is the time in a day for which the watch is on, in hours and minutes. Counts are for the sample days alone, with any that were added. `--ceiling` may be any percent, and `-` reads the study from standard input.
 
-It exits with 1 for a mistake in the study or a name that isn't in it, 2 for a wrong option or a file that can't be read, and 3 if output was lost.
+Every report warns of a trial that stops early because its aging curves run out, or that falls short with 16 to 30 days listed. `days` does so on standard error, before the CSV, and still exits with 0:
+
+    watch-aging: wearer runner, with ceiling 100% and rule none: the aging curves run out after month 20, so the trial stops there.
+
+The program exits with 1 for a mistake in the study or a name that isn't in it, 2 for a wrong option or a file that can't be read, and 3 if output was lost.
 
 ## Margins
 

@@ -3,7 +3,8 @@ import csv
 import printf
 import ./figures { exact, fixed, time_of_day, volts }
 import ./life { Month, SampleDay }
-import ./study { Findings }
+import ./study { Findings, Study }
+import ./summary
 
 const columns: List<Text> = [
   "wearer", "ceiling_percent", "rule", "month", "sample_day", "day_name", "capacity_mah",
@@ -36,6 +37,26 @@ pub fn report(findings: [Findings], with_margins: Bool = false) -> Text {
   }
 
   text
+}
+
+// The lines that the CSV has no room for, in the order of its trials.
+pub fn warnings(study: Study, findings: [Findings]) -> List<Text> {
+  var lines = List<Text>()
+  for each in findings {
+    for trial in each.trials {
+      label =
+        printf.replace_control_chars("wearer {each.wearer_name}, with {summary.choices(trial)}")
+      if trial.life.months.size < study.months {
+        lines.push("{label}: {summary.outlived_curves(trial.life)}")
+      }
+
+      if trial.life.unrepeated_days is some(listed) {
+        lines.push("{label}: {summary.could_not_repeat(listed)}")
+      }
+    }
+  }
+
+  lines
 }
 
 // The writer stops a name from running as a formula, but would also put a negative margin in

@@ -29,13 +29,14 @@ Options is cli.Cli {
   rule as "--rule NAME"
 }
 
-fn report(source: [u8], options: Options) -> Text {
+// Returns the report, and its lines for standard error.
+fn report(source: [u8], options: Options) -> (Text, List<Text>) {
   chosen = study.parse(source).narrowed(options.wearer, options.ceiling, options.rule)
   findings = chosen.run(options.margins)
   match options.report {
-    :summary => summary.report(chosen, findings, options.margins)
-    :months => monthly.report(chosen, findings, options.margins)
-    :days => daily.report(findings, options.margins)
+    :summary => (summary.report(chosen, findings, options.margins), [])
+    :months => (monthly.report(chosen, findings, options.margins), [])
+    :days => (daily.report(findings, options.margins), daily.warnings(chosen, findings))
   }
 }
 
@@ -46,7 +47,10 @@ fn complain(exit_code: u8, message: Str) -> u8 {
 fn main() -> u8 {
   options = cli.read<Options>("watch-aging") catch e { return cli.report(e) }
   source = io.reader_or_stdin(options.study.path()).read_all() catch e { return complain(2, "{e}") }
-  text = report(source, options) catch mistake { return complain(1, mistake.message) }
+  (text, warnings) = report(source, options) catch mistake { return complain(1, mistake.message) }
+
+  // These go first, since a reader that stops early, such as head, ends the program.
+  for warning in warnings { io.print_error("watch-aging: {warning}") }
   io.with_stdout(print => print(text)) catch e {
     return complain(3, "the output is incomplete: {e.text()}")
   }

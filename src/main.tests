@@ -364,6 +364,16 @@ test "a name can't send control codes to the terminal" with scenarios {
   })
 }
 
+test "a name can't split a warning, hide it or push it off the end of its line" with scenarios {
+  with_tool(() => {
+    name = each("a\nb", "\u{1b}[8m", "n".repeat(2000))
+    input = walk.replace("[365, 12]", "[31, 1]").replace(each(`"ann"`, `"none"`), json.quote(name))
+    said = run_command("- --report days", input: input).stderr
+    expect said.lines().size == 4 and not said.has(27)
+    expect said.lines().all(line => line.ends_with("so the trial stops there."))
+  })
+}
+
 test "each kind of failure has its exit code" with scenarios {
   with_tool(() => {
     expect run_command("-", input: walk.replace(`"months": 3,`, ""))
