@@ -101,9 +101,9 @@ pub fn Design.find_features(self, names: [Text], user: Str) -> List<Feature> {
     every feature in 0..@features_ma.size { result.has(feature) == @is_named(feature, names) }
   }
 
-  known = @features_ma.keys()
   names.map(name => {
-    known.find(name) else fail Mistake { message: "{user}: there's no feature {json.quote(name)}" }
+    @features_ma.position(name)
+      else fail Mistake { message: "{user}: there's no feature {json.quote(name)}" }
   })
 }
 
@@ -119,10 +119,10 @@ pub fn Design.find_job(self, name: Str, user: Str) -> Job {
   claim succeeds == @jobs.has(name)
   claim if succeeds { @is_job(name, result) }
 
-  id = @jobs.keys().find(name)
+  id = @jobs.position(name)
     else fail Mistake { message: "{user}: there's no job {json.quote(name)}" }
 
-  job = @jobs.get(name) else panic("the name was just found")
+  job = @jobs.value_at(id)
   Job { id, kind: job.kind, ms: job.ms, patience_ms: (job.expires_after_s else 0) * 1000 }
 }
 
