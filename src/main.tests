@@ -418,6 +418,35 @@ test "a burst that ends in the millisecond that it begins is refused, and not ru
   })
 }
 
+const fine_days = """
+  wearer,ceiling_percent,rule,month,sample_day,day_name,capacity_mah,resistance_factor,runtime_s,lowest_percent,lowest_volts,unexpected_shutdowns,ran_flat,first_shutdown_at,jobs_due,jobs_run,jobs_waiting,jobs_expired,alarms_due,alarms_rung,alarms_missed
+  pat,100,none,1,1,burst,300.000,1.000,86400.000,64.888,3.658,0,0,,96,96,0,0,0,0,0
+  pat,100,none,1,2,all day,300.000,1.000,86400.000,56.044,3.612,0,0,,96,96,0,0,0,0,0
+  pat,100,none,1,3,next,300.000,1.000,86400.000,52.044,3.589,0,0,,96,96,0,0,0,0,0
+  pat,100,none,1,4,plain,300.000,1.000,86400.000,61.377,3.645,0,0,,96,96,0,0,0,0,0
+
+  """
+
+test "a burst that crosses into the next millisecond is run, and equal times are a whole day"
+    with scenarios {
+  with_tool(() => {
+    days = `"burst": { "activities": [`
+      + `{ "at": "12:00:00.0009", "until": "12:00:00.0011", "uses": ["radio", "motor"] }] }, `
+      + `"all day": { "activities": [`
+      + `{ "at": "12:00:00.0005", "until": "12:00:00.00050", "uses": ["heart"] }] }, `
+      + `"next": {}, "plain": {}, `
+
+    input = near_miss
+      .replace(`"months": 8`, `"months": 1`)
+      .replace(`"gps": 30`, `"gps": 30, "heart": 2`)
+      .replace(`"work": {`, days + `"work": {`)
+      .replace(`["work"]`, `["burst", "all day", "next", "plain"]`)
+
+    expect run_command("- --report days --rule none", input: input)
+      == CommandResult { stdout: fine_days }
+  })
+}
+
 test "a rule that skips an unknown feature is refused, even if another rule is picked"
     with scenarios {
   with_tool(() => {
