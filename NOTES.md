@@ -1,8 +1,5 @@
 # Notes
 
-## Open question
-- Should `skips` ever silence an alarm? Its ticket skips "a job" that uses a listed feature, and doesn't mention alarms, while SPEC.md says that they're never postponed. Rule 1 is kept, so an alarm rings with all its features, and can still shut down a watch whose rule skips the motor.
-
 ## Rules that must always hold
 1. An alarm is never postponed or skipped: if the watch is on, it starts when it's due.
 2. Every other job is counted exactly once, as run, waiting or expired, on added days too. A skipped job is expired at once.
