@@ -88,6 +88,11 @@ pub fn live(
   spec charger = hardware.device.design.charger_ma
   claim every month in result.months { month.ends_rightly(days.size, charger) }
 
+  // If a list of 16 to 30 days ever runs it down, the life says so, and otherwise it doesn't.
+  spec fell_short = any month in result.months { shortfall(month.days[..days.size], charger) > 0 }
+  claim result.unrepeated_days
+    == if 16 <= days.size <= 30 and fell_short { days.size } else { none }
+
   // No month has more capacity than an earlier one.
   claim every i in 1..result.months.size {
     result.months[i].microamp_hours <= result.months[i - 1].microamp_hours

@@ -372,6 +372,14 @@ fn Watch.start_work(edit self) {
   claim @jobs.counts.alarms_missed == old @jobs.counts.alarms_missed
   claim identical(self, Watch { ..old self, jobs: @jobs, held_since: @held_since })
 
+  // A hold is timed from the first of the answers in a row that the readings decide.
+  spec is_hold =
+    not old @scene.is_charging and (old @policy).rule.postpones(old @sensors.reading, false, false)
+
+  claim if old @is_on {
+    @held_since == if is_hold { (old @held_since) else old @now } else { none }
+  }
+
   if not @is_on { return }
 
   // Being busy is no hold, since a pulse can land on work that has begun.

@@ -167,6 +167,14 @@ fn Watch.possible_jobs(self, moment: Size) -> List<Job> {
     }
   }
 
+  // Nor does a hold hide any open job that could have begun just before it and still be running.
+  claim every opening in @openings {
+    is_outlasted = @held_since is some(began) and began + opening.job.ms <= @now + moment
+    if not is_outlasted and opening.from <= @now % day_ms and @now % day_ms + moment < opening.to {
+      result.has(opening.job)
+    }
+  }
+
   var possible = @jobs.running.map(entry => entry.job)
   for opening in @openings {
     if opening.from <= @now % day_ms and moment < @counts_until(opening) {
