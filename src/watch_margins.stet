@@ -107,10 +107,12 @@ fn Watch.last_before_change(self, from: Size, limit: Size) -> Size {
   last
 }
 
-// The moment from which an open job is left out. A job that's held back or skipped could have begun
-// just before the hold did, so it counts until the hold has lasted as long as it does.
+// The moment from which a booking's job is left out. One that's held back or skipped could have
+// begun just before the hold did, so it counts until the hold has lasted as long as it does.
 fn Watch.counts_until(self, opening: Opening) -> Int {
-  closes = opening.to - @now % day_ms
+  start = @now % day_ms
+  if start < opening.from or start >= opening.to { return 0 }
+  closes = opening.to - start
   began = @held_since else return closes
   is_stopped = opening.job.kind is :background or @would_skip(opening.job)
   if is_stopped { min(closes, began + opening.job.ms - @now) } else { closes }
@@ -177,9 +179,7 @@ fn Watch.possible_jobs(self, moment: Size) -> List<Job> {
 
   var possible = @jobs.running.map(entry => entry.job)
   for opening in @openings {
-    if opening.from <= @now % day_ms and moment < @counts_until(opening) {
-      possible.push_unique(opening.job)
-    }
+    if moment < @counts_until(opening) { possible.push_unique(opening.job) }
   }
 
   possible
