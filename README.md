@@ -170,7 +170,7 @@ The cell is a voltage behind a resistance, and loads are steady currents. Slow p
 These are proved for every run that finishes. Each ends with where its proof stops.
 
 - **Timetables.** A job or an alarm is due once for each time that a booking asks for it, in that millisecond, even past midnight. The numbers counted as due, for each day and for the whole trial, match. A booking's first repeat never comes sooner than `every_s`, though a later one can, when the booking starts afresh the next day. The order of jobs that are due together, and turning activities into features, exposure and charging, are only tested.
-- **Rounds.** A month is whole rounds of the sample days. A round has another after it exactly when it fell short and another fits in 31 days. Each day's charge drawn and time on the charger are counted exactly, and the days' charge adds up to that in the books. Passing that time on to the round, giving added days the month's weather and cell, and counting them for the reports' note are only tested.
+- **Rounds.** A month is whole rounds of the sample days. A round has another after it exactly when it fell short and another fits in 31 days. A trial is marked for the warning exactly when it lists 16 to 30 days and a round fell short. Each day's charge drawn and time on the charger are counted exactly, and the days' charge adds up to that in the books. Passing that time on to the round, giving added days the month's weather and cell, counting them for the reports' note, and writing the warning are only tested.
 - **Alarms.** An alarm never waits. If the watch is on when one is due, it starts in that millisecond, under any rule. None is missed on a day when the watch stays on throughout. Nothing says that the cell can carry it.
 - **Other jobs.** The number that came due always equals those run, plus those waiting, plus those expired. Splitting those three among the days is only tested.
 - **Rules.** A rule postpones work exactly when one of its conditions holds off the charger. While the watch is on, the rule is asked before each stretch of steady load. The oldest waiting background job that hasn't expired then starts, unless the rule postpones it or another is running. None starts in any other way. That jobs keep their place in line past midnight, and aren't expired early then, is only tested.
@@ -182,9 +182,9 @@ These are proved for every run that finishes. Each ends with where its proof sto
 - **Shutdowns.** A watch that stays on was at or above the cutoff in every millisecond on its cell. One that shuts down couldn't carry its load then, or a millisecond later. The voltage is the resting voltage less current times resistance, rounded down once. Working out the temperature is only tested.
 - **Runtime.** A day's runtime is 24 hours, less the time from each shutdown to the next charge or midnight, and less the wait for a charge if the day began with the watch off. The average and the worst runtime are worked out correctly. Gathering the days for them is only tested.
 - **Unexpected shutdowns.** A shutdown is marked unexpected exactly when the true charge, rounded down to a thousandth of a percent, is above `empty_percent`. The month and day that are picked as a trial's first are the earliest with one. Picking the earliest among trials is only tested.
-- **Margins.** The worst-case load is never less than the real one, so no moment's margin is better than the real voltage less the cutoff. No unexpected shutdown comes before the trial's first moment at risk. That margins warn of pulses that *could* meet is only tested: it depends on when bookings are open, and on which open jobs count, alarms included. So a margin's exact value and the exact first moment at risk are only tested, as is that a trial's other figures are the same with margins as without.
+- **Margins.** The worst-case load is never less than the real one, so no moment's margin is better than the real voltage less the cutoff. No unexpected shutdown comes before the trial's first moment at risk. Each time that the rule is asked, a hold begins, goes on or ends as described above. The list of jobs that could be running has every open job that the hold hasn't yet lasted as long as. That margins warn of pulses that *could* meet is only tested: it also depends on when bookings are open, on carrying a hold from one asking to the next, and on turning that list into a load. So a margin's exact value and the exact first moment at risk are only tested, as is that a trial's other figures are the same with margins as without.
 
-Reading a study, reading a value off a curve, giving each trial its wearer, ceiling and rule, and writing the reports are only tested. So is keeping track of the lowest charge, lowest volts and lowest margin that the reports show. A study's ranges are checked as it's read. Overflow, a timetable's order and staying within a curve are checked at run time.
+Reading a study, reading a value off a curve, giving each trial its wearer, ceiling and rule, and writing the reports are only tested. So is keeping track of the lowest charge, lowest volts and lowest margin that the reports show. A study's ranges, and an `until` in the same millisecond as its `at`, are checked as it's read. Overflow, a timetable's order and staying within a curve are checked at run time.
 
 Two slow models, which call none of the program's code, test the whole simulation:
 - src/model.tests ticks through a few crowded minutes of a new cell.
