@@ -1,6 +1,5 @@
-import ./samples { plain_aging, plain_cell }
+import ./samples { hour, plain_aging, plain_cell }
 
-const hour = 3_600_000
 const milliamp_hour = 1000 * nanocoulombs_per_microamp_hour
 
 fn charged_to(percent: Percent) -> Battery {

@@ -1,8 +1,7 @@
 import ./aging { Aging }
 import ./cell { Percent }
-import ./device { Booking }
-import ./routine { Activity, Habits }
-import ./samples { clock, hardware_of, plain_aging, plain_design, wearer_with }
+import ./routine { Habits }
+import ./samples { docked, hardware_of, once, outdoors, plain_aging, plain_design, wearer_with }
 import ./shedding { Rule }
 
 fn life_of(
@@ -18,19 +17,14 @@ fn life_of(
 }
 
 // It draws 20 mAh a day, which is a fifth of a cycle.
-fn quiet_day() -> Habits {
-  Habits { activities: [Activity { at: clock("20:00"), until: clock("00:00"), charging: true }] }
-}
+fn quiet_day() -> Habits { Habits { activities: [docked("20:00")] } }
 
 // By 07:00 the cell is down about 7%, and at 3 ohms in winter. The peak is 201 mA.
 fn outdoor_day() -> Habits {
-  walk = Activity { at: clock("06:00"), until: clock("08:00"), exposure_percent: 100 }
+  walk = outdoors("06:00", "08:00")
   Habits {
     activities: quiet_day().activities + [walk],
-    jobs: [
-      Booking { job: "sync", at: clock("07:00") },
-      Booking { job: "wake", at: clock("07:00") },
-    ],
+    jobs: [once("sync", "07:00"), once("wake", "07:00")],
   }
 }
 
@@ -71,7 +65,7 @@ test "a life stops where the aging curves do" {
 }
 
 test "the days' counts add up to the life's, and waiting jobs carry over" {
-  late = Habits { jobs: [Booking { job: "sync", at: clock("23:30") }] }
+  late = Habits { jobs: [once("sync", "23:30")] }
   life = life_of([late], 3, rule: Rule { below_percent: 100 })
 
   // With no charger, the watch runs flat on day 5, and day 6 is the first to draw nothing.

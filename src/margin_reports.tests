@@ -1,23 +1,17 @@
 // Tests of the reports with --margins.
 import ./cell { MilliampHours, Ohms, Percent, VoltageCurve }
 import ./daily
-import ./device { Booking, Interval, JobType }
+import ./device { Booking, JobType }
 import ./life_model { expect_agreement }
 import ./monthly
 import ./routine { Activity, Habits }
-import ./samples { clock }
+import ./samples { clock, docked, once, outdoors, repeating, using }
 import ./shedding { Rule }
 import ./study { Study }
 import ./summary
 
 const example: Str = embed "../examples/study.json"
 const near_miss: Str = embed "../test/near_miss.json"
-
-fn once(job: Str, at: Str) -> Booking { Booking { job, at: clock(at) } }
-
-fn repeating(job: Str, at: Str, until: Str? = none, every_s: Interval = 3600) -> Booking {
-  Booking { job, at: clock(at), every_s, until: until.map(time => clock(time)) }
-}
 
 // One month with nothing booked, on a cell that doesn't age or feel the cold.
 fn bare_study(capacity_mah: MilliampHours, ohms: Ohms, volts: VoltageCurve) -> Study {
@@ -71,17 +65,15 @@ test "the first of the background jobs that add the most counts, and a margin of
   ])
 
   chosen.watch.timers = [
-    repeating("sync", "09:05"),
-    repeating("upload", "09:10"),
-    repeating("preview", "09:15"),
-    repeating("message", "10:20"),
+    repeating("sync", "09:05", every_s: 3600),
+    repeating("upload", "09:10", every_s: 3600),
+    repeating("preview", "09:15", every_s: 3600),
+    repeating("message", "10:20", every_s: 3600),
   ]
 
   var sam = chosen.wearers["pat"]
   sam.outdoor_celsius = List.filled_by(12, _ => 20)
-  sam.days["work"].activities = [
-    Activity { at: clock("14:00"), until: clock("14:30"), exposure_percent: 100 },
-  ]
+  sam.days["work"].activities = [outdoors("14:00", "14:30")]
   chosen.wearers["sam"] = sam
   expect summary_of(chosen) == rivals_summary
   _ = expect_agreement(chosen)
@@ -116,7 +108,10 @@ test "an added day can be at risk, and a cell that's never above empty has no ma
   chosen.months = 3
   chosen.ceilings_percent = [100, 5]
   chosen.aging.loss_by_days = [(0, 0), (40, 0)]
-  chosen.watch.timers = [repeating("sync", "00:10"), repeating("message", "00:20")]
+  chosen.watch.timers = [
+    repeating("sync", "00:10", every_s: 3600),
+    repeating("message", "00:20", every_s: 3600),
+  ]
   chosen.wearers["pat"].every_day.activities[0].until = clock("20:16")
   expect summary_of(chosen) == run_down_summary
   _ = expect_agreement(chosen)
@@ -181,22 +176,23 @@ const open_days = """
 test "a job counts while it's open or running, to the millisecond and past midnight" {
   var chosen = bare_study(300, 3, [(0, 3.6), (100, 3.6)])
   chosen.watch.jobs["wake"] = JobType { kind: :alarm, uses: ["motor"], ms: 4000 }
-  afternoon_sync = repeating("sync", "12:00", "16:00")
+  afternoon_sync = repeating("sync", "12:00", "16:00", every_s: 3600)
   bookings: List<(Text, List<Booking>)> = [
-    ("after late", [repeating("sync", "01:30", "03:00")]),
-    ("end to end", [repeating("message", "08:00", "12:00"), afternoon_sync]),
-    ("overlap", [repeating("message", "08:10", "12:00:00.001"), afternoon_sync]),
+    ("after late", [repeating("sync", "01:30", "03:00", every_s: 3600)]),
+    ("end to end", [repeating("message", "08:00", "12:00", every_s: 3600), afternoon_sync]),
+    ("overlap", [repeating("message", "08:10", "12:00:00.001", every_s: 3600), afternoon_sync]),
     ("once each", [once("wake", "06:00"), once("sync", "06:00:04")]),
-    ("alarm", [once("wake", "06:20"), repeating("sync", "06:00", "07:00")]),
-    ("docked", [repeating("message", "08:00"), repeating("sync", "08:30")]),
-    ("late", [repeating("message", "23:00", "02:00")]),
+    ("alarm", [once("wake", "06:20"), repeating("sync", "06:00", "07:00", every_s: 3600)]),
+    (
+      "docked",
+      [repeating("message", "08:00", every_s: 3600), repeating("sync", "08:30", every_s: 3600)],
+    ),
+    ("late", [repeating("message", "23:00", "02:00", every_s: 3600)]),
   ]
 
   edit pat = chosen.wearers["pat"]
   pat.days = Map.of(bookings, ((name, jobs)) => (name, Habits { jobs }))
-  pat.days["docked"].activities = [
-    Activity { at: clock("00:00"), until: clock("00:00"), charging: true },
-  ]
+  pat.days["docked"].activities = [docked("00:00")]
   pat.sample_days = pat.days.keys()
   expect days_of(chosen) == open_days
   _ = expect_agreement(chosen)
@@ -212,14 +208,9 @@ const held_days = """
 test "a rule that holds work back puts off the first moment at risk" {
   var chosen = bare_study(100, 2, [(0, 3.1), (100, 4.1)])
   chosen.rules["under-50"] = Rule { below_percent: 50 }
-  chosen.watch.timers = [
-    repeating("sync", "00:10", every_s: 86_400),
-    repeating("message", "00:20", every_s: 86_400),
-  ]
+  chosen.watch.timers = [repeating("sync", "00:10"), repeating("message", "00:20")]
 
-  chosen.wearers["pat"].every_day.activities = [
-    Activity { at: clock("23:00"), until: clock("00:00"), charging: true },
-  ]
+  chosen.wearers["pat"].every_day.activities = [docked("23:00")]
   expect days_of(chosen) == held_days
   _ = expect_agreement(chosen)
 }
@@ -250,14 +241,6 @@ test "a backup that's held back is a risk, since two minutes earlier it shuts th
   expect summary_of(chosen) == late_backup_summary
 }
 
-fn cold(at: Str, until: Str) -> Activity {
-  Activity { at: clock(at), until: clock(until), exposure_percent: 100 }
-}
-
-fn gps(at: Str, until: Str) -> Activity {
-  Activity { at: clock(at), until: clock(until), uses: ["gps"] }
-}
-
 // One month of these days, on a cell of 3 ohms that has 6 in the cold.
 fn cold_study(rule_name: Text, rule: Rule, days: [(Text, List<Activity>)]) -> Study {
   var chosen = study.parse(near_miss)
@@ -282,18 +265,18 @@ const backup_days = """
   """
 
 test "an open background job counts until one unbroken hold has lasted as long as it does" {
-  walk = cold("07:00", "08:00")
-  top_up = Activity { at: clock("07:20:10"), until: clock("07:20:20"), charging: true }
+  walk = outdoors("07:00", "08:00")
+  top_up = docked("07:20:10", "07:20:20")
   var chosen = cold_study("cold", Rule { below_celsius: 10 }, [
-    ("just inside", [walk, gps("07:10:59", "07:12")]),
-    ("just outside", [walk, gps("07:11:01", "07:12")]),
-    ("charger breaks it", [walk, top_up, gps("07:30:15", "07:31")]),
+    ("just inside", [walk, using("gps", "07:10:59", "07:12")]),
+    ("just outside", [walk, using("gps", "07:11:01", "07:12")]),
+    ("charger breaks it", [walk, top_up, using("gps", "07:30:15", "07:31")]),
     (
       "warmth breaks it",
-      [cold("07:00", "07:20"), cold("07:21", "08:00"), gps("07:31:30", "07:33")],
+      [outdoors("07:00", "07:20"), outdoors("07:21", "08:00"), using("gps", "07:31:30", "07:33")],
     ),
-    ("late walk", [cold("23:40", "00:30")]),
-    ("midnight does not", [gps("00:02", "00:03")]),
+    ("late walk", [outdoors("23:40", "00:30")]),
+    ("midnight does not", [using("gps", "00:02", "00:03")]),
   ])
 
   chosen.watch.jobs["backup"] = JobType {
@@ -303,7 +286,7 @@ test "an open background job counts until one unbroken hold has lasted as long a
     expires_after_s: 60,
   }
 
-  chosen.watch.timers = [repeating("backup", "00:00", every_s: 86_400)]
+  chosen.watch.timers = [repeating("backup", "00:00")]
   expect days_of(chosen) == backup_days
   _ = expect_agreement(chosen)
 }
@@ -317,8 +300,8 @@ const ring_days = """
 
 test "an open job that would be skipped counts until the hold has lasted as long as it does" {
   var chosen = cold_study("quiet", Rule { below_celsius: 10, skips: ["motor"] }, [
-    ("just inside", [cold("07:00", "07:30"), gps("07:01:04", "07:02")]),
-    ("just outside", [cold("07:00", "07:30"), gps("07:01:06", "07:02")]),
+    ("just inside", [outdoors("07:00", "07:30"), using("gps", "07:01:04", "07:02")]),
+    ("just outside", [outdoors("07:00", "07:30"), using("gps", "07:01:06", "07:02")]),
   ])
 
   chosen.watch.jobs["ring"] = JobType { kind: :foreground, uses: ["motor", "screen"], ms: 5000 }

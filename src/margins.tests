@@ -4,20 +4,14 @@ import ./device { Booking, Design, JobType }
 import ./jobs { Kind }
 import ./life
 import ./routine { Activity, Habits, day_ms }
-import ./samples { clock, hardware_of, plain_cell, plain_design, time_at, wearer_with }
-import ./shedding { Rule }
-import ./watch { DayLog, Policy, Watch }
-
-const hour = 3_600_000
-
-fn once(job: Str, at: Str) -> Booking { Booking { job, at: clock(at) } }
-
-// The job is due just once, as the booking opens.
-fn open(job: Str, at: Str, until: Str) -> Booking {
-  Booking { job, at: clock(at), every_s: 86_400, until: clock(until) }
+import ./samples {
+  docked, hardware_of, hour, once, one_day, outdoors, plain_cell, plain_design, repeating, time_at,
+  using, wearer_with,
 }
+import ./shedding { Rule }
+import ./watch { DayLog, Policy }
 
-// Lives one January day. Each percent is 10 mV, and each milliamp costs 1 mV.
+// The log of one day, with its margins. Each percent is 10 mV, and each milliamp costs 1 mV.
 fn log_of(
   jobs: List<Booking>,
   ceiling: Percent,
@@ -26,15 +20,11 @@ fn log_of(
   activities: List<Activity> = [],
   cell: Cell = plain_cell(),
 ) -> DayLog {
-  wearer = wearer_with([Habits { activities, jobs }])
-  weather = wearer.weather(1)
-  var watch =
-    Watch(hardware_of(design, cell), Policy { ceiling, rule }, weather, with_margins: true)
-  watch.live(wearer.plan(design, "test")[0], weather)
+  one_day(Habits { activities, jobs }, ceiling, rule, design, cell, with_margins: true).1
 }
 
 test "pulses that could meet are a risk, though they never do" {
-  log = log_of([open("sync", "00:00", "02:00"), once("wake", "01:00")], 20)
+  log = log_of([repeating("sync", "00:00", "02:00"), once("wake", "01:00")], 20)
   risk = log.first_risk else panic("it is at risk")
   expect (risk.at, risk.features, risk.loaded_millivolts) == (hour, ["radio", "motor"], 2988)
   expect log.lowest_margin == -12
@@ -48,7 +38,8 @@ test "a booking doesn't meet a pulse that ends as it opens, or starts as it clos
     ("01:59:59.999", 2 * hour - 1),
     ("02:00", none),
   )
-  expect log_of([open("sync", "01:00", "02:00"), once("wake", at)], 20).first_risk?.at == first_risk
+  expect log_of([repeating("sync", "01:00", "02:00"), once("wake", at)], 20).first_risk?.at
+    == first_risk
 }
 
 // The two jobs take as much as two minutes of idling, so 21.1% is down to 20.1% at 00:58.
@@ -56,7 +47,7 @@ test "a margin of zero is safe, and a booking can close between two steps" {
   (until, lowest, first_risk): (Str, Int, Int?) =
     each(("00:58:00.001", 0, none), ("00:58:00.002", -1, 58 * 60_000 + 1))
 
-  log = log_of([open("sync", "00:00", "02:00"), open("buzz", "00:10", until)], 21.1)
+  log = log_of([repeating("sync", "00:00", "02:00"), repeating("buzz", "00:10", until)], 21.1)
   expect (log.lowest_margin, log.first_risk?.at) == (lowest, first_risk)
 }
 
@@ -67,12 +58,12 @@ test "every condition but while_busy leaves out a background job that isn't runn
     Rule { below_celsius: 40 },
     Rule { after_dip_below_volts: 3.15 },
   )
-  log = log_of([open("sync", "00:00", "02:00"), once("wake", "01:00")], 20, rule)
+  log = log_of([repeating("sync", "00:00", "02:00"), once("wake", "01:00")], 20, rule)
   expect (log.first_risk is not none) == rule.while_busy
 }
 
 test "a background job that has begun counts, though its own dip now holds work back" {
-  jobs = [once("sync", "00:00"), open("buzz", "00:00:00.500", "01:00")]
+  jobs = [once("sync", "00:00"), repeating("buzz", "00:00:00.500", "01:00")]
   expect log_of(jobs, 50, Rule { after_dip_below_volts: 3.45 }, activities: [
     docked("01:00"),
   ]).lowest_margin == 298
@@ -83,29 +74,25 @@ test "skips leaves out an open foreground job that uses a listed feature, and ne
     each(("buzz", "motor", false), ("buzz", "gps", true), ("wake", "motor", true))
 
   // The job is due at 20%, and the radio is on at 19%, which is too little for both at once.
-  call = Activity { at: clock("01:00"), until: clock("01:00:01"), uses: ["radio"] }
+  call = using("radio", "01:00", "01:00:01")
   rule = Rule { below_percent: 50, skips: [skipped] }
-  log = log_of([open(job, "00:00", "02:00")], 20, rule, activities: [call, docked("02:00")])
+  log = log_of([repeating(job, "00:00", "02:00")], 20, rule, activities: [call, docked("02:00")])
   expect (log.first_risk is not none) == is_at_risk
 }
 
 test "a dip only leaves a job out once the rule has been asked again" {
   // The rule sees the call's dip as the minute turns, at 3.489 V. Until 200 ms later, the motor
   // could add its 100 mA. Had it counted to the end of the call, the margin would be 8 mV less.
-  call = Activity { at: clock("00:59:59"), until: clock("01:00:30"), uses: ["radio"] }
+  call = using("radio", "00:59:59", "01:00:30")
   rule = Rule { after_dip_below_volts: 3.39, skips: ["motor"] }
-  log = log_of([open("buzz", "00:00", "02:00")], 50, rule, activities: [call, docked("02:00")])
+  log = log_of([repeating("buzz", "00:00", "02:00")], 50, rule, activities: [call, docked("02:00")])
   expect log.lowest_margin == 288
-}
-
-fn outdoors(at: Str, until: Str) -> Activity {
-  Activity { at: clock(at), until: clock(until), exposure_percent: 100 }
 }
 
 // The hold begins at 01:00, at 39% and 3 ohms. That's enough for the radio or the motor, not both.
 test "a held job counts for exactly its length, even if its booking opened during the hold" {
   (at, first_risk): (Str, Int?) = each(("01:00:00.999", hour + 999), ("01:00:01", none))
-  jobs = [open("sync", each("00:00", "01:00:00.500"), "01:10"), once("wake", at)]
+  jobs = [repeating("sync", each("00:00", "01:00:00.500"), "01:10"), once("wake", at)]
   activities = [outdoors("00:59", "01:30"), docked("01:30")]
   log = log_of(jobs, 40, Rule { below_celsius: 10 }, activities: activities)
   expect log.first_risk?.at == first_risk
@@ -114,7 +101,7 @@ test "a held job counts for exactly its length, even if its booking opened durin
 test "a hold goes on when the gauge takes over from the thermometer" {
   // The gauge first shows 18% at 01:00. The thermometer shows the warmth a minute after the door.
   (indoors_at, first_risk): (Str, Int?) = each(("00:59", none), ("00:58", hour + 500))
-  jobs = [open("sync", "00:30", "02:00"), once("wake", "01:00:00.500")]
+  jobs = [repeating("sync", "00:30", "02:00"), once("wake", "01:00:00.500")]
   activities = [outdoors("00:10", indoors_at), docked("02:00")]
   rule = Rule { below_celsius: 10, below_percent: 19 }
   log = log_of(jobs, 19.99, rule, Design { ..plain_design(), cutoff_volts: 2.99 }, activities)
@@ -122,8 +109,9 @@ test "a hold goes on when the gauge takes over from the thermometer" {
 }
 
 test "a hold goes on into a new month" {
-  top_up = Activity { at: clock("01:00"), until: clock("02:00"), charging: true }
-  wearer = wearer_with([Habits { jobs: [open("sync", "00:00", "00:00")], activities: [top_up] }])
+  top_up = docked("01:00", "02:00")
+  wearer =
+    wearer_with([Habits { jobs: [repeating("sync", "00:00", "00:00")], activities: [top_up] }])
   policy = Policy { ceiling: 100, rule: Rule { below_celsius: 40 } }
   days = wearer.plan(plain_design(), "test")
   lived = life.live(hardware_of(plain_design()), policy, wearer, days, 2, with_margins: true)
@@ -142,22 +130,18 @@ test "wherever an open job is really due, the voltage is no lower than the margi
   expires_after_s: device.Seconds? = if kind is :background { 3600 } else { none }
   design.jobs["ping"] = JobType { kind, uses: ["radio"], ms, expires_after_s }
   activities = [
-    Activity { at: clock("00:59"), until: clock("01:30"), exposure_percent: 100 },
+    outdoors("00:59", "01:30"),
     Activity { at: time_at(hour + burst), until: time_at(hour + burst + tick_ms), uses: ["gps"] },
   ]
 
   cell = Cell { ..plain_cell(), capacity_mah: 100_000, volts_by_charge: [(0, 4), (100, 4)] }
   rule = Rule { below_celsius: 10, skips: ["radio"] }
-  warned = log_of([open("ping", "00:00", "00:00")], 90, rule, design, activities, cell)
+  warned = log_of([repeating("ping", "00:00", "00:00")], 90, rule, design, activities, cell)
   moved =
     log_of([Booking { job: "ping", at: time_at(hour + due) }], 90, rule, design, activities, cell)
   expect warned.lowest_margin is some(margin)
     and moved.lowest_millivolts is some(millivolts)
     and margin <= millivolts - 3000
-}
-
-fn docked(at: Str) -> Activity {
-  Activity { at: clock(at), until: clock("00:00"), charging: true }
 }
 
 test "running down to the cutoff is a risk, though the margin is still zero" {
@@ -182,5 +166,6 @@ test "the midnight that ends a day can be its first moment at risk" {
   var design = plain_design()
   design.features_ma["motor"] = 18.001
   design.cutoff_volts = 3.181
-  expect log_of([open("buzz", "23:00", "01:00")], 44.101, design: design).first_risk?.at == day_ms
+  expect log_of([repeating("buzz", "23:00", "01:00")], 44.101, design: design).first_risk?.at
+    == day_ms
 }

@@ -1,5 +1,5 @@
 import time { TimeOfDay }
-import ./samples { clock, plain_design, wearer_with }
+import ./samples { clock, hour, plain_design, wearer_with }
 
 fn describe(cue: Cue) -> Text {
   what = match cue.change {
@@ -82,7 +82,6 @@ test "only a repeating booking is open, until its end or midnight, and into the 
     ],
   }
 
-  hour = 3_600_000
   days = wearer_with([Habits {}, habits]).plan(plain_design(), "ann")
   expect days.map(day => day.openings.map(open => (open.job.id, open.from, open.to)))
     == [[(1, -hour, 2 * hour)], [(1, 23 * hour, 26 * hour), (2, 8 * hour, 24 * hour)]]

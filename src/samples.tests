@@ -1,11 +1,14 @@
 // Round numbers that tests share, so that their answers can be worked out by hand.
 import time { TimeOfDay }
 import ./aging { Aging }
-import ./cell { Cell }
-import ./device { Design, Device, JobType }
-import ./routine { Habits, Wearer }
-import ./watch { Hardware }
+import ./cell { Cell, Percent }
+import ./device { Booking, Design, Device, Interval, JobType }
+import ./routine { Activity, Habits, Wearer }
+import ./shedding { Rule }
+import ./watch { DayLog, Hardware, Policy, Watch }
 import ./written_time { WrittenTime }
+
+pub const hour = 3_600_000
 
 // It holds 100 mAh, and rests at 3 V plus 10 mV for each percent. Its resistance is 1 ohm from
 // 20 °C up, and 3 ohms at 0 °C.
@@ -55,6 +58,25 @@ pub fn clock(text: Str) -> WrittenTime {
 
 pub fn time_at(ms: Int) -> WrittenTime { clock("{TimeOfDay.from_ms_since_midnight(ms)}") }
 
+pub fn once(job: Str, at: Str) -> Booking { Booking { job, at: clock(at) } }
+
+// Unless `every_s` is given, the job is due only as the booking opens.
+pub fn repeating(job: Str, at: Str, until: Str? = none, every_s: Interval = 86_400) -> Booking {
+  Booking { job, at: clock(at), every_s, until: until.map(time => clock(time)) }
+}
+
+pub fn outdoors(at: Str, until: Str) -> Activity {
+  Activity { at: clock(at), until: clock(until), exposure_percent: 100 }
+}
+
+pub fn docked(at: Str, until: Str = "00:00") -> Activity {
+  Activity { at: clock(at), until: clock(until), charging: true }
+}
+
+pub fn using(feature: Text, at: Str, until: Str) -> Activity {
+  Activity { at: clock(at), until: clock(until), uses: [feature] }
+}
+
 // It's 0 °C outdoors from November to February, and otherwise 20 °C.
 pub fn wearer_with(days: [Habits]) -> Wearer {
   var by_name = Map<Text, Habits>()
@@ -74,4 +96,20 @@ pub fn hardware_of(
   aging: Aging = plain_aging(),
 ) -> Hardware {
   Hardware { cell: Frozen.of(cell), aging: Frozen.of(aging), device: Frozen.of(Device(design)) }
+}
+
+// A new watch lives one January day. The idle current alone takes 1% an hour.
+pub fn one_day(
+  habits: Habits,
+  ceiling: Percent,
+  rule: Rule = Rule {},
+  design: Design = plain_design(),
+  cell: Cell = plain_cell(),
+  with_margins: Bool = false,
+) -> (Watch, DayLog) {
+  wearer = wearer_with([habits])
+  weather = wearer.weather(1)
+  var watch = Watch(hardware_of(design, cell), Policy { ceiling, rule }, weather, with_margins)
+  log = watch.live(wearer.plan(design, "test")[0], weather)
+  (watch, log)
 }

@@ -4,7 +4,7 @@ import ./device { Booking, JobType }
 import ./jobs { Counts }
 import ./life_model { expect_agreement }
 import ./routine { Habits }
-import ./samples { clock }
+import ./samples { once, repeating }
 import ./shedding { Rule }
 import ./study { Study }
 import ./summary
@@ -14,10 +14,8 @@ const near_miss: Str = embed "../test/near_miss.json"
 
 fn quiet() -> Rule { Rule { below_celsius: 10, skips: ["motor"] } }
 
-fn once(job: Str, at: Str) -> Booking { Booking { job, at: clock(at) } }
-
 // One month of one day, in which only these jobs are booked.
-fn one_day(rules: List<(Text, Rule)>, jobs: List<Booking>) -> Study {
+fn study_of(rules: List<(Text, Rule)>, jobs: List<Booking>) -> Study {
   var chosen = study.parse(near_miss)
   chosen.months = 1
   chosen.rules = Map.of_pairs(rules)
@@ -80,7 +78,7 @@ test "the reading as a job is due decides, and a job that has begun or an activi
     ("dark", Rule { below_celsius: 10, skips: ["screen"] }),
   ]
 
-  var chosen = one_day(rules, [
+  var chosen = study_of(rules, [
     once("message", "07:00:59.900"),
     once("message", "07:01:00"),
     once("message", "08:00:59.999"),
@@ -99,7 +97,7 @@ const dip_days = """
   """
 
 test "a dip skips jobs from the next millisecond until the charger" {
-  var chosen = one_day(
+  var chosen = study_of(
     [("dip", Rule { after_dip_below_volts: 3.7, skips: ["motor"] })],
     [
       once("message", "06:00"),
@@ -123,7 +121,7 @@ const low_days = """
   """
 
 test "background work waits though it uses a listed feature, and the charger skips nothing" {
-  var chosen = one_day(
+  var chosen = study_of(
     [("low", Rule { below_percent: 70, skips: ["radio", "motor"] })],
     [
       once("sync", "18:00"),
@@ -138,7 +136,7 @@ test "background work waits though it uses a listed feature, and the charger ski
 }
 
 test "an alarm rings with all its features, while a message that uses the same ones is skipped" {
-  var chosen = one_day([("quiet", quiet())], [once("wake", "07:30"), once("message", "07:30")])
+  var chosen = study_of([("quiet", quiet())], [once("wake", "07:30"), once("message", "07:30")])
   chosen.watch.jobs["wake"] = JobType { kind: :alarm, uses: ["motor", "screen"], ms: 4000 }
   lived = expect_agreement(chosen)[0]
   expect lived.jobs.counts == Counts { due: 1, expired: 1, alarms_due: 1, alarms_rung: 1 }
@@ -150,7 +148,7 @@ test "an alarm rings with all its features, while a message that uses the same o
 test "being busy skips nothing, and doesn't stop the cold from skipping" {
   rule = Rule { ..quiet(), while_busy: true }
   (at, skipped) = each(("06:00", 0), ("07:30", 1))
-  var chosen = one_day([("both", rule)], [once("glance", at), once("message", at)])
+  var chosen = study_of([("both", rule)], [once("glance", at), once("message", at)])
   chosen.watch.jobs["glance"] = JobType { kind: :foreground, uses: ["screen"], ms: 5000 }
   expect expect_agreement(chosen)[0].jobs.counts
     == Counts { due: 2, run: 2 - skipped, expired: skipped }
@@ -191,11 +189,11 @@ const open_days = """
   """
 
 test "an open job that would be skipped is left out of the worst case, unless it's running" {
-  var chosen = one_day([("quiet", quiet())], [])
+  var chosen = study_of([("quiet", quiet())], [])
   edit pat = chosen.wearers["pat"]
   activities = copy pat.days["work"].activities
   for (name, at) in [("skipped", "07:10"), ("under way", "07:00:59.900")] {
-    messages = Booking { ..once("message", at), every_s: 600, until: clock("07:50") }
+    messages = repeating("message", at, "07:50", every_s: 600)
     pat.days[name] = Habits { activities, jobs: [messages] }
   }
 

@@ -4,8 +4,8 @@ import ./curve { Milli }
 import ./daily
 import ./life { SampleDay }
 import ./monthly
-import ./routine { Activity, Wearer }
-import ./samples { clock }
+import ./routine { Wearer }
+import ./samples { outdoors }
 import ./shedding { Rule }
 import ./study { Study }
 import ./summary
@@ -237,9 +237,7 @@ fn short_when_warm(days_listed: Int, warm_month: Int) -> Study {
   chosen.watch.jobs["alarm"].kind = :foreground
   edit pat = chosen.wearers["pat"]
   pat.outdoor_celsius[warm_month - 1] = 30
-  pat.every_day.activities = [
-    Activity { at: clock("06:00"), until: clock("08:00"), exposure_percent: 100 },
-  ]
+  pat.every_day.activities = [outdoors("06:00", "08:00")]
   chosen
 }
 

@@ -1,32 +1,17 @@
 import ./cell
 import ./curve
-import ./device { Booking, Design, JobType }
+import ./device { Design, JobType }
 import ./jobs { Counts }
-import ./routine { Activity, Habits }
-import ./samples { clock, hardware_of, plain_cell, plain_design, wearer_with }
-
-const hour = 3_600_000
-
-fn due(job: Str, at: Str) -> Booking { Booking { job, at: clock(at) } }
-
-// Lives one January day. The idle current alone takes 1% an hour.
-fn one_day(
-  habits: Habits,
-  ceiling: Percent,
-  rule: Rule = Rule {},
-  design: Design = plain_design(),
-) -> (Watch, DayLog) {
-  wearer = wearer_with([habits])
-  var watch = Watch(hardware_of(design), Policy { ceiling, rule }, wearer.weather(1))
-  log = watch.live(wearer.plan(design, "test")[0], wearer.weather(1))
-  (watch, log)
+import ./routine { Habits }
+import ./samples {
+  docked, hardware_of, hour, once, one_day, outdoors, plain_cell, plain_design, using, wearer_with,
 }
 
 // The alarm and a sync fall due together, outdoors, when the cell is at 0 °C and 3 ohms.
 fn cold_morning() -> Habits {
   Habits {
-    activities: [Activity { at: clock("06:00"), until: clock("08:00"), exposure_percent: 100 }],
-    jobs: [due("sync", "07:00"), due("wake", "07:00")],
+    activities: [outdoors("06:00", "08:00")],
+    jobs: [once("sync", "07:00"), once("wake", "07:00")],
   }
 }
 
@@ -39,8 +24,7 @@ test "a quiet day draws the idle current" {
 }
 
 test "time on the charger counts even at the ceiling" {
-  docked = Activity { at: clock("01:00"), until: clock("04:00"), charging: true }
-  (watch, log) = one_day(Habits { activities: [docked] }, 100)
+  (watch, log) = one_day(Habits { activities: [docked("01:00", "04:00")] }, 100)
   expect watch.battery.charged == 1000 * hour
   expect log.charger_ms == 3 * hour
 }
@@ -72,11 +56,11 @@ test "the same pulses are harmless in the warm" {
 test "an overlap of one millisecond is enough, and back-to-back pulses don't overlap" {
   overlapping = Habits {
     ..cold_morning(),
-    jobs: [due("sync", "07:00"), due("buzz", "07:00:00.999")],
+    jobs: [once("sync", "07:00"), once("buzz", "07:00:00.999")],
   }
 
   expect one_day(overlapping, 57).1.on_ms == 7 * hour + 999
-  touching = Habits { ..cold_morning(), jobs: [due("sync", "07:00"), due("buzz", "07:00:01")] }
+  touching = Habits { ..cold_morning(), jobs: [once("sync", "07:00"), once("buzz", "07:00:01")] }
   expect one_day(touching, 57).1.on_ms == day_ms
 }
 
@@ -97,8 +81,8 @@ test "the alarm rings under a rule that holds the sync until it expires" {
 }
 
 test "a rule follows the gauge, even when the gauge is wrong" {
-  tracking = Activity { at: clock("00:00"), until: clock("02:00"), uses: ["gps"] }
-  wearer = wearer_with([Habits { activities: [tracking], jobs: [due("sync", "00:01")] }])
+  tracking = using("gps", "00:00", "02:00")
+  wearer = wearer_with([Habits { activities: [tracking], jobs: [once("sync", "00:01")] }])
   policy = Policy { ceiling: 53, rule: Rule { below_percent: 50 } }
   var watch = Watch(hardware_of(plain_design()), policy, wearer.weather(1))
 
@@ -119,10 +103,8 @@ test "a dip counts even if the voltage has recovered by the end of the pulse" {
   cell = Cell { ..plain_cell(), resistance_by_charge: [(0, 1), (99, 1), (100, 5)] }
   var design = plain_design()
   design.jobs["wake"] = JobType { kind: :alarm, uses: ["motor"], ms: 36_000 }
-  wearer = wearer_with([Habits { jobs: [due("wake", "00:00"), due("sync", "07:00")] }])
-  policy = Policy { ceiling: 100, rule: Rule { after_dip_below_volts: 3.6 } }
-  var watch = Watch(hardware_of(design, cell), policy, wearer.weather(1))
-  log = watch.live(wearer.plan(design, "test")[0], wearer.weather(1))
+  habits = Habits { jobs: [once("wake", "00:00"), once("sync", "07:00")] }
+  (watch, log) = one_day(habits, 100, Rule { after_dip_below_volts: 3.6 }, design, cell)
   expect log.lowest_millivolts == 3494
   expect watch.jobs.counts == Counts { due: 1, expired: 1, alarms_due: 1, alarms_rung: 1 }
 }
@@ -132,11 +114,8 @@ fn day_with_peak(peak: curve.Number, rule: Rule = Rule {}) -> (Watch, DayLog) {
   resistance_by_charge: cell.FactorsByCharge = [(0, 1), (51.5, 1), (52, peak), (52.5, 1), (100, 1)]
   var design = plain_design()
   design.jobs["wake"] = JobType { kind: :alarm, uses: ["motor"], ms: 60_000 }
-  wearer = wearer_with([Habits { jobs: [due("wake", "07:00"), due("sync", "08:00")] }])
-  hardware = hardware_of(design, Cell { ..plain_cell(), resistance_by_charge })
-  var watch = Watch(hardware, Policy { ceiling: 60, rule }, wearer.weather(1))
-  log = watch.live(wearer.plan(design, "test")[0], wearer.weather(1))
-  (watch, log)
+  habits = Habits { jobs: [once("wake", "07:00"), once("sync", "08:00")] }
+  one_day(habits, 60, rule, design, Cell { ..plain_cell(), resistance_by_charge })
 }
 
 test "a pulse that's only under the cutoff in its middle shuts the watch down" {
@@ -152,16 +131,16 @@ test "a dip in the middle of a pulse counts" {
 }
 
 test "postponed work runs on the charger" {
-  charge = Activity { at: clock("07:30"), until: clock("08:00"), charging: true }
-  habits = Habits { activities: [charge], jobs: [due("sync", "07:00")] }
+  charge = docked("07:30", "08:00")
+  habits = Habits { activities: [charge], jobs: [once("sync", "07:00")] }
   (watch, _) = one_day(habits, 57, Rule { below_percent: 100 })
   expect watch.jobs.counts == Counts { due: 1, run: 1 }
   expect watch.battery.drawn == 1000 * (day_ms - hour / 2)
 }
 
 test "running flat is expected, and the charger starts the watch again" {
-  charge = Activity { at: clock("20:00"), until: clock("21:00"), charging: true }
-  habits = Habits { activities: [charge], jobs: [due("wake", "15:00"), due("wake", "20:00")] }
+  charge = docked("20:00", "21:00")
+  habits = Habits { activities: [charge], jobs: [once("wake", "15:00"), once("wake", "20:00")] }
   (watch, log) = one_day(habits, 10)
 
   // Under the idle current's sag of 1 mV, the cutoff is at 0.1%.
@@ -180,14 +159,14 @@ test "a shutdown is only unexpected above empty_percent" {
 
 test "a cell that cools slowly is still warm just after the door" {
   slow = Design { ..plain_design(), thermal_minutes: 10 }
-  dash = Activity { at: clock("06:58"), until: clock("08:00"), exposure_percent: 100 }
+  dash = outdoors("06:58", "08:00")
   habits = Habits { ..cold_morning(), activities: [dash] }
   expect one_day(habits, 57).1.on_ms == 7 * hour
   expect one_day(habits, 57, design: slow).1.on_ms == day_ms
 }
 
 test "a job that's under way at midnight is still waiting" {
-  (watch, _) = one_day(Habits { jobs: [due("sync", "23:59:59.500")] }, 100)
+  (watch, _) = one_day(Habits { jobs: [once("sync", "23:59:59.500")] }, 100)
   expect watch.jobs.counts == Counts { due: 1 }
   expect watch.jobs.waiting() == 1
 }
