@@ -2,18 +2,7 @@
 import json
 import server/scenarios { CommandResult, run_command, start_command }
 import ./life_model { expect_agreement }
-
-// A study in round numbers. The alarm and a sync meet outdoors at 07:00 every day.
-const walk: Str = embed "../test/walk.json"
-
-// Its two sample days are unlike, and so are its counts, so that no column can pass for another.
-const mixed: Str = embed "../test/mixed.json"
-
-// Its messages and syncs never quite meet.
-const near_miss: Str = embed "../test/near_miss.json"
-
-// Its "work" day charges less than it uses.
-const short: Str = embed "../test/short.json"
+import ./studies { csv_header, mixed, near_miss, short, walk }
 
 fn with_tool(scene: fn()) {
   scenarios.run(main, autostart: false, files: [("walk", walk)], scene)
@@ -101,7 +90,7 @@ test "the books show an alarm that's still ringing at the end" with scenarios {
 }
 
 const walk_days = """
-  wearer,ceiling_percent,rule,month,sample_day,day_name,capacity_mah,resistance_factor,runtime_s,lowest_percent,lowest_volts,unexpected_shutdowns,ran_flat,first_shutdown_at,jobs_due,jobs_run,jobs_waiting,jobs_expired,alarms_due,alarms_rung,alarms_missed
+  {csv_header}
   ann,60,none,1,1,walk,100.000,1.000,86400.000,39.980,3.328,0,0,,1,1,0,0,1,1,0
   ann,60,none,2,1,walk,99.000,1.100,39600.000,52.929,2.865,1,0,07:00:00,1,0,0,1,1,0,1
   ann,60,none,3,1,walk,98.000,1.200,86400.000,39.571,3.286,0,0,,1,1,0,0,1,1,0
@@ -154,7 +143,7 @@ const mixed_months = """
   """
 
 const mixed_days = """
-  wearer,ceiling_percent,rule,month,sample_day,day_name,capacity_mah,resistance_factor,runtime_s,lowest_percent,lowest_volts,unexpected_shutdowns,ran_flat,first_shutdown_at,jobs_due,jobs_run,jobs_waiting,jobs_expired,alarms_due,alarms_rung,alarms_missed
+  {csv_header}
   bo,80,low,1,1,outdoors,100.000,1.000,86400.000,59.823,3.448,0,0,,24,24,0,0,5,5,0
   bo,80,low,1,2,hike,100.000,1.000,56160.000,2.000,3.000,0,1,15:36:00,24,13,4,7,1,1,0
   bo,80,low,2,1,outdoors,90.000,2.000,28200.000,2.000,2.671,2,0,07:00:00,24,12,4,12,5,0,5
@@ -301,7 +290,7 @@ test "the monthly report also says where the aging curves ran out" with scenario
 }
 
 const stopped_days = """
-  wearer,ceiling_percent,rule,month,sample_day,day_name,capacity_mah,resistance_factor,runtime_s,lowest_percent,lowest_volts,unexpected_shutdowns,ran_flat,first_shutdown_at,jobs_due,jobs_run,jobs_waiting,jobs_expired,alarms_due,alarms_rung,alarms_missed
+  {csv_header}
   pat,100,none,1,1,work,300.000,1.000,86400.000,54.786,3.562,0,0,,120,120,0,0,0,0,0
   pat,100,none,2,1,work,294.786,1.434,86400.000,50.475,3.404,0,0,,120,120,0,0,0,0,0
   pat,100,none,3,1,work,289.572,1.869,86400.000,49.585,3.266,0,0,,120,120,0,0,0,0,0
@@ -419,7 +408,7 @@ test "a burst that ends in the millisecond that it begins is refused, and not ru
 }
 
 const fine_days = """
-  wearer,ceiling_percent,rule,month,sample_day,day_name,capacity_mah,resistance_factor,runtime_s,lowest_percent,lowest_volts,unexpected_shutdowns,ran_flat,first_shutdown_at,jobs_due,jobs_run,jobs_waiting,jobs_expired,alarms_due,alarms_rung,alarms_missed
+  {csv_header}
   pat,100,none,1,1,burst,300.000,1.000,86400.000,64.888,3.658,0,0,,96,96,0,0,0,0,0
   pat,100,none,1,2,all day,300.000,1.000,86400.000,56.044,3.612,0,0,,96,96,0,0,0,0,0
   pat,100,none,1,3,next,300.000,1.000,86400.000,52.044,3.589,0,0,,96,96,0,0,0,0,0

@@ -1,17 +1,11 @@
 // Tests of the reports with --margins.
 import ./cell { MilliampHours, Ohms, Percent, VoltageCurve }
-import ./daily
 import ./device { Booking, JobType }
-import ./life_model { expect_agreement }
-import ./monthly
 import ./routine { Activity, Habits }
 import ./samples { clock, docked, once, outdoors, repeating, using }
 import ./shedding { Rule }
+import ./studies { csv_margins_header, days_of, example, months_of, near_miss, summary_of }
 import ./study { Study }
-import ./summary
-
-const example: Str = embed "../examples/study.json"
-const near_miss: Str = embed "../test/near_miss.json"
 
 // One month with nothing booked, on a cell that doesn't age or feel the cold.
 fn bare_study(capacity_mah: MilliampHours, ohms: Ohms, volts: VoltageCurve) -> Study {
@@ -26,10 +20,6 @@ fn bare_study(capacity_mah: MilliampHours, ohms: Ohms, volts: VoltageCurve) -> S
   chosen.watch.timers = []
   chosen.wearers["pat"].days["work"] = Habits {}
   chosen
-}
-
-fn summary_of(chosen: Study) -> Text {
-  summary.report(chosen, chosen.run(with_margins: true), with_margins: true)
 }
 
 const rivals_summary = """
@@ -75,8 +65,7 @@ test "the first of the background jobs that add the most counts, and a margin of
   sam.outdoor_celsius = List.filled_by(12, _ => 20)
   sam.days["work"].activities = [outdoors("14:00", "14:30")]
   chosen.wearers["sam"] = sam
-  expect summary_of(chosen) == rivals_summary
-  _ = expect_agreement(chosen)
+  expect summary_of(chosen, with_margins: true) == rivals_summary
 }
 
 const run_down_summary = """
@@ -113,13 +102,11 @@ test "an added day can be at risk, and a cell that's never above empty has no ma
     repeating("message", "00:20", every_s: 3600),
   ]
   chosen.wearers["pat"].every_day.activities[0].until = clock("20:16")
-  expect summary_of(chosen) == run_down_summary
-  _ = expect_agreement(chosen)
+  expect summary_of(chosen, with_margins: true) == run_down_summary
 
   // Month 2 is at risk from its tenth day to its last.
   (ceiling, cells): (Percent, Str) = each((100, "-0.182 22"), (5, "- 0"))
-  trial = chosen.narrowed(none, ceiling, none)
-  months = monthly.report(trial, trial.run(with_margins: true), with_margins: true)
+  months = months_of(chosen.narrowed(none, ceiling, none), with_margins: true)
   expect months.lines()[4].words().list()[7..9].join(" ") == cells
 }
 
@@ -154,15 +141,11 @@ test "a sync that's a second later moves the first shutdown, but not the first m
   expect (life.first_unexpected()?.month, life.first_risk()?.month) == (24, 13)
 
   chosen.watch.timers[0].at = clock("00:00:01")
-  expect summary_of(chosen) == late_sync_summary
-}
-
-fn days_of(chosen: Study) -> Text {
-  daily.report(chosen.run(with_margins: true), with_margins: true)
+  expect summary_of(chosen, with_margins: true) == late_sync_summary
 }
 
 const open_days = """
-  wearer,ceiling_percent,rule,month,sample_day,day_name,capacity_mah,resistance_factor,runtime_s,lowest_percent,lowest_volts,unexpected_shutdowns,ran_flat,first_shutdown_at,jobs_due,jobs_run,jobs_waiting,jobs_expired,alarms_due,alarms_rung,alarms_missed,margin_volts,first_risk_at
+  {csv_margins_header}
   pat,100,none,1,1,after late,300.000,1.000,86400.000,66.615,3.225,0,0,,4,4,0,0,0,0,0,-0.045,01:30:00
   pat,100,none,1,2,end to end,300.000,1.000,86400.000,63.231,3.225,0,0,,8,8,0,0,0,0,0,0.225,
   pat,100,none,1,3,overlap,300.000,1.000,86400.000,63.231,3.225,0,0,,8,8,0,0,0,0,0,-0.045,12:00:00
@@ -194,12 +177,11 @@ test "a job counts while it's open or running, to the millisecond and past midni
   pat.days = Map.of(bookings, ((name, jobs)) => (name, Habits { jobs }))
   pat.days["docked"].activities = [docked("00:00")]
   pat.sample_days = pat.days.keys()
-  expect days_of(chosen) == open_days
-  _ = expect_agreement(chosen)
+  expect days_of(chosen, with_margins: true) == open_days
 }
 
 const held_days = """
-  wearer,ceiling_percent,rule,month,sample_day,day_name,capacity_mah,resistance_factor,runtime_s,lowest_percent,lowest_volts,unexpected_shutdowns,ran_flat,first_shutdown_at,jobs_due,jobs_run,jobs_waiting,jobs_expired,alarms_due,alarms_rung,alarms_missed,margin_volts,first_risk_at
+  {csv_margins_header}
   pat,100,none,1,1,work,100.000,1.000,75544.800,0.000,3.090,0,1,19:59:04.800,2,2,0,0,0,0,0,-0.280,13:23:04.801
   pat,100,under-50,1,1,work,100.000,1.000,75544.800,0.000,3.090,0,1,19:59:04.800,2,2,0,0,0,0,0,-0.040,18:11:04.801
 
@@ -211,8 +193,7 @@ test "a rule that holds work back puts off the first moment at risk" {
   chosen.watch.timers = [repeating("sync", "00:10"), repeating("message", "00:20")]
 
   chosen.wearers["pat"].every_day.activities = [docked("23:00")]
-  expect days_of(chosen) == held_days
-  _ = expect_agreement(chosen)
+  expect days_of(chosen, with_margins: true) == held_days
 }
 
 const late_backup_summary = """
@@ -238,7 +219,7 @@ test "a backup that's held back is a risk, since two minutes earlier it shuts th
   expect chosen.run()[0].trials[0].life.first_unexpected()?.month == 25
 
   chosen.watch.timers[1].at = clock("06:38")
-  expect summary_of(chosen) == late_backup_summary
+  expect summary_of(chosen, with_margins: true) == late_backup_summary
 }
 
 // One month of these days, on a cell of 3 ohms that has 6 in the cold.
@@ -254,7 +235,7 @@ fn cold_study(rule_name: Text, rule: Rule, days: [(Text, List<Activity>)]) -> St
 }
 
 const backup_days = """
-  wearer,ceiling_percent,rule,month,sample_day,day_name,capacity_mah,resistance_factor,runtime_s,lowest_percent,lowest_volts,unexpected_shutdowns,ran_flat,first_shutdown_at,jobs_due,jobs_run,jobs_waiting,jobs_expired,alarms_due,alarms_rung,alarms_missed,margin_volts,first_risk_at
+  {csv_margins_header}
   pat,100,cold,1,1,just inside,300.000,1.000,86400.000,59.830,3.583,0,0,,1,1,0,0,0,0,0,-0.042,07:10:59
   pat,100,cold,1,2,just outside,300.000,1.000,86400.000,56.502,3.563,0,0,,1,1,0,0,0,0,0,0.118,
   pat,100,cold,1,3,charger breaks it,300.000,1.000,86400.000,56.824,3.563,0,0,,1,1,0,0,0,0,0,-0.064,07:30:15
@@ -287,12 +268,11 @@ test "an open background job counts until one unbroken hold has lasted as long a
   }
 
   chosen.watch.timers = [repeating("backup", "00:00")]
-  expect days_of(chosen) == backup_days
-  _ = expect_agreement(chosen)
+  expect days_of(chosen, with_margins: true) == backup_days
 }
 
 const ring_days = """
-  wearer,ceiling_percent,rule,month,sample_day,day_name,capacity_mah,resistance_factor,runtime_s,lowest_percent,lowest_volts,unexpected_shutdowns,ran_flat,first_shutdown_at,jobs_due,jobs_run,jobs_waiting,jobs_expired,alarms_due,alarms_rung,alarms_missed,margin_volts,first_risk_at
+  {csv_margins_header}
   pat,100,quiet,1,1,just inside,300.000,1.000,86400.000,66.404,3.558,0,0,,2,2,0,0,0,0,0,0.029,
   pat,100,quiet,1,2,just outside,300.000,1.000,86400.000,63.076,3.538,0,0,,2,2,0,0,0,0,0,0.189,
 
@@ -306,6 +286,5 @@ test "an open job that would be skipped counts until the hold has lasted as long
 
   chosen.watch.jobs["ring"] = JobType { kind: :foreground, uses: ["motor", "screen"], ms: 5000 }
   chosen.watch.timers = [repeating("ring", "06:00", "09:00", every_s: 7200)]
-  expect days_of(chosen) == ring_days
-  _ = expect_agreement(chosen)
+  expect days_of(chosen, with_margins: true) == ring_days
 }

@@ -1,16 +1,12 @@
 // Tests of rules that skip jobs, through the reports that a team reads.
-import ./daily
 import ./device { Booking, JobType }
 import ./jobs { Counts }
 import ./life_model { expect_agreement }
 import ./routine { Habits }
 import ./samples { once, repeating }
 import ./shedding { Rule }
+import ./studies { csv_header, csv_margins_header, days_of, near_miss, summary_of }
 import ./study { Study }
-import ./summary
-
-// The watch is at 0 °C from 07:01 until just before 08:01, and on the charger from 20:00 to 22:00.
-const near_miss: Str = embed "../test/near_miss.json"
 
 fn quiet() -> Rule { Rule { below_celsius: 10, skips: ["motor"] } }
 
@@ -24,11 +20,6 @@ fn study_of(rules: List<(Text, Rule)>, jobs: List<Booking>) -> Study {
   chosen
 }
 
-fn days_of(chosen: Study, with_margins: Bool = false) -> Text {
-  _ = expect_agreement(chosen)
-  daily.report(chosen.run(with_margins), with_margins)
-}
-
 fn four_rules_summary(with_margins: Bool) -> Text {
   var chosen = study.parse(near_miss)
   chosen.rules = Map.of_pairs([
@@ -38,8 +29,7 @@ fn four_rules_summary(with_margins: Bool) -> Text {
     ("busy-quiet", Rule { while_busy: true, skips: ["motor"] }),
   ])
 
-  _ = expect_agreement(chosen)
-  summary.report(chosen, chosen.run(with_margins), with_margins)
+  summary_of(chosen, with_margins)
 }
 
 const quiet_summary = """
@@ -64,7 +54,7 @@ test "skipping the motor in the cold saves the watch, and an empty list or while
 }
 
 const cold_days = """
-  wearer,ceiling_percent,rule,month,sample_day,day_name,capacity_mah,resistance_factor,runtime_s,lowest_percent,lowest_volts,unexpected_shutdowns,ran_flat,first_shutdown_at,jobs_due,jobs_run,jobs_waiting,jobs_expired,alarms_due,alarms_rung,alarms_missed
+  {csv_header}
   pat,100,cold,1,1,work,300.000,1.000,86400.000,56.645,3.619,0,0,,5,5,0,0,0,0,0
   pat,100,quiet,1,1,work,300.000,1.000,86400.000,56.646,3.628,0,0,,5,3,0,2,0,0,0
   pat,100,dark,1,1,work,300.000,1.000,86400.000,56.658,3.628,0,0,,5,2,0,3,0,0,0
@@ -91,7 +81,7 @@ test "the reading as a job is due decides, and a job that has begun or an activi
 }
 
 const dip_days = """
-  wearer,ceiling_percent,rule,month,sample_day,day_name,capacity_mah,resistance_factor,runtime_s,lowest_percent,lowest_volts,unexpected_shutdowns,ran_flat,first_shutdown_at,jobs_due,jobs_run,jobs_waiting,jobs_expired,alarms_due,alarms_rung,alarms_missed
+  {csv_header}
   pat,100,dip,1,1,work,300.000,1.000,86400.000,56.658,3.594,0,0,,7,5,0,2,0,0,0
 
   """
@@ -115,7 +105,7 @@ test "a dip skips jobs from the next millisecond until the charger" {
 }
 
 const low_days = """
-  wearer,ceiling_percent,rule,month,sample_day,day_name,capacity_mah,resistance_factor,runtime_s,lowest_percent,lowest_volts,unexpected_shutdowns,ran_flat,first_shutdown_at,jobs_due,jobs_run,jobs_waiting,jobs_expired,alarms_due,alarms_rung,alarms_missed
+  {csv_header}
   pat,100,low,1,1,work,300.000,1.000,86400.000,56.662,3.734,0,0,,4,3,0,1,0,0,0
 
   """
@@ -182,7 +172,7 @@ test "a watch that skips the motor is still at risk as its thermometer first sho
 }
 
 const open_days = """
-  wearer,ceiling_percent,rule,month,sample_day,day_name,capacity_mah,resistance_factor,runtime_s,lowest_percent,lowest_volts,unexpected_shutdowns,ran_flat,first_shutdown_at,jobs_due,jobs_run,jobs_waiting,jobs_expired,alarms_due,alarms_rung,alarms_missed,margin_volts,first_risk_at
+  {csv_margins_header}
   pat,100,quiet,1,1,skipped,300.000,1.000,86400.000,56.666,3.734,0,0,,4,0,0,4,0,0,0,0.734,
   pat,100,quiet,1,2,under way,300.000,1.000,86400.000,53.329,3.608,0,0,,5,1,0,4,0,0,0,0.608,
 

@@ -1,11 +1,9 @@
 import ./life_model { expect_agreement }
-
-const example: [u8] = embed "../examples/study.json"
+import ./studies { example }
 
 // Runs one month of the example, with the first `from` in it changed to `to`.
 fn run_with(from: Str, to: Str) -> List<Findings> {
-  text = example.utf8() else panic("the example is UTF-8")
-  (before, some(after)) = text.cut_text(from) else panic("the example has no {from}")
+  (before, some(after)) = example.cut_text(from) else panic("the example has no {from}")
   study = parse("{before}{to}{after}")
   Study { ..study, months: 1 }.run()
 }

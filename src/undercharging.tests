@@ -1,19 +1,14 @@
 // Tests of routines that charge less than they use, through the reports that a team reads.
 import ./cell { Milliamps }
 import ./curve { Milli }
-import ./daily
 import ./life { SampleDay }
 import ./monthly
 import ./routine { Wearer }
 import ./samples { outdoors }
 import ./shedding { Rule }
+import ./studies { csv_header, days_of, example, months_of, short, summary_of }
 import ./study { Study }
 import ./summary
-
-const example: Str = embed "../examples/study.json"
-
-// A "work" day draws 115.145 mAh and has an hour on the charger. "skip" has none, and "long" two.
-const short: Str = embed "../test/short.json"
 
 // Each wearer has the same kinds of day, and its own list of them.
 fn short_study(charger_ma: Milliamps, wearers: [(Text, List<Text>)]) -> Study {
@@ -57,7 +52,7 @@ test "a short list never hides a shutdown that a full month has" (
 }
 
 const run_down_days = """
-  wearer,ceiling_percent,rule,month,sample_day,day_name,capacity_mah,resistance_factor,runtime_s,lowest_percent,lowest_volts,unexpected_shutdowns,ran_flat,first_shutdown_at,jobs_due,jobs_run,jobs_waiting,jobs_expired,alarms_due,alarms_rung,alarms_missed
+  {csv_header}
   pat,100,none,1,1,work,300.000,1.000,86400.000,75.000,3.482,0,0,,1,1,0,0,1,1,0
   pat,100,none,1,2,work,300.000,1.000,86400.000,56.618,3.232,0,0,,1,1,0,0,1,1,0
   pat,100,none,1,3,work,300.000,1.000,86400.000,38.236,3.049,0,0,,1,1,0,0,1,1,0
@@ -70,11 +65,11 @@ const run_down_days = """
   """
 
 test "a month goes on through shutdowns, until a round draws no more than the charger offers" {
-  expect daily.report(study.parse(short).run()) == run_down_days
+  expect days_of(study.parse(short)) == run_down_days
 }
 
 const balanced_days = """
-  wearer,ceiling_percent,rule,month,sample_day,day_name,capacity_mah,resistance_factor,runtime_s,lowest_percent,lowest_volts,unexpected_shutdowns,ran_flat,first_shutdown_at,jobs_due,jobs_run,jobs_waiting,jobs_expired,alarms_due,alarms_rung,alarms_missed
+  {csv_header}
   even,100,none,1,1,work,300.000,1.000,86400.000,75.000,3.482,0,0,,1,1,0,0,1,1,0
   even,100,none,2,1,work,299.001,1.006,86400.000,61.573,3.228,0,0,,1,1,0,0,1,1,0
   catches up,100,none,1,1,skip,300.000,1.000,86400.000,60.000,3.780,0,0,,1,1,0,0,0,0,0
@@ -101,11 +96,8 @@ test "a round is judged as a whole, and equal isn't short" {
     ("falls behind", ["skip", "work"]),
   ])
 
-  expect daily.report(chosen.run()) == balanced_days
+  expect days_of(chosen) == balanced_days
 }
-
-fn summary_of(chosen: Study) -> Text { summary.report(chosen, chosen.run()) }
-fn months_of(chosen: Study) -> Text { monthly.report(chosen, chosen.run()) }
 
 const runner_summary = """
   Wearer runner, over 12 months
@@ -250,6 +242,7 @@ test "a short round in any month gets one note, unless the list is a whole month
     else => []
   }
 
+  // The model is too slow for this many studies.
   chosen = short_when_warm(listed, warm_month)
   findings = chosen.run()
   notes = endings.map(ending => "the routine charges less than it uses, {ending}")
