@@ -8,7 +8,7 @@ import ./monthly
 import ./study
 import ./summary
 
-type Report = summary | months | days
+pub type Report = summary | months | days
 
 // Ages a watch battery through its wearers' routines, and finds when it starts to shut down early.
 data Options {

@@ -1,14 +1,17 @@
-// Tests of the margins of single days, in round numbers.
+// Tests of margins: first of single days in round numbers, and then of whole studies, whose days
+// they read as CSV.
 import ./cell { Cell, Percent }
 import ./device { Booking, Design, JobType }
 import ./jobs { Kind }
 import ./life
 import ./routine { Activity, Habits, day_ms }
+import ./sample_studies { bare_study, csv_margins_header, days_of, near_miss }
 import ./samples {
   docked, hardware_of, hour, once, one_day, outdoors, plain_cell, plain_design, repeating, time_at,
   using, wearer_with,
 }
 import ./shedding { Rule }
+import ./study { Study }
 import ./watch { DayLog, Policy }
 
 // The log of one day, with its margins. Each percent is 10 mV, and each milliamp costs 1 mV.
@@ -168,4 +171,123 @@ test "the midnight that ends a day can be its first moment at risk" {
   design.cutoff_volts = 3.181
   expect log_of([repeating("buzz", "23:00", "01:00")], 44.101, design: design).first_risk?.at
     == day_ms
+}
+
+const open_days = """
+  {csv_margins_header}
+  pat,100,none,1,1,after late,300.000,1.000,86400.000,66.615,3.225,0,0,,4,4,0,0,0,0,0,-0.045,01:30:00
+  pat,100,none,1,2,end to end,300.000,1.000,86400.000,63.231,3.225,0,0,,8,8,0,0,0,0,0,0.225,
+  pat,100,none,1,3,overlap,300.000,1.000,86400.000,63.231,3.225,0,0,,8,8,0,0,0,0,0,-0.045,12:00:00
+  pat,100,none,1,4,once each,300.000,1.000,86400.000,63.277,3.225,0,0,,1,1,0,0,1,1,0,0.225,
+  pat,100,none,1,5,alarm,300.000,1.000,86400.000,63.277,3.225,0,0,,1,1,0,0,1,1,0,-0.045,06:20:00
+  pat,100,none,1,6,docked,300.000,1.000,86400.000,96.666,,0,0,,32,32,0,0,0,0,0,,
+  pat,100,none,1,7,late,300.000,1.000,86400.000,66.666,3.315,0,0,,1,1,0,0,0,0,0,0.315,
+
+  """
+
+test "a job counts while it's open or running, to the millisecond and past midnight" {
+  var chosen = bare_study(300, 3, [(0, 3.6), (100, 3.6)])
+  chosen.watch.jobs["wake"] = JobType { kind: :alarm, uses: ["motor"], ms: 4000 }
+  afternoon_sync = repeating("sync", "12:00", "16:00", every_s: 3600)
+  bookings: List<(Text, List<Booking>)> = [
+    ("after late", [repeating("sync", "01:30", "03:00", every_s: 3600)]),
+    ("end to end", [repeating("message", "08:00", "12:00", every_s: 3600), afternoon_sync]),
+    ("overlap", [repeating("message", "08:10", "12:00:00.001", every_s: 3600), afternoon_sync]),
+    ("once each", [once("wake", "06:00"), once("sync", "06:00:04")]),
+    ("alarm", [once("wake", "06:20"), repeating("sync", "06:00", "07:00", every_s: 3600)]),
+    (
+      "docked",
+      [repeating("message", "08:00", every_s: 3600), repeating("sync", "08:30", every_s: 3600)],
+    ),
+    ("late", [repeating("message", "23:00", "02:00", every_s: 3600)]),
+  ]
+
+  edit pat = chosen.wearers["pat"]
+  pat.days = Map.of(bookings, ((name, jobs)) => (name, Habits { jobs }))
+  pat.days["docked"].activities = [docked("00:00")]
+  pat.sample_days = pat.days.keys()
+  expect days_of(chosen, with_margins: true) == open_days
+}
+
+const held_days = """
+  {csv_margins_header}
+  pat,100,none,1,1,work,100.000,1.000,75544.800,0.000,3.090,0,1,19:59:04.800,2,2,0,0,0,0,0,-0.280,13:23:04.801
+  pat,100,under-50,1,1,work,100.000,1.000,75544.800,0.000,3.090,0,1,19:59:04.800,2,2,0,0,0,0,0,-0.040,18:11:04.801
+
+  """
+
+test "a rule that holds work back puts off the first moment at risk" {
+  var chosen = bare_study(100, 2, [(0, 3.1), (100, 4.1)])
+  chosen.rules["under-50"] = Rule { below_percent: 50 }
+  chosen.watch.timers = [repeating("sync", "00:10"), repeating("message", "00:20")]
+
+  chosen.wearers["pat"].every_day.activities = [docked("23:00")]
+  expect days_of(chosen, with_margins: true) == held_days
+}
+
+// One month of these days, on a cell of 3 ohms that has 6 in the cold.
+fn cold_study(rule_name: Text, rule: Rule, days: [(Text, List<Activity>)]) -> Study {
+  var chosen = study.parse(near_miss)
+  chosen.months = 1
+  chosen.rules = Map.of_pairs([(rule_name, rule)])
+  chosen.cell.resistance_ohms = 3
+  edit pat = chosen.wearers["pat"]
+  pat.days = Map.of(days, ((name, activities)) => (name, Habits { activities }))
+  pat.sample_days = pat.days.keys()
+  chosen
+}
+
+const backup_days = """
+  {csv_margins_header}
+  pat,100,cold,1,1,just inside,300.000,1.000,86400.000,59.830,3.583,0,0,,1,1,0,0,0,0,0,-0.042,07:10:59
+  pat,100,cold,1,2,just outside,300.000,1.000,86400.000,56.502,3.563,0,0,,1,1,0,0,0,0,0,0.118,
+  pat,100,cold,1,3,charger breaks it,300.000,1.000,86400.000,56.824,3.563,0,0,,1,1,0,0,0,0,0,-0.064,07:30:15
+  pat,100,cold,1,4,warmth breaks it,300.000,1.000,86400.000,56.416,3.563,0,0,,1,1,0,0,0,0,0,-0.066,07:31:30
+  pat,100,cold,1,5,late walk,300.000,1.000,86400.000,56.666,3.563,0,0,,1,1,0,0,0,0,0,0.231,
+  pat,100,cold,1,6,midnight does not,300.000,1.000,86400.000,63.166,3.763,0,0,,1,0,0,1,0,0,0,0.403,
+
+  """
+
+test "an open background job counts until one unbroken hold has lasted as long as it does" {
+  walk = outdoors("07:00", "08:00")
+  top_up = docked("07:20:10", "07:20:20")
+  var chosen = cold_study("cold", Rule { below_celsius: 10 }, [
+    ("just inside", [walk, using("gps", "07:10:59", "07:12")]),
+    ("just outside", [walk, using("gps", "07:11:01", "07:12")]),
+    ("charger breaks it", [walk, top_up, using("gps", "07:30:15", "07:31")]),
+    (
+      "warmth breaks it",
+      [outdoors("07:00", "07:20"), outdoors("07:21", "08:00"), using("gps", "07:31:30", "07:33")],
+    ),
+    ("late walk", [outdoors("23:40", "00:30")]),
+    ("midnight does not", [using("gps", "00:02", "00:03")]),
+  ])
+
+  chosen.watch.jobs["backup"] = JobType {
+    kind: :background,
+    uses: ["radio"],
+    ms: 600_000,
+    expires_after_s: 60,
+  }
+
+  chosen.watch.timers = [repeating("backup", "00:00")]
+  expect days_of(chosen, with_margins: true) == backup_days
+}
+
+const ring_days = """
+  {csv_margins_header}
+  pat,100,quiet,1,1,just inside,300.000,1.000,86400.000,66.404,3.558,0,0,,2,2,0,0,0,0,0,0.029,
+  pat,100,quiet,1,2,just outside,300.000,1.000,86400.000,63.076,3.538,0,0,,2,2,0,0,0,0,0,0.189,
+
+  """
+
+test "an open job that would be skipped counts until the hold has lasted as long as it does" {
+  var chosen = cold_study("quiet", Rule { below_celsius: 10, skips: ["motor"] }, [
+    ("just inside", [outdoors("07:00", "07:30"), using("gps", "07:01:04", "07:02")]),
+    ("just outside", [outdoors("07:00", "07:30"), using("gps", "07:01:06", "07:02")]),
+  ])
+
+  chosen.watch.jobs["ring"] = JobType { kind: :foreground, uses: ["motor", "screen"], ms: 5000 }
+  chosen.watch.timers = [repeating("ring", "06:00", "09:00", every_s: 7200)]
+  expect days_of(chosen, with_margins: true) == ring_days
 }

@@ -1,11 +1,11 @@
-// Tests of rules that skip jobs, through the reports that a team reads.
+// Tests of rules that skip jobs. They read each day's figures as CSV.
 import ./device { Booking, JobType }
 import ./jobs { Counts }
 import ./life_model { expect_agreement }
 import ./routine { Habits }
+import ./sample_studies { csv_header, csv_margins_header, days_of, near_miss }
 import ./samples { once, repeating }
 import ./shedding { Rule }
-import ./studies { csv_header, csv_margins_header, days_of, near_miss, summary_of }
 import ./study { Study }
 
 fn quiet() -> Rule { Rule { below_celsius: 10, skips: ["motor"] } }
@@ -18,39 +18,6 @@ fn study_of(rules: List<(Text, Rule)>, jobs: List<Booking>) -> Study {
   chosen.watch.timers = []
   chosen.wearers["pat"].days["work"].jobs = jobs
   chosen
-}
-
-fn four_rules_summary(with_margins: Bool) -> Text {
-  var chosen = study.parse(near_miss)
-  chosen.rules = Map.of_pairs([
-    ("cold", Rule { below_celsius: 10 }),
-    ("cold-quiet", quiet()),
-    ("cold-empty", Rule { below_celsius: 10, skips: [] }),
-    ("busy-quiet", Rule { while_busy: true, skips: ["motor"] }),
-  ])
-
-  summary_of(chosen, with_margins)
-}
-
-const quiet_summary = """
-  Wearer pat, over 8 months
-                       first unexpected  average    worst  capacity  jobs     jobs     jobs  alarms
-  ceiling  rule        shutdown          runtime  runtime    at end   run  waiting  expired  missed
-     100%  cold        month 5, at 80%     17:35    11:10     86.0%   684        0      276       0
-     100%  cold-quiet  none                24:00    24:00     86.0%   944        0       16       0
-     100%  cold-empty  month 5, at 80%     17:35    11:10     86.0%   684        0      276       0
-     100%  busy-quiet  month 5, at 80%     17:35    11:10     86.0%   684        0      276       0
-
-  Earliest, with ceiling 100% and rule cold:
-    Month 5, sample day 1 (work), at 07:10:00.
-    The cell was 80.7% full, at 0.0 °C.
-    150 mA for motor + screen + gps pulled it from 3.884 V to 2.984 V.
-    The gauge last showed 57%.
-
-  """
-
-test "skipping the motor in the cold saves the watch, and an empty list or while_busy doesn't" {
-  expect four_rules_summary(with_margins: false) == quiet_summary
 }
 
 const cold_days = """
@@ -142,33 +109,6 @@ test "being busy skips nothing, and doesn't stop the cold from skipping" {
   chosen.watch.jobs["glance"] = JobType { kind: :foreground, uses: ["screen"], ms: 5000 }
   expect expect_agreement(chosen)[0].jobs.counts
     == Counts { due: 2, run: 2 - skipped, expired: skipped }
-}
-
-const quiet_margins = """
-  Wearer pat, over 8 months
-                       first unexpected  first    lowest  average    worst  capacity  jobs     jobs     jobs  alarms
-  ceiling  rule        shutdown          at risk  margin  runtime  runtime    at end   run  waiting  expired  missed
-     100%  cold        month 5, at 80%   month 3  -1.542    17:35    11:10     86.0%   684        0      276       0
-     100%  cold-quiet  none              month 3  -1.542    24:00    24:00     86.0%   944        0       16       0
-     100%  cold-empty  month 5, at 80%   month 3  -1.542    17:35    11:10     86.0%   684        0      276       0
-     100%  busy-quiet  month 5, at 80%   month 3  -1.554    17:35    11:10     86.0%   684        0      276       0
-
-  Earliest, with ceiling 100% and rule cold:
-    Month 5, sample day 1 (work), at 07:10:00.
-    The cell was 80.7% full, at 0.0 °C.
-    150 mA for motor + screen + gps pulled it from 3.884 V to 2.984 V.
-    The gauge last showed 57%.
-
-  Earliest at risk, with ceiling 100% and rule cold:
-    Month 3, sample day 1 (work), at 07:01:00.
-    The cell was 83.3% full, at 0.0 °C.
-    270 mA for radio + motor + screen + gps would pull it from 3.900 V to 2.820 V.
-    The gauge last showed 71%.
-
-  """
-
-test "a watch that skips the motor is still at risk as its thermometer first shows the cold" {
-  expect four_rules_summary(with_margins: true) == quiet_margins
 }
 
 const open_days = """

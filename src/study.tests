@@ -1,5 +1,5 @@
 import ./life_model { expect_agreement }
-import ./studies { example }
+import ./sample_studies { example }
 
 // Runs one month of the example, with the first `from` in it changed to `to`.
 fn run_with(from: Str, to: Str) -> List<Findings> {
