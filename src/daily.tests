@@ -1,6 +1,6 @@
 // Tests of the days report. Its warnings are tested with the other reports', in notes.tests.
 import server/scenarios { CommandResult, run_command }
-import ./sample_studies { csv_header, mixed, near_miss, walk }
+import ./sample_studies { csv_header, csv_margins_header, mixed, near_miss, walk }
 import ./tool { with_tool }
 
 const walk_days = """
@@ -60,5 +60,21 @@ test "--margins leaves a row's other cells as they were, even if a name has to b
     expect plain.starts_with(`"'=1+1,`)
     expect run_command("- --report days --margins", input: input).stdout.lines()[3]
       == "{plain},-0.252,07:01:00"
+  })
+}
+
+const quoted_days = """
+  {csv_margins_header}
+  "pat, jr",100,none,1,1,work,300.000,1.000,86400.000,54.786,3.562,0,0,,120,120,0,0,0,0,0,0.315,
+  "pat, jr",100,none,2,1,work,294.000,1.500,86400.000,50.352,3.383,0,0,,120,120,0,0,0,0,0,0.021,
+  "pat, jr",100,none,3,1,work,288.000,2.000,86400.000,49.320,3.225,0,0,,120,120,0,0,0,0,0,-0.252,07:01:00
+
+  """
+
+test "a name with a comma is put in quotes, and a negative margin isn't" with scenarios {
+  with_tool(() => {
+    input = near_miss.replace(`"months": 8`, `"months": 3`).replace(`"pat"`, `"pat, jr"`)
+    expect run_command("- --report days --margins --rule none", input: input)
+      == CommandResult { stdout: quoted_days }
   })
 }

@@ -1,5 +1,7 @@
 // Tests of the command line. Each report's own are in summary.tests, monthly.tests or daily.tests.
+import json
 import server/scenarios { CommandResult, run_command, start_command }
+import ./routine { Wearer }
 import ./sample_studies { csv_header, near_miss, walk }
 import ./tool { with_tool }
 
@@ -17,6 +19,36 @@ test "options narrow the study, and may try another ceiling" with scenarios {
 
     expect run_command("walk --wearer bo").exit_code == 1
     expect run_command("walk --ceiling 101").exit_code == 2
+  })
+}
+
+const narrowed_summary = """
+  Wearer pat, over 8 months
+                      first unexpected  average    worst  capacity  jobs     jobs     jobs  alarms
+  ceiling  rule       shutdown          runtime  runtime    at end   run  waiting  expired  missed
+    62.5%  warm-only  month 4, at 43%     15:57    11:00     86.0%   614        0      346       0
+
+  Earliest, with ceiling 62.5% and rule warm-only:
+    Month 4, sample day 1 (work), at 07:10:00.
+    The cell was 43.6% full, at 0.0 °C.
+    150 mA for motor + screen + gps pulled it from 3.662 V to 2.912 V.
+    The gauge last showed 26%.
+
+  """
+
+test "--wearer picks one of several, and a name that isn't there is refused" with scenarios {
+  with_tool(() => {
+    var both = study.parse(near_miss)
+    pat = both.wearers["pat"]
+    sam = Wearer { ..pat, outdoor_celsius: List.filled_by(12, _ => 25) }
+    both.wearers = Map.of_pairs([("sam", sam), ("pat", pat)])
+    expect run_command("- --wearer pat --ceiling 62.5 --rule warm-only", input: json.encode(both))
+      == CommandResult { stdout: narrowed_summary }
+
+    expect run_command("- --wearer sam", input: near_miss) == CommandResult {
+      exit_code: 1,
+      stderr: "watch-aging: there's no wearer \"sam\". The study has pat\n",
+    }
   })
 }
 
@@ -39,8 +71,11 @@ test "each kind of failure has its exit code" with scenarios {
       stderr: "watch-aging: the study: must be JSON, but has a syntax error at line 3, column 3\n",
     }
 
-    expect run_command("x")
-      == CommandResult { exit_code: 2, stderr: "watch-aging: \"x\": no such file or folder\n" }
+    missing = each("x", "missing.json")
+    expect run_command(missing) == CommandResult {
+      exit_code: 2,
+      stderr: "watch-aging: \"{missing}\": no such file or folder\n",
+    }
 
     expect run_command("").exit_code == 2
     expect run_command("--help").stdout.contains("usage")

@@ -1,7 +1,10 @@
 // Tests of the months report. Its notes are tested with the other reports', in notes.tests.
 import server/scenarios { CommandResult, run_command }
 import ./cell { Percent }
+import ./device { JobType }
 import ./sample_studies { mixed, months_of, near_miss, run_down_study, short_study, walk }
+import ./samples { once }
+import ./shedding { Rule }
 import ./tool { with_tool }
 
 // A whole day draws 20.02 mAh, and the day of the shutdown 7. Each 1% lost strands 0.6 mAh.
@@ -40,6 +43,42 @@ test "the books show an alarm that's still ringing at the end" with scenarios {
     expect run_command("- --report months", input: late).stdout
       .ends_with("3 alarms: 2 rung, 0 missed, 1 still ringing\n")
   })
+}
+
+const two_trials_months = """
+  Wearer pat, with ceiling 100% and rule none
+                               average    worst  lowest  lowest  unexpected   ran     jobs  alarms
+  month  capacity  resistance  runtime  runtime  charge   volts   shutdowns  flat  expired  missed
+      1    100.0%       1.00x    24:00    24:00   54.7%   3.562           0     0        0       0
+      2     98.0%       1.50x    24:00    24:00   50.3%   3.383           0     0        0       0
+
+  Over all the sample days:
+    581.701 mAh in: 300.000 at the start, 281.701 charged
+    581.701 mAh out: 292.496 drawn, 5.788 lost with capacity, 283.416 left
+    240 jobs: 240 run, 0 waiting, 0 expired
+    2 alarms: 1 rung, 0 missed, 1 still ringing
+
+  Wearer pat, with ceiling 100% and rule low
+                               average    worst  lowest  lowest  unexpected   ran     jobs  alarms
+  month  capacity  resistance  runtime  runtime  charge   volts   shutdowns  flat  expired  missed
+      1    100.0%       1.00x    24:00    24:00   56.5%   3.583           0     0       78       0
+      2     98.0%       1.50x    24:00    24:00   52.2%   3.410           0     0       83       0
+
+  Over all the sample days:
+    570.644 mAh in: 300.000 at the start, 270.644 charged
+    570.644 mAh out: 280.963 drawn, 5.797 lost with capacity, 283.883 left
+    240 jobs: 75 run, 4 waiting, 161 expired
+    2 alarms: 1 rung, 0 missed, 1 still ringing
+
+  """
+
+test "each trial has its own table and books, with jobs still waiting or ringing" {
+  var chosen = study.parse(near_miss)
+  chosen.months = 2
+  chosen.rules = Map.of_pairs([("none", Rule {}), ("low", Rule { below_percent: 100 })])
+  chosen.watch.jobs["wake"] = JobType { kind: :alarm, uses: ["motor"], ms: 4000 }
+  chosen.wearers["pat"].days["work"].jobs.push(once("wake", "23:59:58"))
+  expect months_of(chosen) == two_trials_months
 }
 
 const mixed_months = """

@@ -202,3 +202,106 @@ test "a short round in any month gets one note, unless the list is a whole month
   expect monthly.report(chosen, findings).lines()[6..7 + notes.size].map(line => copy line)
     == notes.map(note => "Note: {note}") + [""]
 }
+
+// It lists 16 days that charge less than they use, and its aging curves run out after month 2.
+fn sixteen_days(months: Int) -> Text {
+  near_miss
+    .replace(`"months": 8`, `"months": ` + "{months}")
+    .replace("[365, 24]", "[40, 4]")
+    .replace(`"charger_ma": 300`, `"charger_ma": 68`)
+    .replace(`["work"]`, json.encode(List.filled<Text>(16, "work")))
+}
+
+const both_notes_summary = """
+  Wearer pat, over 4 months
+                 first unexpected  average    worst  capacity   jobs     jobs     jobs  alarms
+  ceiling  rule  shutdown          runtime  runtime    at end    run  waiting  expired  missed
+     100%  none  month 2, at 23%     22:51    11:45     96.9%  3,645        0      195       0
+      80%  none  month 2, at 22%     22:33    11:30     96.9%  3,629        0      211       0
+
+  Earliest, with ceiling 100% and rule none:
+    Month 2, sample day 1 (work), at 07:45:30.
+    The cell was 23.7% full, at 0.0 °C.
+    155 mA for radio + gps pulled it from 3.542 V to 2.996 V.
+    The gauge last showed 14%.
+  With ceiling 100% and rule none, the aging curves run out after month 2, so the trial stops there.
+  With ceiling 80% and rule none, the aging curves run out after month 2, so the trial stops there.
+  With ceiling 100% and rule none, the routine charges less than it uses, but 16 days can't go round again, so a shutdown may come months sooner.
+  With ceiling 80% and rule none, the routine charges less than it uses, but 16 days can't go round again, so a shutdown may come months sooner.
+
+  """
+
+test "the summary gives each kind of note for every trial, before the next kind" with scenarios {
+  with_tool(() => {
+    expect run_command("- --rule none", input: sixteen_days(4).replace("[100],", "[100, 80],"))
+      == CommandResult { stdout: both_notes_summary }
+  })
+}
+
+const both_notes_months = """
+  Wearer pat, with ceiling 100% and rule none
+                               average    worst  lowest  lowest  lowest     days  unexpected   ran     jobs  alarms
+  month  capacity  resistance  runtime  runtime  charge   volts  margin  at risk   shutdowns  flat  expired  missed
+      1    100.0%       1.00x    24:00    24:00    3.8%   3.256   0.009        0           0     0        0       0
+      2     96.9%       1.76x    21:42    11:45    2.7%   2.996  -0.409       16           3     0      195       0
+  Note: the aging curves run out after month 2, so the trial stops there.
+  Note: the routine charges less than it uses, but 16 days can't go round again, so a shutdown may come months sooner.
+
+  First unexpected shutdown:
+    Month 2, sample day 1 (work), at 07:45:30.
+    The cell was 23.7% full, at 0.0 °C.
+    155 mA for radio + gps pulled it from 3.542 V to 2.996 V.
+    The gauge last showed 14%.
+
+  First at risk:
+    Month 2, sample day 1 (work), at 07:01:00.
+    The cell was 32.7% full, at 0.0 °C.
+    270 mA for radio + motor + screen + gps would pull it from 3.596 V to 2.645 V.
+    The gauge last showed 23%.
+
+  Over all the sample days:
+    4651.640 mAh in: 300.000 at the start, 4351.640 charged
+    4651.640 mAh out: 4461.605 drawn, 4.162 lost with capacity, 185.872 left
+    3,840 jobs: 3,645 run, 0 waiting, 195 expired
+    0 alarms: 0 rung, 0 missed
+
+  """
+
+test "the monthly report's notes come between its table and its stories" with scenarios {
+  with_tool(() => {
+    expect run_command("- --report months --margins --rule none", input: sixteen_days(4))
+      == CommandResult { stdout: both_notes_months }
+  })
+}
+
+const unrepeated_days = """
+  {csv_header}
+  pat,100,none,1,1,work,300.000,1.000,86400.000,54.786,3.562,0,0,,120,120,0,0,0,0,0
+  pat,100,none,1,2,work,300.000,1.000,86400.000,51.275,3.541,0,0,,120,120,0,0,0,0,0
+  pat,100,none,1,3,work,300.000,1.000,86400.000,47.884,3.521,0,0,,120,120,0,0,0,0,0
+  pat,100,none,1,4,work,300.000,1.000,86400.000,44.493,3.500,0,0,,120,120,0,0,0,0,0
+  pat,100,none,1,5,work,300.000,1.000,86400.000,41.102,3.480,0,0,,120,120,0,0,0,0,0
+  pat,100,none,1,6,work,300.000,1.000,86400.000,37.711,3.460,0,0,,120,120,0,0,0,0,0
+  pat,100,none,1,7,work,300.000,1.000,86400.000,34.320,3.439,0,0,,120,120,0,0,0,0,0
+  pat,100,none,1,8,work,300.000,1.000,86400.000,30.928,3.419,0,0,,120,120,0,0,0,0,0
+  pat,100,none,1,9,work,300.000,1.000,86400.000,27.537,3.399,0,0,,120,120,0,0,0,0,0
+  pat,100,none,1,10,work,300.000,1.000,86400.000,24.146,3.378,0,0,,120,120,0,0,0,0,0
+  pat,100,none,1,11,work,300.000,1.000,86400.000,20.755,3.358,0,0,,120,120,0,0,0,0,0
+  pat,100,none,1,12,work,300.000,1.000,86400.000,17.364,3.337,0,0,,120,120,0,0,0,0,0
+  pat,100,none,1,13,work,300.000,1.000,86400.000,13.973,3.317,0,0,,120,120,0,0,0,0,0
+  pat,100,none,1,14,work,300.000,1.000,86400.000,10.582,3.297,0,0,,120,120,0,0,0,0,0
+  pat,100,none,1,15,work,300.000,1.000,86400.000,7.191,3.276,0,0,,120,120,0,0,0,0,0
+  pat,100,none,1,16,work,300.000,1.000,86400.000,3.800,3.256,0,0,,120,120,0,0,0,0,0
+
+  """
+
+test "the daily report has just the 16 listed days, and warns of them" with scenarios {
+  with_tool(() => {
+    expect run_command("- --report days --rule none", input: sixteen_days(1)) == CommandResult {
+      stdout: unrepeated_days,
+      stderr: "watch-aging: wearer pat, with ceiling 100% and rule none: "
+        + "the routine charges less than it uses, but 16 days can't go round again, "
+        + "so a shutdown may come months sooner.\n",
+    }
+  })
+}
