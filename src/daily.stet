@@ -3,7 +3,7 @@ import csv
 import printf
 import ./figures { exact, fixed, time_of_day, volts }
 import ./life { Month, SampleDay }
-import ./study { Findings, Study }
+import ./study { Results }
 import ./summary
 
 const columns: List<Text> = [
@@ -15,9 +15,9 @@ const columns: List<Text> = [
 
 const margin_columns: List<Text> = ["margin_volts", "first_risk_at"]
 
-pub fn report(findings: [Findings], with_margins: Bool = false) -> Text {
-  var text = line(columns, if with_margins { margin_columns } else { [] })
-  for each in findings {
+pub fn report(results: Results) -> Text {
+  var text = line(columns, if results.with_margins { margin_columns } else { [] })
+  for each in results.wearers {
     for trial in each.trials {
       for month_index, month in trial.life.months {
         for day_index, day in month.days {
@@ -29,8 +29,8 @@ pub fn report(findings: [Findings], with_margins: Bool = false) -> Text {
             "{day_index + 1}",
             day.name,
           ]
-          cells = labels.map(label => printf.replace_control_chars(label)) + results(month, day)
-          text += line(cells, if with_margins { margin_results(day) } else { [] })
+          cells = labels.map(label => printf.replace_control_chars(label)) + day_cells(month, day)
+          text += line(cells, if results.with_margins { day_margin_cells(day) } else { [] })
         }
       }
     }
@@ -40,13 +40,13 @@ pub fn report(findings: [Findings], with_margins: Bool = false) -> Text {
 }
 
 // The lines that the CSV has no room for, in the order of its trials.
-pub fn warnings(study: Study, findings: [Findings]) -> List<Text> {
+pub fn warnings(results: Results) -> List<Text> {
   var lines = List<Text>()
-  for each in findings {
+  for each in results.wearers {
     for trial in each.trials {
       label =
         printf.replace_control_chars("wearer {each.wearer_name}, with {summary.choices(trial)}")
-      if trial.life.months.size < study.months {
+      if trial.life.months.size < results.months {
         lines.push("{label}: {summary.outlived_curves(trial.life)}")
       }
 
@@ -70,7 +70,7 @@ fn line(cells: [Text], margin_cells: [Text]) -> Text {
   "{row.trim_suffix("\n")}{margins}\n"
 }
 
-fn results(month: Month, day: SampleDay) -> List<Text> {
+fn day_cells(month: Month, day: SampleDay) -> List<Text> {
   log = day.log
   [
     fixed(month.microamp_hours, 3),
@@ -91,7 +91,7 @@ fn results(month: Month, day: SampleDay) -> List<Text> {
   ]
 }
 
-fn margin_results(day: SampleDay) -> List<Text> {
+fn day_margin_cells(day: SampleDay) -> List<Text> {
   [
     volts(day.log.lowest_margin) else "",
     if day.log.first_risk is some(risk) { time_of_day(risk.at) } else { "" },

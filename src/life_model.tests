@@ -496,8 +496,8 @@ fn without_margins(take months: List<Month>) -> List<Month> {
 // model's. Returns the lives with margins.
 pub fn expect_agreement(study: Study) -> List<life.Life> {
   var lives = List<life.Life>()
-  plain = study.run()
-  for section, findings in study.run(with_margins: true) {
+  plain = study.run().wearers
+  for section, findings in study.run(with_margins: true).wearers {
     wearer = study.wearers[findings.wearer_name]
     for row, trial in findings.trials {
       expected = modeled(study, wearer, trial.ceiling, study.rules[trial.rule_name])

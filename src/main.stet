@@ -32,11 +32,11 @@ Options is cli.Cli {
 // Returns the report, and its lines for standard error.
 fn report(source: [u8], options: Options) -> (Text, List<Text>) {
   chosen = study.parse(source).narrowed(options.wearer, options.ceiling, options.rule)
-  findings = chosen.run(options.margins)
+  results = chosen.run(options.margins)
   match options.report {
-    :summary => (summary.report(chosen, findings, options.margins), [])
-    :months => (monthly.report(chosen, findings, options.margins), [])
-    :days => (daily.report(findings, options.margins), daily.warnings(chosen, findings))
+    :summary => (summary.report(results), [])
+    :months => (monthly.report(results), [])
+    :days => (daily.report(results), daily.warnings(results))
   }
 }
 

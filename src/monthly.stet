@@ -3,7 +3,7 @@ import unicode
 import ./battery { nanocoulombs_per_microamp_hour }
 import ./figures { fixed, hours, percent }
 import ./life { Life, Month }
-import ./study { Findings, Study, Trial }
+import ./study { Results, Trial }
 import ./summary { line }
 
 const headings: List<(Text, Text)> = [
@@ -23,26 +23,24 @@ const headings: List<(Text, Text)> = [
 const margin_headings: List<(Text, Text)> = [("lowest", "margin"), ("days", "at risk")]
 const margins_column = 7
 
-pub fn report(study: Study, findings: [Findings], with_margins: Bool = false) -> Text {
-  findings
-    .flat_map(
-      each => each.trials.map(trial => section(study, each.wearer_name, trial, with_margins))
-    )
+pub fn report(results: Results) -> Text {
+  results.wearers
+    .flat_map(each => each.trials.map(trial => section(results, each.wearer_name, trial)))
     .join("\n")
 }
 
-fn section(study: Study, wearer_name: Str, trial: Trial, with_margins: Bool) -> Text {
+fn section(results: Results, wearer_name: Str, trial: Trial) -> Text {
   life = trial.life
   var rows = figures.header(headings)
-  for index, month in life.months { rows.push(row(study, index + 1, month)) }
-  if with_margins {
+  for index, month in life.months { rows.push(row(results, index + 1, month)) }
+  if results.with_margins {
     cells = life.months.map(month => margin_cells(month))
     figures.insert_columns(edit rows, margins_column, figures.header(margin_headings) + cells)
   }
 
   var text = line("Wearer {wearer_name}, with {summary.choices(trial)}")
   text += unicode.format_table(rows, List.filled(rows[0].size, unicode.Align.right))
-  if life.months.size < study.months { text += line("Note: {summary.outlived_curves(life)}") }
+  if life.months.size < results.months { text += line("Note: {summary.outlived_curves(life)}") }
   if life.added_days > 0 { text += line("Note: {summary.fell_short(life)}") }
   if life.unrepeated_days is some(listed) {
     text += line("Note: {summary.could_not_repeat(listed)}")
@@ -59,14 +57,14 @@ fn section(study: Study, wearer_name: Str, trial: Trial, with_margins: Bool) -> 
   text + "\n" + books(life)
 }
 
-fn row(study: Study, number: Int, month: Month) -> List<Text> {
+fn row(results: Results, number: Int, month: Month) -> List<Text> {
   days = month.days
   shutdowns = days.flat_map(day => day.log.shutdowns)
   lowest_level = days.map(day => day.log.lowest_level).min() else panic("a month has a sample day")
   lowest_millivolts = days.filter_map(day => day.log.lowest_millivolts).min()
   [
     "{number}",
-    summary.capacity(study, month.microamp_hours),
+    summary.capacity(results, month.microamp_hours),
     "{fixed(month.resistance_factor, 2)}x",
     hours(summary.average_on_ms(days)),
     hours(summary.worst_on_ms(days)),

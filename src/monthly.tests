@@ -5,6 +5,7 @@ import ./device { JobType }
 import ./sample_studies { mixed, months_of, near_miss, run_down_study, short_study, walk }
 import ./samples { once }
 import ./shedding { Rule }
+import ./study { Study }
 import ./tool { with_tool }
 
 // A whole day draws 20.02 mAh, and the day of the shutdown 7. Each 1% lost strands 0.6 mAh.

@@ -193,13 +193,12 @@ test "a short round in any month gets one note, unless the list is a whole month
   }
 
   // The model is too slow for this many studies.
-  chosen = short_when_warm(listed, warm_month)
-  findings = chosen.run()
+  results = short_when_warm(listed, warm_month).run()
   notes = endings.map(ending => "the routine charges less than it uses, {ending}")
-  expect summary.report(chosen, findings).lines()[4..].map(line => copy line)
+  expect summary.report(results).lines()[4..].map(line => copy line)
     == notes.map(note => "With ceiling 100% and rule quiet, {note}")
 
-  expect monthly.report(chosen, findings).lines()[6..7 + notes.size].map(line => copy line)
+  expect monthly.report(results).lines()[6..7 + notes.size].map(line => copy line)
     == notes.map(note => "Note: {note}") + [""]
 }
 

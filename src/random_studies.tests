@@ -200,7 +200,7 @@ test "300 studies with skips agree with the model, and many of them do skip jobs
     var chosen = skipping_study_from(u64(seed))
     counts = expect_agreement(chosen)[0].jobs.counts
     chosen.rules["rule"].skips = []
-    if chosen.run()[0].trials[0].life.jobs.counts != counts { changed += 1 }
+    if chosen.run().wearers[0].trials[0].life.jobs.counts != counts { changed += 1 }
   }
 
   expect changed >= 50

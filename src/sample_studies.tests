@@ -5,7 +5,7 @@ import ./life_model { expect_agreement }
 import ./monthly
 import ./routine { Habits, Wearer }
 import ./samples { clock, repeating }
-import ./study { Findings, Study }
+import ./study { Results, Study }
 import ./summary
 
 pub const example: Str = embed "../examples/study.json"
@@ -80,21 +80,21 @@ pub const csv_header = "wearer,ceiling_percent,rule,month,sample_day,day_name,ca
 pub const csv_margins_header = "{csv_header},margin_volts,first_risk_at"
 
 // The figures behind each of the reports below are first compared with the model's.
-fn checked_run(chosen: Study, with_margins: Bool) -> List<Findings> {
+fn checked_run(chosen: Study, with_margins: Bool) -> Results {
   _ = expect_agreement(chosen)
   chosen.run(with_margins)
 }
 
 pub fn summary_of(chosen: Study, with_margins: Bool = false) -> Text {
-  summary.report(chosen, checked_run(chosen, with_margins), with_margins)
+  summary.report(checked_run(chosen, with_margins))
 }
 
 pub fn months_of(chosen: Study, with_margins: Bool = false) -> Text {
-  monthly.report(chosen, checked_run(chosen, with_margins), with_margins)
+  monthly.report(checked_run(chosen, with_margins))
 }
 
 pub fn days_of(chosen: Study, with_margins: Bool = false) -> Text {
-  daily.report(checked_run(chosen, with_margins), with_margins)
+  daily.report(checked_run(chosen, with_margins))
 }
 
 test "the figures behind the reports on these studies are the model's" {

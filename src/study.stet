@@ -64,14 +64,24 @@ fn only<T: Copy + Owned>(all: Map<Text, T>, wanted: Text?, noun: Str) -> Map<Tex
 pub data Trial { rule_name: Text, ceiling: Percent, life: Life }
 pub data Findings { wearer_name: Text, trials: List<Trial> }
 
+// All that a report is given. It says how the study was run, so the two can't disagree.
+pub data Results {
+  months: Months,  // as asked for
+  new_microamp_hours: Int,
+  with_margins: Bool,
+  wearers: List<Findings>,
+}
+
 // The whole study is checked before any of it runs.
-pub fn Study.run(self, with_margins: Bool = false) -> List<Findings> {
+pub fn Study.run(self, with_margins: Bool = false) -> Results {
   device = Frozen.of(Device(@watch))
   hardware = Hardware { cell: Frozen.of(@cell), aging: Frozen.of(@aging), device }
   plans = @wearers.map((name, wearer) => (copy name, wearer, @plan(wearer, "wearer {name}")))
-  plans.map(((wearer_name, wearer, days)) => {
+  wearers = plans.map(((wearer_name, wearer, days)) => {
     Findings { wearer_name, trials: @trials(hardware, wearer, days, with_margins) }
   })
+
+  Results { months: @months, new_microamp_hours: @cell.capacity_mah.units, with_margins, wearers }
 }
 
 fn Study.trials(

@@ -5,7 +5,7 @@ import ./sample_studies { example }
 fn run_with(from: Str, to: Str) -> List<Findings> {
   (before, some(after)) = example.cut_text(from) else panic("the example has no {from}")
   study = parse("{before}{to}{after}")
-  Study { ..study, months: 1 }.run()
+  Study { ..study, months: 1 }.run().wearers
 }
 
 fn mistake_with(from: Str, to: Str) -> Text {

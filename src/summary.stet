@@ -5,7 +5,7 @@ import ./cell { full }
 import ./curve { Milli }
 import ./figures { exact, fixed, hours, percent }
 import ./life { Incident, Life, SampleDay }
-import ./study { Findings, Study, Trial }
+import ./study { Findings, Results, Trial }
 
 const headings: List<(Text, Text)> = [
   ("", "ceiling"),
@@ -23,22 +23,22 @@ const headings: List<(Text, Text)> = [
 const margin_headings: List<(Text, Text)> = [("first", "at risk"), ("lowest", "margin")]
 const margins_column = 3
 
-pub fn report(study: Study, findings: [Findings], with_margins: Bool = false) -> Text {
-  findings.map(each => section(study, each, with_margins)).join("\n")
+pub fn report(results: Results) -> Text {
+  results.wearers.map(findings => section(results, findings)).join("\n")
 }
 
-fn section(study: Study, findings: Findings, with_margins: Bool) -> Text {
+fn section(results: Results, findings: Findings) -> Text {
   var rows = figures.header(headings)
-  for trial in findings.trials { rows.push(row(study, trial)) }
+  for trial in findings.trials { rows.push(row(results, trial)) }
   var alignments: List<unicode.Align> = [:right, :left, :left]
-  if with_margins {
-    cells = findings.trials.map(trial => margin_cells(study, trial.life))
+  if results.with_margins {
+    cells = findings.trials.map(trial => margin_cells(results, trial.life))
     figures.insert_columns(edit rows, margins_column, figures.header(margin_headings) + cells)
     alignments += [:left, :right]
   }
 
   alignments += List.filled(7, unicode.Align.right)
-  var text = line("Wearer {findings.wearer_name}, over {study.months.with_noun("month")}")
+  var text = line("Wearer {findings.wearer_name}, over {results.months.with_noun("month")}")
   text += unicode.format_table(rows, alignments)
 
   if earliest(findings.trials, life => life.first_unexpected()) is some((chosen, incident)) {
@@ -50,7 +50,7 @@ fn section(study: Study, findings: Findings, with_margins: Bool) -> Text {
   }
 
   for trial in findings.trials {
-    if trial.life.months.size < study.months {
+    if trial.life.months.size < results.months {
       text += line("With {choices(trial)}, {outlived_curves(trial.life)}")
     }
   }
@@ -75,16 +75,16 @@ fn earliest(trials: [Trial], first_in: fn(Life) -> Incident?) -> (Text, Incident
   incidents.min_by(((_, incident)) => incident.month)
 }
 
-fn row(study: Study, trial: Trial) -> List<Text> {
+fn row(results: Results, trial: Trial) -> List<Text> {
   life = trial.life
   days = life.months.flat_map(month => month.days)
   [
     "{exact(trial.ceiling)}%",
     trial.rule_name,
-    verdict(study, life),
+    verdict(results, life),
     hours(average_on_ms(days)),
     hours(worst_on_ms(days)),
-    capacity(study, life.battery.microamp_hours),
+    capacity(results, life.battery.microamp_hours),
     life.jobs.counts.run.with_commas(),
     life.jobs.waiting().with_commas(),
     life.jobs.counts.expired.with_commas(),
@@ -92,24 +92,24 @@ fn row(study: Study, trial: Trial) -> List<Text> {
   ]
 }
 
-fn margin_cells(study: Study, life: Life) -> List<Text> {
+fn margin_cells(results: Results, life: Life) -> List<Text> {
   [
     if life.first_risk() is some(incident) {
       "month {incident.month}"
     } else {
-      none_found(study, life)
+      none_found(results, life)
     },
     lowest_margin(life.months.flat_map(month => month.days)),
   ]
 }
 
-fn verdict(study: Study, life: Life) -> Text {
-  incident = life.first_unexpected() else return none_found(study, life)
+fn verdict(results: Results, life: Life) -> Text {
+  incident = life.first_unexpected() else return none_found(results, life)
   "month {incident.month}, at {incident.shutdown.level / 1000}%"
 }
 
-fn none_found(study: Study, life: Life) -> Text {
-  if life.months.size < study.months { "none by month {life.months.size}" } else { "none" }
+fn none_found(results: Results, life: Life) -> Text {
+  if life.months.size < results.months { "none by month {life.months.size}" } else { "none" }
 }
 
 // Names come from the study, so they mustn't be able to control the terminal.
@@ -149,8 +149,8 @@ pub fn lowest_margin(days: [SampleDay]) -> Text {
   figures.volts(days.filter_map(day => day.log.lowest_margin).min()) else "-"
 }
 
-pub fn capacity(study: Study, microamp_hours: Int) -> Text {
-  percent(microamp_hours * full / study.cell.capacity_mah.units)
+pub fn capacity(results: Results, microamp_hours: Int) -> Text {
+  percent(microamp_hours * full / results.new_microamp_hours)
 }
 
 pub fn story(incident: Incident, verb: Str) -> Text {

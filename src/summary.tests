@@ -206,7 +206,7 @@ test "a sync that's a second later moves the first shutdown, but not the first m
   chosen.months = 38
   chosen.rules.retain((name, _) => name != "after-dip")
   as_booked = chosen.narrowed(none, none, "none").run(with_margins: true)
-  life = as_booked[0].trials[0].life
+  life = as_booked.wearers[0].trials[0].life
   expect (life.first_unexpected()?.month, life.first_risk()?.month) == (24, 13)
 
   chosen.watch.timers[0].at = clock("00:00:01")
@@ -233,7 +233,7 @@ test "a backup that's held back is a risk, since two minutes earlier it shuts th
   chosen.rules = Map.of_pairs([("hold", Rule { below_percent: 35, below_celsius: 15 })])
   chosen.watch.jobs["backup"].ms = 600_000
   chosen.watch.timers[1].at = clock("06:36")
-  expect chosen.run()[0].trials[0].life.first_unexpected()?.month == 25
+  expect chosen.run().wearers[0].trials[0].life.first_unexpected()?.month == 25
 
   chosen.watch.timers[1].at = clock("06:38")
   expect summary_of(chosen, with_margins: true) == late_backup_summary

@@ -6,14 +6,14 @@ import ./sample_studies { csv_header, days_of, hurried_runner, short, short_stud
 import ./study { Study }
 
 test "the hurried runner's watch dies on its sixth morning, however often the day is listed" {
-  incident = hurried_runner(each(1, 2, 7, 31)).run()[0].trials[0].life.first_unexpected()
+  incident = hurried_runner(each(1, 2, 7, 31)).run().wearers[0].trials[0].life.first_unexpected()
   expect (incident?.month, incident?.day) == (1, 6)
 }
 
 // The first month's days, for a wearer who lists "work" this many times.
 fn first_month(charger_ma: Milliamps, days_listed: Int) -> List<SampleDay> {
   chosen = short_study(charger_ma, [("pat", List.filled(days_listed, "work"))])
-  Study { ..chosen, months: 1 }.run()[0].trials[0].life.months[0].days
+  Study { ..chosen, months: 1 }.run().wearers[0].trials[0].life.months[0].days
 }
 
 type WeakCharger = Int where 0 <= it < 115_145  // in microamps
