@@ -5,6 +5,7 @@ import ./figures { exact, fixed, time_of_day, volts }
 import ./life { Month, SampleDay }
 import ./study { Results }
 import ./summary
+import ./wording { choices }
 
 const columns: List<Text> = [
   "wearer", "ceiling_percent", "rule", "month", "sample_day", "day_name", "capacity_mah",
@@ -44,8 +45,7 @@ pub fn warnings(results: Results) -> List<Text> {
   var lines = List<Text>()
   for each in results.wearers {
     for trial in each.trials {
-      label =
-        printf.replace_control_chars("wearer {each.wearer_name}, with {summary.choices(trial)}")
+      label = printf.replace_control_chars("wearer {each.wearer_name}, with {choices(trial)}")
       if trial.life.months.size < results.months {
         lines.push("{label}: {summary.outlived_curves(trial.life)}")
       }

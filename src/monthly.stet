@@ -4,7 +4,9 @@ import ./battery { nanocoulombs_per_microamp_hour }
 import ./figures { fixed, hours, percent }
 import ./life { Life, Month }
 import ./study { Results, Trial }
-import ./summary { line }
+import ./summary
+import ./totals
+import ./wording { choices, line, story }
 
 const headings: List<(Text, Text)> = [
   ("", "month"),
@@ -38,7 +40,7 @@ fn section(results: Results, wearer_name: Str, trial: Trial) -> Text {
     figures.insert_columns(edit rows, margins_column, figures.header(margin_headings) + cells)
   }
 
-  var text = line("Wearer {wearer_name}, with {summary.choices(trial)}")
+  var text = line("Wearer {wearer_name}, with {choices(trial)}")
   text += unicode.format_table(rows, List.filled(rows[0].size, unicode.Align.right))
   if life.months.size < results.months { text += line("Note: {summary.outlived_curves(life)}") }
   if life.added_days > 0 { text += line("Note: {summary.fell_short(life)}") }
@@ -47,11 +49,11 @@ fn section(results: Results, wearer_name: Str, trial: Trial) -> Text {
   }
 
   if life.first_unexpected() is some(incident) {
-    text += "\nFirst unexpected shutdown:\n" + summary.story(incident, "pulled")
+    text += "\nFirst unexpected shutdown:\n" + story(incident, "pulled")
   }
 
   if life.first_risk() is some(incident) {
-    text += "\nFirst at risk:\n" + summary.story(incident, "would pull")
+    text += "\nFirst at risk:\n" + story(incident, "would pull")
   }
 
   text + "\n" + books(life)
@@ -64,10 +66,10 @@ fn row(results: Results, number: Int, month: Month) -> List<Text> {
   lowest_millivolts = days.filter_map(day => day.log.lowest_millivolts).min()
   [
     "{number}",
-    summary.capacity(results, month.microamp_hours),
+    totals.capacity(results, month.microamp_hours),
     "{fixed(month.resistance_factor, 2)}x",
-    hours(summary.average_on_ms(days)),
-    hours(summary.worst_on_ms(days)),
+    hours(totals.average_on_ms(days)),
+    hours(totals.worst_on_ms(days)),
     percent(lowest_level),
     figures.volts(lowest_millivolts) else "-",
     "{shutdowns.count(shutdown => shutdown.is_unexpected)}",
@@ -79,7 +81,7 @@ fn row(results: Results, number: Int, month: Month) -> List<Text> {
 
 fn margin_cells(month: Month) -> List<Text> {
   days_at_risk = month.days.count(day => day.log.first_risk is not none)
-  [summary.lowest_margin(month.days), "{days_at_risk}"]
+  [totals.lowest_margin(month.days), "{days_at_risk}"]
 }
 
 fn mah(nanocoulombs: Int) -> Text { fixed(nanocoulombs / nanocoulombs_per_microamp_hour, 3) }

@@ -1,11 +1,10 @@
 // The main report: for each wearer, a table that compares the ceilings and rules.
-import printf
 import unicode
-import ./cell { full }
-import ./curve { Milli }
-import ./figures { exact, fixed, hours, percent }
-import ./life { Incident, Life, SampleDay }
+import ./figures { exact, hours }
+import ./life { Incident, Life }
 import ./study { Findings, Results, Trial }
+import ./totals
+import ./wording { choices, line, story }
 
 const headings: List<(Text, Text)> = [
   ("", "ceiling"),
@@ -82,9 +81,9 @@ fn row(results: Results, trial: Trial) -> List<Text> {
     "{exact(trial.ceiling)}%",
     trial.rule_name,
     verdict(results, life),
-    hours(average_on_ms(days)),
-    hours(worst_on_ms(days)),
-    capacity(results, life.battery.microamp_hours),
+    hours(totals.average_on_ms(days)),
+    hours(totals.worst_on_ms(days)),
+    totals.capacity(results, life.battery.microamp_hours),
     life.jobs.counts.run.with_commas(),
     life.jobs.waiting().with_commas(),
     life.jobs.counts.expired.with_commas(),
@@ -99,7 +98,7 @@ fn margin_cells(results: Results, life: Life) -> List<Text> {
     } else {
       none_found(results, life)
     },
-    lowest_margin(life.months.flat_map(month => month.days)),
+    totals.lowest_margin(life.months.flat_map(month => month.days)),
   ]
 }
 
@@ -110,13 +109,6 @@ fn verdict(results: Results, life: Life) -> Text {
 
 fn none_found(results: Results, life: Life) -> Text {
   if life.months.size < results.months { "none by month {life.months.size}" } else { "none" }
-}
-
-// Names come from the study, so they mustn't be able to control the terminal.
-pub fn line(text: Str) -> Text { "{printf.replace_control_chars(text)}\n" }
-
-pub fn choices(trial: Trial) -> Text {
-  "ceiling {exact(trial.ceiling)}% and rule {trial.rule_name}"
 }
 
 pub fn outlived_curves(life: Life) -> Text {
@@ -130,39 +122,4 @@ pub fn fell_short(life: Life) -> Text {
 pub fn could_not_repeat(days_listed: Int) -> Text {
   "the routine charges less than it uses, but {days_listed} days can't go round again, "
     + "so a shutdown may come months sooner."
-}
-
-pub fn average_on_ms(days: [SampleDay]) -> Int {
-  spec total = days.sum(day => day.log.on_ms)
-  claim if total >= 0 { result * days.size <= total < (result + 1) * days.size }
-
-  days.sum(day => day.log.on_ms) / days.size
-}
-
-pub fn worst_on_ms(days: [SampleDay]) -> Int {
-  claim days.any(day => day.log.on_ms == result) and days.all(day => day.log.on_ms >= result)
-
-  days.map(day => day.log.on_ms).min() else panic("a month has a sample day")
-}
-
-pub fn lowest_margin(days: [SampleDay]) -> Text {
-  figures.volts(days.filter_map(day => day.log.lowest_margin).min()) else "-"
-}
-
-pub fn capacity(results: Results, microamp_hours: Int) -> Text {
-  percent(microamp_hours * full / results.new_microamp_hours)
-}
-
-pub fn story(incident: Incident, verb: Str) -> Text {
-  shutdown = incident.shutdown
-  at = figures.time_of_day(shutdown.at)
-  users = if shutdown.features.is_empty() { "idling" } else { shutdown.features.join(" + ") }
-  celsius = fixed(shutdown.load.millicelsius, 1)
-  milliamps = exact(Milli.units(shutdown.load.microamps))
-  resting = fixed(shutdown.resting_millivolts, 3)
-  loaded = fixed(shutdown.loaded_millivolts, 3)
-  line("  Month {incident.month}, sample day {incident.day} ({incident.day_name}), at {at}.")
-    + line("  The cell was {percent(shutdown.level)} full, at {celsius} °C.")
-    + line("  {milliamps} mA for {users} {verb} it from {resting} V to {loaded} V.")
-    + line("  The gauge last showed {shutdown.gauge_percent}%.")
 }
