@@ -3,8 +3,8 @@ import csv
 import printf
 import ./figures { exact, fixed, time_of_day, volts }
 import ./life { Month, SampleDay }
+import ./notes
 import ./study { Results }
-import ./summary
 import ./wording { choices }
 
 const columns: List<Text> = [
@@ -46,12 +46,8 @@ pub fn warnings(results: Results) -> List<Text> {
   for each in results.wearers {
     for trial in each.trials {
       label = printf.replace_control_chars("wearer {each.wearer_name}, with {choices(trial)}")
-      if trial.life.months.size < results.months {
-        lines.push("{label}: {summary.outlived_curves(trial.life)}")
-      }
-
-      if trial.life.unrepeated_days is some(listed) {
-        lines.push("{label}: {summary.could_not_repeat(listed)}")
+      for note in notes.about(trial.life) {
+        if note.kind.is_warning { lines.push("{label}: {note.text}") }
       }
     }
   }

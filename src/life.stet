@@ -63,11 +63,11 @@ spec fn Month.is_forewarned(self) -> Bool {
   every day in @days { day.log.is_forewarned() }
 }
 
-// There are fewer months than were asked for if the cell outlived its aging curves.
 pub data Life {
   months: List<Month>,
-  added_days: Int,        // those after each month's first round
-  unrepeated_days: Int?,  // how many are listed, if a round of 16 to 30 fell short
+  has_stopped_early: Bool,  // because the cell outlived its aging curves
+  added_days: Int,          // those after each month's first round
+  unrepeated_days: Int?,    // how many are listed, if a round of 16 to 30 fell short
   battery: Battery,
   jobs: Jobs,
 }
@@ -83,6 +83,7 @@ pub fn live(
   require days.size > 0
 
   claim 1 <= result.months.size <= length
+  claim result.has_stopped_early == (result.months.size != length)
 
   // A month doesn't end while the routine is running the watch down, or go on once it isn't.
   spec charger = hardware.device.design.charger_ma
@@ -146,7 +147,15 @@ pub fn live(
     and months.any(month => falls_short(month.days, hardware.device.design.charger_ma))
 
   unrepeated_days = if is_unrepeated { days.size } else { none }
-  Life { months, added_days, unrepeated_days, battery: watch.battery, jobs: watch.jobs }
+  has_stopped_early = months.size < length
+  Life {
+    months,
+    has_stopped_early,
+    added_days,
+    unrepeated_days,
+    battery: watch.battery,
+    jobs: watch.jobs,
+  }
 }
 
 fn live_month(edit watch: Watch, days: [Day], weather: routine.Weather) -> Month {

@@ -3,8 +3,8 @@ import unicode
 import ./battery { nanocoulombs_per_microamp_hour }
 import ./figures { fixed, hours, percent }
 import ./life { Life, Month }
+import ./notes
 import ./study { Results, Trial }
-import ./summary
 import ./totals
 import ./wording { choices, line, story }
 
@@ -42,12 +42,7 @@ fn section(results: Results, wearer_name: Str, trial: Trial) -> Text {
 
   var text = line("Wearer {wearer_name}, with {choices(trial)}")
   text += unicode.format_table(rows, List.filled(rows[0].size, unicode.Align.right))
-  if life.months.size < results.months { text += line("Note: {summary.outlived_curves(life)}") }
-  if life.added_days > 0 { text += line("Note: {summary.fell_short(life)}") }
-  if life.unrepeated_days is some(listed) {
-    text += line("Note: {summary.could_not_repeat(listed)}")
-  }
-
+  for note in notes.about(life) { text += line("Note: {note.text}") }
   if life.first_unexpected() is some(incident) {
     text += "\nFirst unexpected shutdown:\n" + story(incident, "pulled")
   }

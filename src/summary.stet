@@ -2,6 +2,7 @@
 import unicode
 import ./figures { exact, hours }
 import ./life { Incident, Life }
+import ./notes
 import ./study { Findings, Results, Trial }
 import ./totals
 import ./wording { choices, line, story }
@@ -31,7 +32,7 @@ fn section(results: Results, findings: Findings) -> Text {
   for trial in findings.trials { rows.push(row(results, trial)) }
   var alignments: List<unicode.Align> = [:right, :left, :left]
   if results.with_margins {
-    cells = findings.trials.map(trial => margin_cells(results, trial.life))
+    cells = findings.trials.map(trial => margin_cells(trial.life))
     figures.insert_columns(edit rows, margins_column, figures.header(margin_headings) + cells)
     alignments += [:left, :right]
   }
@@ -48,23 +49,16 @@ fn section(results: Results, findings: Findings) -> Text {
     text += "\n" + line("Earliest at risk, with {chosen}:") + story(incident, "would pull")
   }
 
-  for trial in findings.trials {
-    if trial.life.months.size < results.months {
-      text += line("With {choices(trial)}, {outlived_curves(trial.life)}")
-    }
-  }
+  text + notes_by_kind(findings.trials)
+}
 
-  for trial in findings.trials {
-    if trial.life.added_days > 0 {
-      text += line("With {choices(trial)}, {fell_short(trial.life)}")
-    }
-
-    if trial.life.unrepeated_days is some(listed) {
-      text += line("With {choices(trial)}, {could_not_repeat(listed)}")
-    }
-  }
-
-  text
+// Every trial's note of one kind comes before any of the next.
+fn notes_by_kind(trials: [Trial]) -> Text {
+  trials
+    .flat_map(trial => notes.about(trial.life).map(note => (note, choices(trial))))
+    .sorted_by(((note, _)) => Int(note.kind))
+    .map(((note, chosen)) => line("With {chosen}, {note.text}"))
+    .join("")
 }
 
 // Returns the incident with its trial's choices. If several trials share the earliest month, this
@@ -80,7 +74,7 @@ fn row(results: Results, trial: Trial) -> List<Text> {
   [
     "{exact(trial.ceiling)}%",
     trial.rule_name,
-    verdict(results, life),
+    verdict(life),
     hours(totals.average_on_ms(days)),
     hours(totals.worst_on_ms(days)),
     totals.capacity(results, life.battery.microamp_hours),
@@ -91,35 +85,18 @@ fn row(results: Results, trial: Trial) -> List<Text> {
   ]
 }
 
-fn margin_cells(results: Results, life: Life) -> List<Text> {
+fn margin_cells(life: Life) -> List<Text> {
   [
-    if life.first_risk() is some(incident) {
-      "month {incident.month}"
-    } else {
-      none_found(results, life)
-    },
+    if life.first_risk() is some(incident) { "month {incident.month}" } else { none_found(life) },
     totals.lowest_margin(life.months.flat_map(month => month.days)),
   ]
 }
 
-fn verdict(results: Results, life: Life) -> Text {
-  incident = life.first_unexpected() else return none_found(results, life)
+fn verdict(life: Life) -> Text {
+  incident = life.first_unexpected() else return none_found(life)
   "month {incident.month}, at {incident.shutdown.level / 1000}%"
 }
 
-fn none_found(results: Results, life: Life) -> Text {
-  if life.months.size < results.months { "none by month {life.months.size}" } else { "none" }
-}
-
-pub fn outlived_curves(life: Life) -> Text {
-  "the aging curves run out after month {life.months.size}, so the trial stops there."
-}
-
-pub fn fell_short(life: Life) -> Text {
-  "the routine charges less than it uses, which adds {life.added_days.with_noun("day")}."
-}
-
-pub fn could_not_repeat(days_listed: Int) -> Text {
-  "the routine charges less than it uses, but {days_listed} days can't go round again, "
-    + "so a shutdown may come months sooner."
+fn none_found(life: Life) -> Text {
+  if life.has_stopped_early { "none by month {life.months.size}" } else { "none" }
 }
