@@ -25,13 +25,8 @@ pub fn time_of_day(ms: Int) -> Text {
 pub fn hours(ms: Int) -> Text { "{ms / 3_600_000}:{(ms / 60_000 % 60).zero_pad(2)}" }
 
 // The first two rows of a table whose columns each have a heading of two lines.
-pub fn header(headings: [(Text, Text)]) -> List<List<Text>> {
+pub fn header(headings: [(Str, Str)]) -> List<List<Text>> {
   [headings.map(heading => heading.0), headings.map(heading => heading.1)]
-}
-
-// Puts more columns into a table, before its column `at`.
-pub fn insert_columns(edit rows: List<List<Text>>, at: Size, more: [List<Text>]) {
-  for index, edit row in rows { row = row[..at] + more[index] + row[at..] }
 }
 
 test fixed {

@@ -8,22 +8,22 @@ import ./study { Results, Trial }
 import ./totals
 import ./wording { choices, line, story }
 
-const headings: List<(Text, Text)> = [
-  ("", "month"),
-  ("", "capacity"),
-  ("", "resistance"),
-  ("average", "runtime"),
-  ("worst", "runtime"),
-  ("lowest", "charge"),
-  ("lowest", "volts"),
-  ("unexpected", "shutdowns"),
-  ("ran", "flat"),
-  ("jobs", "expired"),
-  ("alarms", "missed"),
-]
-
-const margin_headings: List<(Text, Text)> = [("lowest", "margin"), ("days", "at risk")]
-const margins_column = 7
+// From left to right. A heading has two lines.
+table Column      | above: Str   | below: Str   | needs_margins: Bool {
+  month           | ""           | "month"      | false
+  capacity        | ""           | "capacity"   | false
+  resistance      | ""           | "resistance" | false
+  average_runtime | "average"    | "runtime"    | false
+  worst_runtime   | "worst"      | "runtime"    | false
+  lowest_charge   | "lowest"     | "charge"     | false
+  lowest_volts    | "lowest"     | "volts"      | false
+  lowest_margin   | "lowest"     | "margin"     | true
+  days_at_risk    | "days"       | "at risk"    | true
+  unexpected      | "unexpected" | "shutdowns"  | false
+  ran_flat        | "ran"        | "flat"       | false
+  jobs_expired    | "jobs"       | "expired"    | false
+  alarms_missed   | "alarms"     | "missed"     | false
+}
 
 pub fn report(results: Results) -> Text {
   results.wearers
@@ -33,15 +33,8 @@ pub fn report(results: Results) -> Text {
 
 fn section(results: Results, wearer_name: Str, trial: Trial) -> Text {
   life = trial.life
-  var rows = figures.header(headings)
-  for index, month in life.months { rows.push(row(results, index + 1, month)) }
-  if results.with_margins {
-    cells = life.months.map(month => margin_cells(month))
-    figures.insert_columns(edit rows, margins_column, figures.header(margin_headings) + cells)
-  }
-
   var text = line("Wearer {wearer_name}, with {choices(trial)}")
-  text += unicode.format_table(rows, List.filled(rows[0].size, unicode.Align.right))
+  text += history(results, life.months)
   for note in notes.about(life) { text += line("Note: {note.text}") }
   if life.first_unexpected() is some(incident) {
     text += "\nFirst unexpected shutdown:\n" + story(incident, "pulled")
@@ -54,29 +47,35 @@ fn section(results: Results, wearer_name: Str, trial: Trial) -> Text {
   text + "\n" + books(life)
 }
 
-fn row(results: Results, number: Int, month: Month) -> List<Text> {
-  days = month.days
-  shutdowns = days.flat_map(day => day.log.shutdowns)
-  lowest_level = days.map(day => day.log.lowest_level).min() else panic("a month has a sample day")
-  lowest_millivolts = days.filter_map(day => day.log.lowest_millivolts).min()
-  [
-    "{number}",
-    totals.capacity(results, month.microamp_hours),
-    "{fixed(month.resistance_factor, 2)}x",
-    hours(totals.average_on_ms(days)),
-    hours(totals.worst_on_ms(days)),
-    percent(lowest_level),
-    figures.volts(lowest_millivolts) else "-",
-    "{shutdowns.count(shutdown => shutdown.is_unexpected)}",
-    "{shutdowns.count(shutdown => not shutdown.is_unexpected)}",
-    days.sum(day => day.counts.expired).with_commas(),
-    days.sum(day => day.counts.alarms_missed).with_commas(),
-  ]
+fn history(results: Results, months: [Month]) -> Text {
+  columns = Column.all.filter(column => results.with_margins or not column.needs_margins)
+  var rows = figures.header(columns.map(column => (column.above, column.below)))
+  for index, month in months {
+    rows.push(columns.map(column => cell(column, results, index + 1, month)))
+  }
+
+  unicode.format_table(rows, List.filled(columns.size, unicode.Align.right))
 }
 
-fn margin_cells(month: Month) -> List<Text> {
-  days_at_risk = month.days.count(day => day.log.first_risk is not none)
-  [totals.lowest_margin(month.days), "{days_at_risk}"]
+fn cell(column: Column, results: Results, number: Int, month: Month) -> Text {
+  days = month.days
+  match column {
+    :month => "{number}"
+    :capacity => totals.capacity(results, month.microamp_hours)
+    :resistance => "{fixed(month.resistance_factor, 2)}x"
+    :average_runtime => hours(totals.average_on_ms(days))
+    :worst_runtime => hours(totals.worst_on_ms(days))
+    :lowest_charge => {
+      percent(days.map(day => day.log.lowest_level).min() else panic("a month has a sample day"))
+    }
+    :lowest_volts => figures.volts(days.filter_map(day => day.log.lowest_millivolts).min()) else "-"
+    :lowest_margin => totals.lowest_margin(days)
+    :days_at_risk => "{days.count(day => day.log.first_risk is not none)}"
+    :unexpected => "{days.sum(day => day.log.shutdowns.count(each => each.is_unexpected))}"
+    :ran_flat => "{days.sum(day => day.log.shutdowns.count(each => not each.is_unexpected))}"
+    :jobs_expired => days.sum(day => day.counts.expired).with_commas()
+    :alarms_missed => days.sum(day => day.counts.alarms_missed).with_commas()
+  }
 }
 
 fn mah(nanocoulombs: Int) -> Text { fixed(nanocoulombs / nanocoulombs_per_microamp_hour, 3) }
