@@ -76,7 +76,7 @@ fn day_cells(month: Month, day: SampleDay) -> List<Text> {
     volts(log.lowest_millivolts) else "",
     "{log.shutdowns.count(shutdown => shutdown.is_unexpected)}",
     "{log.shutdowns.count(shutdown => not shutdown.is_unexpected)}",
-    if log.shutdowns.first() is some(first) { time_of_day(first.at) } else { "" },
+    if log.shutdowns.first() is some(first) { time_of_day(first.snapshot.at) } else { "" },
     "{day.counts.due}",
     "{day.counts.run}",
     "{day.waiting}",

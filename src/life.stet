@@ -8,7 +8,7 @@ import ./battery { Battery, nanocoulombs_per_microamp_hour }
 import ./cell { Milliamps, Percent }
 import ./jobs { Counts, Jobs }
 import ./routine { Day, Wearer, day_ms, max_sample_days }
-import ./watch { DayLog, Hardware, Policy, Shutdown, Watch }
+import ./watch { DayLog, Hardware, Policy, Shutdown, Snapshot, Watch }
 
 pub type Months = Int where 1 <= it <= 240
 
@@ -260,8 +260,12 @@ fn thousandths_per_month(amount: Int, unit: Int, sampled_days: Int) -> Size {
     else panic("a study's ranges keep a month's wear small")
 }
 
+pub type Trouble =
+  | unexpected_shutdown
+  | risk  // a moment at risk, whether or not the watch shut down
+
 // `month` and `day` count from 1.
-pub data Incident { month: Int, day: Int, day_name: Text, shutdown: Shutdown }
+pub data Incident { trouble: Trouble, month: Int, day: Int, day_name: Text, snapshot: Snapshot }
 
 pub fn Month.has_unexpected(self) -> Bool {
   @days.any(day => day.log.shutdowns.any(shutdown => shutdown.is_unexpected))
@@ -270,7 +274,7 @@ pub fn Month.has_unexpected(self) -> Bool {
 pub fn Life.first_unexpected(self) -> Incident? {
   claim (result is none) == not @months.any(month => month.has_unexpected())
   claim if result is some(found) {
-    found.shutdown.is_unexpected
+    found.trouble is :unexpected_shutdown
       and 1 <= found.month <= @months.size
       and @months[found.month - 1].has_unexpected()
       and every i in 0..found.month - 1 { not @months[i].has_unexpected() }
@@ -281,28 +285,22 @@ pub fn Life.first_unexpected(self) -> Incident? {
     @months.get(found.month - 1) is some(month)
       and month.days.get(found.day - 1) is some(day)
       and day.name == found.day_name
-      and day.log.shutdowns.has(found.shutdown)
+      and day.log.shutdowns.has(Shutdown { snapshot: found.snapshot, is_unexpected: true })
       and every i in 0..found.day - 1 {
         every shutdown in month.days[i].log.shutdowns { not shutdown.is_unexpected }
       }
   }
 
-  for month_index, month in @months {
-    for day_index, day in month.days {
-      shutdown = day.log.shutdowns.first_where(each => each.is_unexpected) else continue
-      return Incident { month: month_index + 1, day: day_index + 1, day_name: day.name, shutdown }
-    }
-  }
-
-  none
+  @first(:unexpected_shutdown)
 }
 
 pub fn Life.first_risk(self) -> Incident? {
   claim if result is some(found) {
-    @months.get(found.month - 1) is some(month)
+    found.trouble is :risk
+      and @months.get(found.month - 1) is some(month)
       and month.days.get(found.day - 1) is some(day)
       and day.name == found.day_name
-      and day.log.first_risk == found.shutdown
+      and day.log.first_risk == found.snapshot
   }
 
   // No day's first risk comes before it, and so with margins, no unexpected shutdown does.
@@ -310,18 +308,35 @@ pub fn Life.first_risk(self) -> Incident? {
     every day_index, day in month.days {
       if day.log.first_risk is some(risk) {
         result is some(found)
-          and (found.month, found.day, found.shutdown.at)
+          and (found.month, found.day, found.snapshot.at)
             <= (month_index + 1, day_index + 1, risk.at)
       }
     }
   }
 
+  @first(:risk)
+}
+
+fn Life.first(self, trouble: Trouble) -> Incident? {
   for month_index, month in @months {
     for day_index, day in month.days {
-      shutdown = day.log.first_risk else continue
-      return Incident { month: month_index + 1, day: day_index + 1, day_name: day.name, shutdown }
+      snapshot = day.first(trouble) else continue
+      return Incident {
+        trouble,
+        month: month_index + 1,
+        day: day_index + 1,
+        day_name: day.name,
+        snapshot,
+      }
     }
   }
 
   none
+}
+
+fn SampleDay.first(self, trouble: Trouble) -> Snapshot? {
+  match trouble {
+    :unexpected_shutdown => @log.shutdowns.first_where(each => each.is_unexpected)?.snapshot
+    :risk => @log.first_risk
+  }
 }

@@ -13,7 +13,7 @@ import ./life { Month, SampleDay }
 import ./routine { Activity, Wearer }
 import ./shedding { Rule }
 import ./study { Study }
-import ./watch { DayLog, Shutdown }
+import ./watch { DayLog, Shutdown, Snapshot }
 
 const minute = 60_000
 const day = 1440 * minute
@@ -309,11 +309,10 @@ fn Model.margin_at(self, moment: Int, microamps: Int) -> Int {
   on_curve(@study.cell.volts_by_charge, level) - sag - @study.watch.cutoff_volts.units
 }
 
-fn Model.risk_at(self, moment: Int, microamps: Int) -> Shutdown {
+fn Model.risk_at(self, moment: Int, microamps: Int) -> Snapshot {
   (level, uses) = (@level_at(moment, microamps), @worst_uses(moment))
-  Shutdown {
+  Snapshot {
     at: moment - @day_began,
-    is_unexpected: true,
     level,
     gauge_percent: @gauge,
     load: Load { microamps: @microamps_for(uses), millicelsius: @millicelsius },
@@ -362,16 +361,18 @@ fn Model.run_on_battery(edit self, until: Int) {
     }
 
     @is_on = false
-    @log.shutdowns.push(Shutdown {
+    snapshot = Snapshot {
       at: @now % day,
-      is_unexpected: @level() > @study.watch.empty_percent.units,
       level: @level(),
       gauge_percent: @gauge,
       load: Load { microamps, millicelsius: @millicelsius },
       features: @study.watch.features_ma.keys().filter(feature => @is_using(feature)),
       resting_millivolts: @millivolts(0),
       loaded_millivolts: @millivolts(microamps),
-    })
+    }
+
+    is_unexpected = @level() > @study.watch.empty_percent.units
+    @log.shutdowns.push(Shutdown { snapshot, is_unexpected })
   }
 
   @look_back(start, microamps)

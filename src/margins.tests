@@ -150,7 +150,9 @@ test "wherever an open job is really due, the voltage is no lower than the margi
 test "running down to the cutoff is a risk, though the margin is still zero" {
   log = log_of([], 30, design: Design { ..plain_design(), cutoff_volts: 3.199 })
   expect log.lowest_margin == 0
-  expect log.first_risk == log.shutdowns[0] and log.shutdowns[0].at == 10 * hour
+  shutdown = log.shutdowns[0]
+  expect log.first_risk == shutdown.snapshot
+  expect shutdown.is_unexpected and shutdown.snapshot.at == 10 * hour
 }
 
 test "margins stop at empty_percent, so running flat is no risk" {

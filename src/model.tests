@@ -101,7 +101,7 @@ fn simulated(case: Case) -> Outcome {
   log = watch.live(wearer.plan(design, "test")[0], wearer.weather(1))
   Outcome {
     off_ms: day_ms - log.on_ms,
-    shutdowns: log.shutdowns.map(shutdown => shutdown.at),
+    shutdowns: log.shutdowns.map(shutdown => shutdown.snapshot.at),
     drawn: watch.battery.drawn,
     counts: watch.jobs.counts,
     waiting: watch.jobs.waiting(),

@@ -37,12 +37,10 @@ fn section(results: Results, wearer_name: Str, trial: Trial) -> Text {
   text += history(results, life.months)
   for note in notes.about(life) { text += line("Note: {note.text}") }
   if life.first_unexpected() is some(incident) {
-    text += "\nFirst unexpected shutdown:\n" + story(incident, "pulled")
+    text += "\nFirst unexpected shutdown:\n" + story(incident)
   }
 
-  if life.first_risk() is some(incident) {
-    text += "\nFirst at risk:\n" + story(incident, "would pull")
-  }
+  if life.first_risk() is some(incident) { text += "\nFirst at risk:\n" + story(incident) }
 
   text + "\n" + books(life)
 }

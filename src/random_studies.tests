@@ -150,9 +150,9 @@ test "500 studies agree with the model, and between them reach the hard cases" {
 
   days = lives.flat_map(trial => trial.months.flat_map(month => month.days))
   shutdowns = days.flat_map(day => day.log.shutdowns)
-  expect shutdowns.any(shutdown => shutdown.at == 0)
-  expect shutdowns.any(shutdown => shutdown.is_unexpected and shutdown.at % 500 != 0)
-  expect shutdowns.any(shutdown => shutdown.level == 0)
+  expect shutdowns.any(shutdown => shutdown.snapshot.at == 0)
+  expect shutdowns.any(shutdown => shutdown.is_unexpected and shutdown.snapshot.at % 500 != 0)
+  expect shutdowns.any(shutdown => shutdown.snapshot.level == 0)
   expect days.any(day => day.log.shutdowns.size > 1)
   expect days.any(day => day.log.on_ms == 0)
   expect lives.any(trial => trial.first_unexpected() is some(incident) and incident.month > 1)
@@ -166,7 +166,7 @@ test "500 studies agree with the model, and between them reach the hard cases" {
   // Whatever the model says, no unexpected shutdown comes without warning.
   for log in logs {
     shutdown = log.shutdowns.first_where(each => each.is_unexpected) else continue
-    expect log.first_risk is some(risk) and risk.at <= shutdown.at
+    expect log.first_risk is some(risk) and risk.at <= shutdown.snapshot.at
   }
 
   // Months end after one round, after a few, and for want of room.

@@ -31,11 +31,11 @@ fn section(results: Results, findings: Findings) -> Text {
   var text = line("Wearer {findings.wearer_name}, over {results.months.with_noun("month")}")
   text += comparison(results, findings.trials)
   if earliest(findings.trials, life => life.first_unexpected()) is some((chosen, incident)) {
-    text += "\n" + line("Earliest, with {chosen}:") + story(incident, "pulled")
+    text += "\n" + line("Earliest, with {chosen}:") + story(incident)
   }
 
   if earliest(findings.trials, life => life.first_risk()) is some((chosen, incident)) {
-    text += "\n" + line("Earliest at risk, with {chosen}:") + story(incident, "would pull")
+    text += "\n" + line("Earliest at risk, with {chosen}:") + story(incident)
   }
 
   text + notes_by_kind(findings.trials)
@@ -88,7 +88,7 @@ fn cell(column: Column, results: Results, trial: Trial, days: [SampleDay]) -> Te
 
 fn shutdown_verdict(life: Life) -> Text {
   incident = life.first_unexpected() else return none_found(life)
-  "month {incident.month}, at {incident.shutdown.level / 1000}%"
+  "month {incident.month}, at {incident.snapshot.level / 1000}%"
 }
 
 fn risk_verdict(life: Life) -> Text {

@@ -20,9 +20,9 @@ pub data Hardware { cell: Frozen<Cell>, aging: Frozen<Aging>, device: Frozen<Dev
 // The choices that a study compares.
 pub data Policy { ceiling: Percent, rule: Rule }
 
-pub data Shutdown {
+// The cell under a load, at one moment.
+pub data Snapshot {
   at: Int,  // milliseconds since midnight
-  is_unexpected: Bool,
   level: Int,
   gauge_percent: Int,
   load: Load,
@@ -31,8 +31,10 @@ pub data Shutdown {
   loaded_millivolts: Int,
 }
 
+pub data Shutdown { snapshot: Snapshot, is_unexpected: Bool }
+
 pub spec fn Shutdown.is_marked_rightly(self, empty: Percent) -> Bool {
-  @is_unexpected == (@level > empty.units)
+  @is_unexpected == (@snapshot.level > empty.units)
 }
 
 pub data DayLog {
@@ -43,14 +45,16 @@ pub data DayLog {
   lowest_millivolts: Int? = none,  // on battery power
   shutdowns: List<Shutdown> = [],
   lowest_margin: Int? = none,    // in millivolts
-  first_risk: Shutdown? = none,  // the shutdown that the worst case would have been
+  first_risk: Snapshot? = none,  // under the worst-case load
 }
 
 // A day's runtime, worked out from its shutdowns alone. Each costs the time until the next charge,
 // and so does beginning the day switched off.
 spec fn runtime(day: Day, begins_on: Bool, shutdowns: [Shutdown]) -> Int {
   late_start = if begins_on { 0 } else { day.next_charge(-1) }
-  day_ms - late_start - shutdowns.sum(shutdown => day.next_charge(shutdown.at) - shutdown.at)
+  day_ms
+    - late_start
+    - shutdowns.sum(shutdown => day.next_charge(shutdown.snapshot.at) - shutdown.snapshot.at)
 }
 
 // What the watch was doing through one step, as seen from outside the battery.
@@ -122,7 +126,7 @@ spec fn Watch.has_logged_since(self, earlier: Watch, limit: Int) -> Bool {
     @today.shutdowns.last() is some(shutdown)
       and @today.shutdowns == earlier.today.shutdowns + [shutdown]
       and 0 <= worked < limit - earlier.now
-      and shutdown.at == (earlier.now + worked) % day_ms
+      and shutdown.snapshot.at == (earlier.now + worked) % day_ms
   } else {
     @is_on == earlier.is_on
       and @today.shutdowns == earlier.today.shutdowns
@@ -482,8 +486,8 @@ fn Watch.step_on_battery(edit self, ms: Size) {
   spec empty = (old @device).design.empty_percent.units
   claim if old @is_on and not @is_on {
     @today.shutdowns.last() is some(shutdown)
-      and shutdown.load == load_before
-      and shutdown.level == @battery.level()
+      and shutdown.snapshot.load == load_before
+      and shutdown.snapshot.level == @battery.level()
       and shutdown.is_unexpected == (@battery.stored * full >= (empty + 1) * @battery.capacity())
   }
 
@@ -515,19 +519,27 @@ fn Watch.work_for(edit self, ms: Size) {
 }
 
 fn Watch.shut_down(edit self, load: Load) {
+  level = @battery.level()
   @today.shutdowns.push(Shutdown {
-    at: @now % day_ms,
-    is_unexpected: @battery.level() > @device.design.empty_percent.units,
-    level: @battery.level(),
-    gauge_percent: @sensors.reading.percent,
-    load,
-    features: @device.names_in_use(@scene.features, @jobs.running),
-    resting_millivolts: @battery.millivolts(Load { ..load, microamps: 0 }),
-    loaded_millivolts: @battery.millivolts(load),
+    snapshot: @snapshot(0, level, load, @device.names_in_use(@scene.features, @jobs.running)),
+    is_unexpected: level > @device.design.empty_percent.units,
   })
 
   @jobs.abort()
   @is_on = false
+}
+
+// The cell as it would be `ms` from now, at this level and under this load.
+fn Watch.snapshot(self, ms: Size, level: Int, load: Load, take features: List<Text>) -> Snapshot {
+  Snapshot {
+    at: @now % day_ms + ms,
+    level,
+    gauge_percent: @sensors.reading.percent,
+    load,
+    features,
+    resting_millivolts: @battery.millivolts_at(level, Load { ..load, microamps: 0 }),
+    loaded_millivolts: @battery.millivolts_at(level, load),
+  }
 }
 
 fn Watch.end_minute(edit self) {

@@ -31,19 +31,17 @@ test "time on the charger counts even at the ceiling" {
 
 test "the radio and the motor together shut down a cold watch that's half full" {
   (watch, log) = one_day(cold_morning(), 57)
-  expect log.shutdowns == [
-    Shutdown {
-      at: 7 * hour,
-      is_unexpected: true,
-      level: 50_000,
-      gauge_percent: 50,
-      load: Load { microamps: 201_000, millicelsius: 0 },
-      features: ["radio", "motor"],
-      resting_millivolts: 3500,
-      loaded_millivolts: 2897,
-    },
-  ]
+  snapshot = Snapshot {
+    at: 7 * hour,
+    level: 50_000,
+    gauge_percent: 50,
+    load: Load { microamps: 201_000, millicelsius: 0 },
+    features: ["radio", "motor"],
+    resting_millivolts: 3500,
+    loaded_millivolts: 2897,
+  }
 
+  expect log.shutdowns == [Shutdown { snapshot, is_unexpected: true }]
   expect log.on_ms == 7 * hour
   expect watch.jobs.counts == Counts { due: 1, expired: 1, alarms_due: 1, alarms_missed: 1 }
 }
@@ -121,7 +119,8 @@ fn day_with_peak(peak: curve.Number, rule: Rule = Rule {}) -> (Watch, DayLog) {
 test "a pulse that's only under the cutoff in its middle shuts the watch down" {
   // At 52.085%, 101 mA across 5.15 ohms would take 3.52 V just under the cutoff.
   (_, log) = day_with_peak(6)
-  expect log.shutdowns.map(shutdown => (shutdown.level, shutdown.is_unexpected)) == [(52_086, true)]
+  expect log.shutdowns.map(shutdown => (shutdown.snapshot.level, shutdown.is_unexpected))
+    == [(52_086, true)]
 }
 
 test "a dip in the middle of a pulse counts" {
@@ -144,7 +143,7 @@ test "running flat is expected, and the charger starts the watch again" {
   (watch, log) = one_day(habits, 10)
 
   // Under the idle current's sag of 1 mV, the cutoff is at 0.1%.
-  expect log.shutdowns.map(shutdown => (shutdown.at, shutdown.is_unexpected))
+  expect log.shutdowns.map(shutdown => (shutdown.snapshot.at, shutdown.is_unexpected))
     == [(99 * hour / 10, false)]
 
   expect log.on_ms == 99 * hour / 10 + 4 * hour

@@ -7,7 +7,9 @@ part of watch
 // Says that no unexpected shutdown comes before the day's first moment at risk.
 pub spec fn DayLog.is_forewarned(self) -> Bool {
   every shutdown in @shutdowns {
-    if shutdown.is_unexpected { @first_risk is some(risk) and risk.at <= shutdown.at }
+    if shutdown.is_unexpected {
+      @first_risk is some(risk) and risk.at <= shutdown.snapshot.at
+    }
   }
 }
 
@@ -143,16 +145,7 @@ fn Watch.note_stretch(edit self, load: Load, from: Size, to: Size, ends_in_shutd
   if @today.first_risk is none and (margin < 0 or ends_in_shutdown) {
     moment = @battery.first_under(worst, load, cutoff, from, to)
     level = @battery.level_at(load, moment)
-    @today.first_risk = Shutdown {
-      at: @now % day_ms + moment,
-      is_unexpected: true,
-      level,
-      gauge_percent: @sensors.reading.percent,
-      load: worst,
-      features: @device.names_in_use(features, []),
-      resting_millivolts: @battery.millivolts_at(level, Load { ..load, microamps: 0 }),
-      loaded_millivolts: @battery.millivolts_at(level, worst),
-    }
+    @today.first_risk = @snapshot(moment, level, worst, @device.names_in_use(features, []))
   }
 }
 
