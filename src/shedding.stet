@@ -21,7 +21,28 @@ spec fn is_under(thousandths: Int, limit: Milli?) -> Bool {
   limit is some(given) and thousandths < given.units
 }
 
-// These arguments are all that a rule gets to see. Keep the Battery out of them.
+// Says whether the gauge, the thermometer or a dip holds work back. A hold lasts for as long as the
+// answer is yes. Being busy is no hold, since a pulse can land on work that has begun.
+//
+// The arguments here and below are all that a rule gets to see. Keep the Battery out of them.
+pub fn Rule.calls_for_hold(self, reading: Reading, is_charging: Bool) -> Bool {
+  claim result
+    == (not is_charging
+      and (is_under(reading.percent * 1000, @below_percent)
+        or is_under(reading.celsius * 1000, @below_celsius)
+        or (reading.lowest_millivolts is some(dip) and is_under(dip, @after_dip_below_volts))))
+
+  if is_charging { return false }
+  is_low = @below_percent is some(limit) and reading.percent * 1000 < limit.units
+  is_cold = @below_celsius is some(limit) and reading.celsius * 1000 < limit.units
+  has_dipped = @after_dip_below_volts is some(limit)
+    and reading.lowest_millivolts is some(lowest)
+    and lowest < limit.units
+
+  is_low or is_cold or has_dipped
+}
+
+// Says whether background work has to wait.
 pub fn Rule.postpones(self, reading: Reading, is_busy: Bool, is_charging: Bool) -> Bool {
   // Work is never held back from the charger's power, or by a rule with no conditions.
   claim if is_charging or self == (Rule { skips: @skips }) { not result }
@@ -34,14 +55,7 @@ pub fn Rule.postpones(self, reading: Reading, is_busy: Bool, is_charging: Bool) 
         or is_under(reading.celsius * 1000, @below_celsius)
         or (reading.lowest_millivolts is some(dip) and is_under(dip, @after_dip_below_volts)))
 
-  if is_charging { return false }
-  is_low = @below_percent is some(limit) and reading.percent * 1000 < limit.units
-  is_cold = @below_celsius is some(limit) and reading.celsius * 1000 < limit.units
-  has_dipped = @after_dip_below_volts is some(limit)
-    and reading.lowest_millivolts is some(lowest)
-    and lowest < limit.units
-
-  (@while_busy and is_busy) or is_low or is_cold or has_dipped
+  (@while_busy and is_busy and not is_charging) or @calls_for_hold(reading, is_charging)
 }
 
 // Says whether a job that's due now is dropped.
@@ -68,7 +82,7 @@ pub fn Rule.would_skip(
   }
 
   kind is :foreground
-    and @postpones(reading, is_busy: false, is_charging)
+    and @calls_for_hold(reading, is_charging)
     and uses.any(feature => @skips.has(feature))
 }
 

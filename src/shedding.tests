@@ -23,3 +23,10 @@ test "there's no dip straight after a charge" {
   fresh = Reading { ..reading, lowest_millivolts: none }
   expect not Rule { after_dip_below_volts: 100 }.postpones(fresh, false, false)
 }
+
+test "a reading can call for a hold, but never on the charger, and while_busy can't" {
+  cold = Rule { below_celsius: 6 }
+  expect cold.calls_for_hold(reading, is_charging: false)
+  expect not cold.calls_for_hold(reading, is_charging: true)
+  expect not Rule { while_busy: true }.calls_for_hold(reading, is_charging: false)
+}

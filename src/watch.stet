@@ -85,7 +85,7 @@ pub type Watch {
   weather: Weather,
   scene: Scene = Scene {},
   openings: List<Opening> = [],  // today's
-  held_since: Int? = none,       // while the gauge, the thermometer or a dip holds work back
+  held_since: Int? = none,       // when the present hold began
   today: DayLog,
   spans: ProofOnly<List<Span>> = proof_only([]),  // today's steps
 }
@@ -222,11 +222,11 @@ pub fn Watch.live(edit self, day: Day, weather: Weather) -> DayLog {
 
   // The rule is asked just before every step, and nothing else starts background work.
   claim before Watch.advance(watch, _) {
-    last Watch.start_work(asked) returned _ and identical(asked, watch)
+    last Watch.ask_rule(asked) returned _ and identical(asked, watch)
   }
 
   claim never uses Watch.step except [Watch.advance]
-  claim never uses Jobs.start_background except [Watch.start_work]
+  claim never uses Jobs.start_background except [Watch.ask_rule]
 
   // A job is only ever skipped as it comes due.
   claim never uses Jobs.skip except [Watch.take_cue]
@@ -335,7 +335,7 @@ fn Watch.would_skip(self, job: Job) -> Bool {
   claim result
     == (job.kind is :foreground
       and @is_listed(job)
-      and @policy.rule.postpones(@sensors.reading, false, @scene.is_charging))
+      and @policy.rule.calls_for_hold(@sensors.reading, @scene.is_charging))
 
   uses = @device.design.jobs.value_at(job.id).uses
   @policy.rule.would_skip(job.kind, uses, @sensors.reading, @scene.is_charging)
@@ -359,41 +359,42 @@ fn Watch.run_until(edit self, until: Int) {
     invariant @has_warned_since(old self)
     invariant if @is_on { @jobs.counts.alarms_missed == old @jobs.counts.alarms_missed }
 
-    @start_work()
+    @ask_rule()
     @advance(until)
   }
 }
 
-fn Watch.start_work(edit self) {
+fn Watch.ask_rule(edit self) {
   // The next job starts exactly when the rule lets it, and the battery has no say in that.
-  spec is_held = (old @policy).rule.postpones(
+  spec is_postponed = (old @policy).rule.postpones(
     old @sensors.reading,
     old @jobs.running.size > 0,
     old @scene.is_charging,
   )
-  spec job = if old @is_on and not is_held { (old @jobs).next_in_turn(old @now) } else { none }
+  spec job = if old @is_on and not is_postponed { (old @jobs).next_in_turn(old @now) } else { none }
   claim jobs.has_started(job, @now, old @jobs.running, @jobs.running)
   claim @jobs.counts.alarms_missed == old @jobs.counts.alarms_missed
   claim identical(self, Watch { ..old self, jobs: @jobs, held_since: @held_since })
 
-  // A hold is timed from the first of the answers in a row that the readings decide.
-  spec is_hold =
-    not old @scene.is_charging and (old @policy).rule.postpones(old @sensors.reading, false, false)
-
+  // A hold is timed from the first of the answers in a row that call for one.
+  spec is_holding = (old @policy).rule.calls_for_hold(old @sensors.reading, old @scene.is_charging)
   claim if old @is_on {
-    @held_since == if is_hold { (old @held_since) else old @now } else { none }
+    @held_since == if is_holding { (old @held_since) else old @now } else { none }
   }
 
   if not @is_on { return }
-
-  // Being busy is no hold, since a pulse can land on work that has begun.
-  is_holding = @policy.rule.postpones(@sensors.reading, is_busy: false, @scene.is_charging)
-  @held_since = if is_holding { @held_since else @now } else { none }
-  if not @is_postponing() { @jobs.start_background(@now) }
+  @time_hold()
+  @start_work()
 }
 
-fn Watch.is_postponing(self) -> Bool {
-  @policy.rule.postpones(@sensors.reading, @jobs.is_busy(), @scene.is_charging)
+fn Watch.time_hold(edit self) {
+  is_holding = @policy.rule.calls_for_hold(@sensors.reading, @scene.is_charging)
+  @held_since = if is_holding { @held_since else @now } else { none }
+}
+
+fn Watch.start_work(edit self) {
+  if @policy.rule.postpones(@sensors.reading, @jobs.is_busy(), @scene.is_charging) { return }
+  @jobs.start_background(@now)
 }
 
 // Takes one step toward `until`.
