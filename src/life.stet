@@ -63,11 +63,15 @@ spec fn Month.is_forewarned(self) -> Bool {
   every day in @days { day.log.is_forewarned() }
 }
 
+// What came of a trial's rounds that fell short.
+pub type Undercharging =
+  | added(days: Int)              // those after each month's first round
+  | unrepeated(days_listed: Int)  // the list is too long to go round again
+
 pub data Life {
   months: List<Month>,
   has_stopped_early: Bool,  // because the cell outlived its aging curves
-  added_days: Int,          // those after each month's first round
-  unrepeated_days: Int?,    // how many are listed, if a round of 16 to 30 fell short
+  undercharging: Undercharging?,
   battery: Battery,
   jobs: Jobs,
 }
@@ -89,10 +93,16 @@ pub fn live(
   spec charger = hardware.device.design.charger_ma
   claim every month in result.months { month.ends_rightly(days.size, charger) }
 
-  // If a list of 16 to 30 days ever runs it down, the life says so, and otherwise it doesn't.
+  // If a list of under 31 days ever runs it down, the life says so, and otherwise it doesn't. Up to
+  // 15 days are repeated, and 16 to 30 can't be.
   spec fell_short = any month in result.months { shortfall(month.days[..days.size], charger) > 0 }
-  claim result.unrepeated_days
-    == if 16 <= days.size <= 30 and fell_short { days.size } else { none }
+  claim match result.undercharging {
+    none => not fell_short or days.size >= 31
+    some(:added(added)) => fell_short
+      and days.size <= 15
+      and added == result.months.sum(month => month.days.size - days.size)
+    some(:unrepeated(listed)) => fell_short and 16 <= days.size <= 30 and listed == days.size
+  }
 
   // No month has more capacity than an earlier one.
   claim every i in 1..result.months.size {
@@ -142,20 +152,23 @@ pub fn live(
     if number == length or not watch.age(wear) { break }
   }
 
-  added_days = months.sum(month => month.days.size - days.size)
-  is_unrepeated = days.size < max_sample_days < 2 * days.size
-    and months.any(month => falls_short(month.days, hardware.device.design.charger_ma))
-
-  unrepeated_days = if is_unrepeated { days.size } else { none }
-  has_stopped_early = months.size < length
   Life {
+    has_stopped_early: months.size < length,
+    undercharging: undercharging_in(months, days.size, hardware.device.design.charger_ma),
     months,
-    has_stopped_early,
-    added_days,
-    unrepeated_days,
     battery: watch.battery,
     jobs: watch.jobs,
   }
+}
+
+fn undercharging_in(months: [Month], round_size: Size, charger: Milliamps) -> Undercharging? {
+  // A list that fills the month leaves out no days that would have started lower.
+  if round_size >= max_sample_days { return none }
+
+  // A month only has a later round if its first fell short.
+  if not months.any(month => falls_short(month.days[..round_size], charger)) { return none }
+  if not has_room_for_round(days_lived: round_size, round_size) { return :unrepeated(round_size) }
+  :added(months.sum(month => month.days.size - round_size))
 }
 
 fn live_month(edit watch: Watch, days: [Day], weather: routine.Weather) -> Month {
@@ -201,12 +214,16 @@ fn live_month(edit watch: Watch, days: [Day], weather: routine.Weather) -> Month
     round = live_round(edit watch, days, weather)
     is_short = falls_short(round, charger)
     month.days.append(round)
-    if not is_short or month.days.size + days.size > max_sample_days { return month }
+    if not is_short or not has_room_for_round(month.days.size, days.size) { return month }
   }
 }
 
 fn falls_short(round: [SampleDay], charger: Milliamps) -> Bool {
   round.sum(day => day.drawn) > charger.units * round.sum(day => day.log.charger_ms)
+}
+
+fn has_room_for_round(days_lived: Int, round_size: Int) -> Bool {
+  days_lived + round_size <= max_sample_days
 }
 
 fn live_round(edit watch: Watch, days: [Day], weather: routine.Weather) -> List<SampleDay> {

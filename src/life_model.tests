@@ -9,7 +9,7 @@ import ./battery { Load }
 import ./curve { Point }
 import ./device { JobType }
 import ./jobs { Counts }
-import ./life { Month, SampleDay }
+import ./life { Month, SampleDay, Undercharging }
 import ./routine { Activity, Wearer }
 import ./shedding { Rule }
 import ./study { Study }
@@ -19,7 +19,7 @@ const minute = 60_000
 const day = 1440 * minute
 
 pub data Books { opening: Int, charged: Int = 0, drawn: Int = 0, stranded: Int = 0, stored: Int }
-pub data Outcome { months: List<Month>, added_days: Int, books: Books }
+pub data Outcome { months: List<Month>, undercharging: Undercharging?, books: Books }
 
 data Spell { from: Int, to: Int, activity: Activity }
 data Window { from: Int, to: Int, name: Text }
@@ -68,6 +68,7 @@ type Model {
   books: Books,
   spare: Int = 0,  // what the charger has offered in this round, less what has been drawn
   added_days: Int = 0,
+  has_fallen_short: Bool = false,
   log: DayLog = DayLog { lowest_level: 0 },
   counts: Counts = Counts {},
 }
@@ -433,6 +434,7 @@ fn Model.live_month(edit self, month: Int) -> List<SampleDay> {
     @spare = 0
     for name in names { days.push(@live_day(name, month)) }
     if @spare >= 0 { break }
+    @has_fallen_short = true
   }
 
   days
@@ -460,6 +462,12 @@ fn Model.age(edit self, effective_ms: Int, drawn: Int, lived: Int) -> Bool {
   true
 }
 
+fn Model.undercharging(self) -> Undercharging? {
+  listed = @wearer.sample_days.size
+  if @added_days > 0 { return :added(@added_days) }
+  if @has_fallen_short and listed is 16..=30 { :unrepeated(listed) } else { none }
+}
+
 pub fn modeled(study: Study, wearer: Wearer, ceiling: Percent, rule: Rule) -> Outcome {
   microamp_hours = study.cell.capacity_mah.units
   stored = microamp_hours * 36 * ceiling.units
@@ -480,7 +488,7 @@ pub fn modeled(study: Study, wearer: Wearer, ceiling: Percent, rule: Rule) -> Ou
     if not model.age(effective_ms, model.books.drawn - drawn_before, days.size) { break }
   }
 
-  Outcome { months, added_days: model.added_days, books: model.books }
+  Outcome { months, undercharging: model.undercharging(), books: model.books }
 }
 
 fn without_margins(take months: List<Month>) -> List<Month> {
@@ -517,7 +525,7 @@ pub fn expect_agreement(study: Study) -> List<life.Life> {
 
 fn expect_outcome(lived: life.Life, expected: Outcome) {
   expect lived.months == expected.months
-  expect lived.added_days == expected.added_days
+  expect lived.undercharging == expected.undercharging
 
   cell = lived.battery
   expect expected.books == Books {

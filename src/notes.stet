@@ -24,11 +24,11 @@ fn text_of(kind: Kind, life: Life) -> Text? {
       "the aging curves run out after month {life.months.size}, so the trial stops there."
     }
     :added_days => {
-      if life.added_days == 0 { return none }
-      "the routine charges less than it uses, which adds {life.added_days.with_noun("day")}."
+      some(:added(days)) = life.undercharging else return none
+      "the routine charges less than it uses, which adds {days.with_noun("day")}."
     }
     :unrepeated => {
-      listed = try life.unrepeated_days
+      some(:unrepeated(listed)) = life.undercharging else return none
       "the routine charges less than it uses, but {listed} days can't go round again, "
         + "so a shutdown may come months sooner."
     }
